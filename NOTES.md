@@ -1,0 +1,20 @@
+# Notes
+
+## Open questions about the spec
+- **Should links that leave the library be followed?** An export would follow them, so they are.
+  The folders that they reach are counted and reported like any other shelf.
+- **Does "size" mean length or disk space?** It's taken as the files' lengths in bytes. A sparse
+  file counts in full, each name of a hard-linked file counts, and folders count for nothing.
+- **Must the suggested links be the fewest possible?** Finding the fewest is NP-hard, so they
+  aren't always. None of them is needless, though.
+- **Is a link that only leads round other links (`a -> b -> a`) a cycle?** An export can't enter
+  it, so it's treated as a broken link, and doesn't make its shelf endless.
+
+## Rules that must always hold
+1. A shelf's total is exactly what an export would copy, however large the numbers grow.
+2. A shelf that can reach a cycle is called endless and has no total. Every other shelf has one.
+3. Leaving out the suggested links leaves no cycle in the export.
+4. I'm only told to leave out links, never a real folder, and never a link that I could keep.
+5. The bulk shown for a link is exactly what I'd save by leaving out that link too.
+6. Each real folder is read once, and nothing on the disk is changed.
+7. If something couldn't be read, I'm told, and no total that misses it is passed off as exact.
