@@ -1,0 +1,14 @@
+// The library as a graph, with a node for each real folder and for each file that a link leads to.
+import ./bulk { Bulk }
+
+// The node of the library's own folder, where an export starts.
+pub const top: Size = 0
+
+// `link` is the number of a symbolic link, or none if the edge leads to a real subfolder.
+pub data Edge { to: Size, link: Size? }
+
+// `own` is the regular files that are directly in a folder, or else the one linked file.
+pub data Node { own: Bulk, edges: List<Edge> }
+
+pub data LinkGraph { nodes: List<Node> }
+  where nodes.size > 0, nodes.all(node => node.edges.all(edge => edge.to < nodes.size))

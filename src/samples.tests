@@ -1,0 +1,64 @@
+// Small graphs for tests, and a slow model of an export that shares nothing with the program.
+import big { Nat }
+import ./bulk { Bulk }
+import ./link_graph { Edge, LinkGraph, Node }
+
+pub fn bulk(files: Int, bytes: Int) -> Bulk {
+  Bulk { files: Nat.from_u64(u64(files)), bytes: Nat.from_u64(u64(bytes)) }
+}
+
+// Node n holds one file of n + 1 bytes. Each pair is (from, to), and links are numbered in order.
+pub fn graph_of(size: Int, subfolders: [(Int, Int)], links: [(Int, Int)]) -> LinkGraph {
+  var nodes = List.filled_by(size, node => Node { own: bulk(1, node + 1), edges: [] })
+  for (from, to) in subfolders { nodes[from].edges.push(Edge { to, link: none }) }
+  for link, (from, to) in links { nodes[from].edges.push(Edge { to, link }) }
+  LinkGraph { nodes }
+}
+
+// Each node but the last has two links to the next one.
+pub fn doubling_chain(size: Int) -> LinkGraph {
+  graph_of(size, [], List.filled_by(2 * (size - 1), link => (link / 2, link / 2 + 1)))
+}
+
+const sample_size = 6
+
+pub type SampleNode = Int where 0 <= it < sample_size
+
+// A library to generate. Any node may be another's subfolder, even the top, as on a real disk.
+pub data Sample {
+  subfolders: List<(SampleNode, SampleNode)>,
+  links: List<(SampleNode, SampleNode)>,
+} where links.size <= 14
+
+pub fn Sample.graph(self) -> LinkGraph {
+  // A real folder has only one parent, and can't be inside itself.
+  var parents = Map<Int, Int>(), subfolders = List<(Int, Int)>()
+  for (parent, child) in @subfolders {
+    var above: Int = parent
+    while parents.get(above) is some(next) { above = next }
+    if parents.has(child) or above == child { continue }
+    parents[child] = parent
+    subfolders.push((parent, child))
+  }
+
+  graph_of(sample_size, subfolders, @links.map(((from, to)) => (Int(from), Int(to))))
+}
+
+// Walks every branch as an export would, but for the links that are left out. Returns the files and
+// bytes, or none if it comes to a folder that it's already inside.
+pub fn walk(graph: LinkGraph, start: Int, left_out: [Size] = []) -> (Int, Int)? {
+  walk_inside(graph, start, left_out, [])
+}
+
+fn walk_inside(graph: LinkGraph, at: Int, left_out: [Size], inside: [Int]) -> (Int, Int)? {
+  if inside.has(at) { return none }
+  var files = 1, bytes = at + 1
+  for edge in graph.nodes[at].edges {
+    if edge.link is some(link) and left_out.has(link) { continue }
+    (more_files, more_bytes) = try walk_inside(graph, edge.to, left_out, inside + [at])
+    files += more_files
+    bytes += more_bytes
+  }
+
+  (files, bytes)
+}
