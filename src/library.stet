@@ -1,0 +1,19 @@
+// What a scan found on the disk. Every path here is absolute, and has no link on the way to its
+// end.
+import ./link_graph { LinkGraph }
+
+pub data Place { path: Text, is_folder: Bool }
+
+// Why an entry adds nothing to the counts. An export couldn't copy the first three either.
+pub type Reason = broken_link | link_loop | special_file | unreadable(cause: Text)
+
+// `folder` is the node whose count lacks the entry.
+pub data Uncounted { folder: Size, path: Text, reason: Reason }
+
+// `places` is indexed by node, and `link_paths` by a link's number.
+pub data Library {
+  graph: LinkGraph,
+  places: List<Place>,
+  link_paths: List<Text>,
+  uncounted: List<Uncounted>,
+} where places.size == graph.nodes.size

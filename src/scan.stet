@@ -1,0 +1,108 @@
+// Reads a library from the disk, listing each real folder once. The kernel resolves every link, so
+// a link means here just what it would mean to an export.
+//
+// A folder is known by its real path, and not by its inode. That makes the real subfolders a tree
+// even among bind mounts, so every cycle has a link in it that can be left out.
+import io
+import system
+import unix { FileInfo }
+import ./bulk { Bulk }
+import ./library { Library, Place, Reason, Uncounted }
+import ./link_graph { Edge, LinkGraph, Node, top }
+
+const eloop = 40  // Linux's error for too many levels of symbolic links
+
+type Scan {
+  nodes: List<Node> = [],
+  places: List<Place> = [],
+  node_at: Map<Text, Size> = Map(),
+  link_paths: List<Text> = [],
+  uncounted: List<Uncounted> = [],
+}
+
+// Fails if the library's own folder can't be listed. Any other trouble is noted in the result.
+pub fn scan(folder: Path) -> Library {
+  var found = Scan {}
+  _ = found.node_for(Place { path: io.real_path(folder), is_folder: true }, Bulk.zero())
+  found.add_entries(top, io.list(folder))
+
+  // The places are also the queue, which grows as folders are read.
+  var node = top + 1
+  while node < found.places.size {
+    if found.places[node].is_folder { found.read_folder(node) }
+    node += 1
+  }
+
+  Scan { nodes, places, link_paths, uncounted, .. } = take found
+  Library { graph: LinkGraph { nodes }, places, link_paths, uncounted }
+}
+
+fn Scan.node_for(edit self, take place: Place, take own: Bulk) -> Size {
+  if @node_at.get(place.path) is some(known) { return known }
+  node = @nodes.size
+  @node_at[place.path] = node
+  @nodes.push(Node { own, edges: [] })
+  @places.push(place)
+  node
+}
+
+fn Scan.read_folder(edit self, folder: Size) {
+  path = @places[folder].path
+  entries = io.list(on_disk(path)) catch e {
+    @uncounted.push(Uncounted { folder, path, reason: :unreadable(cause_of(e)) })
+    return
+  }
+
+  @add_entries(folder, entries)
+}
+
+fn Scan.add_entries(edit self, folder: Size, entries: [io.Entry]) {
+  prefix = "{@places[folder].path.trim_suffix("/")}/"
+  for entry in entries {
+    path = prefix + entry.name
+    match entry.stat.kind {
+      :file => @nodes[folder].own = @nodes[folder].own.plus(Bulk.of_file(u64(entry.stat.size)))
+      :folder => {
+        to = @node_for(Place { path, is_folder: true }, Bulk.zero())
+        @nodes[folder].edges.push(Edge { to, link: none })
+      }
+      :link => @add_link(folder, path)
+      :pipe | :socket | :char_device | :block_device | :unknown =>
+        @uncounted.push(Uncounted { folder, path, reason: :special_file })
+    }
+  }
+}
+
+fn Scan.add_link(edit self, folder: Size, take path: Text) {
+  (place, own) = follow(on_disk(path)) catch reason {
+    @uncounted.push(Uncounted { folder, path, reason })
+    return
+  }
+
+  to = @node_for(place, own)
+  @nodes[folder].edges.push(Edge { to, link: @link_paths.size })
+  @link_paths.push(path)
+}
+
+// Returns where a link leads, and that place's bulk if it's a file. Fails with a Reason.
+fn follow(link: Path) -> (Place, Bulk) {
+  FileInfo.forget_causes()
+  found = io.stat(link) catch e { fail reason_for(e) }
+  target = found else fail Reason.broken_link
+  if target.kind is not :file | :folder { fail Reason.special_file }
+
+  path = io.real_path(link) catch e { fail Reason.unreadable(cause_of(e)) }
+  is_folder = target.kind is :folder
+  (Place { path, is_folder }, if is_folder { Bulk.zero() } else { Bulk.of_file(u64(target.size)) })
+}
+
+fn reason_for(failure: io.Error) -> Reason {
+  // A loop and a path that's too long are both `invalid`, but only the second may hide books.
+  if FileInfo.take_cause(failure.reason)?.number == eloop { return :link_loop }
+  :unreadable(cause_of(failure))
+}
+
+fn cause_of(failure: io.Error) -> Text { "{failure.reason}" }
+
+// An export follows a link wherever it leads, so the scan has to as well.
+fn on_disk(path: Str) -> Path { system.any_path(path) }

@@ -1,0 +1,100 @@
+import file_details
+import system { FakeDisk }
+import ./samples { bulk }
+import ./totals { totals }
+
+with Fs, Disk, FileInfo, FileControl = FakeDisk.new()
+
+fn add_book(path: Str, size: Size) { Fs.write_file(path, List.filled(size, u8(0))) }
+
+fn add_link(path: Str, target: Str) {
+  file_details.make_symlink(system.any_path(target), system.any_path(path))
+}
+
+fn total(library: Library) -> Bulk? { totals(library.graph)[top] }
+
+fn reasons(library: Library) -> List<(Text, Reason)> {
+  library.uncounted.map(entry => (entry.path, entry.reason))
+}
+
+test "a folder is listed once, however many links lead to it and however they're spelled" {
+  add_book("lib/books/a", 10)
+  add_link("lib/relative", "books")
+  add_link("lib/absolute", "/here/lib/books/")
+  add_link("lib/chained", "relative")
+  add_link("lib/roundabout", "../lib/chained/../books")
+
+  library = scan("lib")
+  expect total(library) == bulk(5, 50)
+  expect library.places.map(place => place.path) == ["/here/lib", "/here/lib/books"]
+  expect Fs.list_with_stat.calls.size == 2
+}
+
+test "a link to a book and a second name for it each add a copy" {
+  add_book("lib/a", 10)
+  add_link("lib/soft", "a")
+  file_details.make_hard_link("lib/a", "lib/hard")
+  expect total(scan("lib")) == bulk(3, 30)
+}
+
+test "links are followed out of the library, and .. starts from the real folder" {
+  add_book("lib/a", 1)
+  add_book("depot/new/b", 20)
+  add_book("depot/old/c", 300)
+  add_link("lib/arrivals", "../depot/new")
+  add_link("depot/new/earlier", "../old")
+  expect total(scan("lib")) == bulk(3, 321)
+}
+
+test "a link to the root makes a cycle" {
+  add_book("lib/a", 1)
+  add_link("lib/everything", "/")
+  library = scan("lib")
+  expect total(library) is none
+  expect library.places.count(place => place.path.ends_with("lib")) == 1
+}
+
+test "the library may be named by a link" {
+  add_book("lib/a", 1)
+  add_link("alias", "lib")
+  expect scan("alias").places == [Place { path: "/here/lib", is_folder: true }]
+}
+
+test "what an export can't copy is noted, and not counted" {
+  add_book("lib/a", 1)
+  add_link("lib/gone", "nowhere")
+  add_link("lib/inside_a_book", "a/chapter")
+  add_link("lib/loop", "loop")
+  file_details.make_pipe("lib/pipe", 0o600)
+  add_link("lib/to_pipe", "pipe")
+
+  library = scan("lib")
+  expect total(library) == bulk(1, 1)
+  expect reasons(library) == [
+    ("/here/lib/gone", :broken_link),
+    ("/here/lib/inside_a_book", :broken_link),
+    ("/here/lib/loop", :link_loop),
+    ("/here/lib/pipe", :special_file),
+    ("/here/lib/to_pipe", :special_file),
+  ]
+}
+
+test "a locked folder is noted, as is a link into it, and the rest is still counted" {
+  add_book("lib/locked/a", 1)
+  add_book("lib/open/b", 20)
+  add_link("lib/peek", "locked/a")
+  file_details.chmod("lib/locked", 0)
+
+  library = scan("lib")
+  expect total(library) == bulk(1, 20)
+  expect reasons(library) == [
+    ("/here/lib/peek", :unreadable("access is denied")),
+    ("/here/lib/locked", :unreadable("access is denied")),
+  ]
+}
+
+test "the library has to be a folder" {
+  add_book("book", 1)
+  expect scan("book") fails io.Error { reason: :not_folder, .. }
+  expect scan("nothing") fails io.Error { reason: :missing, .. }
+}
