@@ -1,4 +1,5 @@
 // The library as a graph, with a node for each real folder and for each file that a link leads to.
+import graph { Graph }
 import ./bulk { Bulk }
 
 // The node of the library's own folder, where an export starts.
@@ -12,3 +13,10 @@ pub data Node { own: Bulk, edges: List<Edge> }
 
 pub data LinkGraph { nodes: List<Node> }
   where nodes.size > 0, nodes.all(node => node.edges.all(edge => edge.to < nodes.size))
+
+// Just which nodes lead to which, for the library's graph algorithms.
+pub fn LinkGraph.shape(self) -> Graph {
+  Graph.of(@nodes, (shape, node) => {
+    for edge in node.edges { shape.add(edge.to) }
+  })
+}

@@ -1,0 +1,64 @@
+// Writes what was worked out about a library, for a person to read.
+import ./analysis { Analysis }
+import ./bulk { Bulk }
+import ./library { Library, Reason }
+import ./link_graph { top }
+import ./wording { Row, aligned, escaped, in_words, short_name, with_commas }
+
+pub fn report(library: Library, analysis: Analysis) -> Text {
+  var out = "Library: {escaped(library.places[top].path)}\n"
+  out.add("Export: {headline(analysis.totals[top], analysis.is_partial[top])}\n")
+  add_section(edit out, "Shelves", shelf_lines(library, analysis))
+  add_section(edit out, "Not counted", uncounted_lines(library))
+  out
+}
+
+fn add_section(edit out: Text, title: Str, lines: [Text]) {
+  if lines.is_empty() { return }
+  out.add("\n{title}:\n")
+  for line in lines { out.add("  {line}\n") }
+}
+
+fn name_of(library: Library, path: Str) -> Text { short_name(library.places[top].path, path) }
+
+fn headline(total: Bulk?, is_partial: Bool) -> Text {
+  bulk = total else return "endless"
+  if is_partial { "at least {in_words(bulk)}" } else { in_words(bulk) }
+}
+
+// A plus sign marks a number that would be larger if everything could be read.
+fn cells(bulk: Bulk, is_partial: Bool) -> List<Text> {
+  mark = if is_partial { "+" } else { "" }
+  [with_commas(bulk.files) + mark, with_commas(bulk.bytes) + mark]
+}
+
+fn shelf_lines(library: Library, analysis: Analysis) -> List<Text> {
+  var rows = List<Row>()
+  for node, place in library.places {
+    if not place.is_folder { continue }
+    numbers: List<Text> = match analysis.totals[node] {
+      some(total) => cells(total, analysis.is_partial[node])
+      none => ["endless", "-"]
+    }
+
+    rows.push(Row { numbers, name: name_of(library, place.path) })
+  }
+
+  // The top stays first, and the folders outside the library go last.
+  rows[1..].sort_by(row => (row.name.starts_with("/"), row.name[..]))
+  rows.insert(0, Row { numbers: ["files", "bytes"], name: "shelf" })
+  aligned(rows)
+}
+
+fn uncounted_lines(library: Library) -> List<Text> {
+  library.uncounted.map(entry => "{name_of(library, entry.path)}: {explain(entry.reason)}").sorted()
+}
+
+fn explain(reason: Reason) -> Text {
+  match reason {
+    :broken_link => "a link to nothing"
+    :link_loop => "a link that goes through too many other links"
+    :special_file => "a pipe, a socket or a device"
+    :unreadable(cause) => "couldn't be read ({cause})"
+  }
+}
