@@ -2,15 +2,20 @@
 import ./bulk { Bulk }
 import ./library { Library, Uncounted }
 import ./link_graph { LinkGraph }
+import ./tangles { Tangle, tangles }
 import ./totals { totals }
 
-// The lists are indexed by node. A node is partial if it reaches something that couldn't be read.
-pub data Analysis { totals: List<Bulk?>, is_partial: List<Bool> }
+pub data Analysis {
+  totals: List<Bulk?>,     // by node
+  is_partial: List<Bool>,  // by node: whether it reaches something that couldn't be read
+  tangles: List<Tangle>,
+}
 
 pub fn analyze(library: Library) -> Analysis {
   Analysis {
     totals: totals(library.graph),
     is_partial: partial_nodes(library.graph, library.uncounted),
+    tangles: tangles(library.graph),
   }
 }
 

@@ -20,3 +20,17 @@ pub fn LinkGraph.shape(self) -> Graph {
     for edge in node.edges { shape.add(edge.to) }
   })
 }
+
+pub data Link { number: Size, from: Size, to: Size }
+
+// Lists the links, in the order of the nodes that hold them.
+pub fn LinkGraph.links(self) -> List<Link> {
+  var links = List<Link>()
+  for from, node in @nodes {
+    for edge in node.edges {
+      if edge.link is some(number) { links.push(Link { number, from, to: edge.to }) }
+    }
+  }
+
+  links
+}

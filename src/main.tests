@@ -48,6 +48,10 @@ test "a shelf that reaches a cycle is endless" with scenarios {
       Library: /here/lib
       Export: endless
 
+      Cycles:
+        1 shelf leads to itself by:
+          history/again -> history
+
       Shelves:
           files  bytes  shelf
         endless      -  .

@@ -2,12 +2,14 @@
 import ./analysis { Analysis }
 import ./bulk { Bulk }
 import ./library { Library, Reason }
-import ./link_graph { top }
+import ./link_graph { Link, top }
+import ./tangles { Tangle }
 import ./wording { Row, aligned, escaped, in_words, short_name, with_commas }
 
 pub fn report(library: Library, analysis: Analysis) -> Text {
   var out = "Library: {escaped(library.places[top].path)}\n"
   out.add("Export: {headline(analysis.totals[top], analysis.is_partial[top])}\n")
+  add_section(edit out, "Cycles", tangle_lines(library, analysis.tangles))
   add_section(edit out, "Shelves", shelf_lines(library, analysis))
   add_section(edit out, "Not counted", uncounted_lines(library))
   out
@@ -21,9 +23,28 @@ fn add_section(edit out: Text, title: Str, lines: [Text]) {
 
 fn name_of(library: Library, path: Str) -> Text { short_name(library.places[top].path, path) }
 
+fn link_name(library: Library, link: Link) -> Text {
+  from = name_of(library, library.link_paths[link.number])
+  "{from} -> {name_of(library, library.places[link.to].path)}"
+}
+
 fn headline(total: Bulk?, is_partial: Bool) -> Text {
   bulk = total else return "endless"
   if is_partial { "at least {in_words(bulk)}" } else { in_words(bulk) }
+}
+
+fn tangle_lines(library: Library, tangles: [Tangle]) -> List<Text> {
+  var lines = List<Text>()
+  for tangle in tangles {
+    lines.push(match tangle.folder_count {
+      1 => "1 shelf leads to itself by:"
+      else => "{tangle.folder_count.with_commas()} shelves lead to each other by:"
+    })
+
+    lines.append(tangle.links.map(link => "  {link_name(library, link)}").sorted())
+  }
+
+  lines
 }
 
 // A plus sign marks a number that would be larger if everything could be read.

@@ -62,3 +62,16 @@ fn walk_inside(graph: LinkGraph, at: Int, left_out: [Size], inside: [Int]) -> (I
 
   (files, bytes)
 }
+
+pub fn reaches(graph: LinkGraph, start: Int, goal: Int, left_out: [Size] = []) -> Bool {
+  var reached = Set.of([start])
+  for _ in graph.nodes {
+    for from in reached.keys() {
+      for edge in graph.nodes[from].edges {
+        if not (edge.link is some(link) and left_out.has(link)) { reached.add(edge.to) }
+      }
+    }
+  }
+
+  reached.has(goal)
+}
