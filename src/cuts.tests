@@ -1,0 +1,53 @@
+import ./samples { Sample, doubling_chain, graph_of, reaches, walk }
+
+fn cut_links(graph: LinkGraph) -> List<Size> {
+  choose_cuts(graph).map(cut => cut.link.number).sorted()
+}
+
+test "a library with no cycle loses no link" { expect cut_links(doubling_chain(50)) == [] }
+
+test "a cycle through real folders is cut at its link" {
+  // Link 0 enters a subfolder before its parent is seen, so a depth-first search would cut there.
+  graph = graph_of(4, subfolders: [(0, 1), (0, 2), (2, 3)], links: [(1, 3), (3, 2)])
+  expect choose_cuts(graph) == [Cut { link: Link { number: 1, from: 3, to: 2 }, cycle: [2, 3] }]
+}
+
+test "the only way to an outside folder is kept, though cutting it would take fewer cuts" {
+  expect cut_links(graph_of(2, [], links: [(0, 1), (1, 0), (1, 0)])) == [1, 2]
+}
+
+test "a cycle that the export no longer reaches needs no cut of its own" {
+  // Node 1 holds the library, and also node 2, which links to itself.
+  expect cut_links(graph_of(3, subfolders: [(1, 0), (1, 2)], links: [(0, 1), (2, 2)])) == [0]
+}
+
+test "the export ends without the cut links, and not if any one is put back" (sample: Sample) {
+  graph = sample.graph()
+  cuts = cut_links(graph)
+  expect walk(graph, top, cuts) is not none
+  for cut in cuts {
+    expect walk(graph, top, cuts.filter(other => other != cut)) is none
+  }
+}
+
+test "each cut's cycle is real, and needs no other link that's cut" (sample: Sample) {
+  graph = sample.graph()
+  left_out = cut_links(graph)
+  for Cut { link, cycle } in choose_cuts(graph) {
+    expect graph.links().has(link)
+    expect cycle.first() == link.to and cycle.last() == link.from
+    expect Set.of(cycle).size == cycle.size
+    for at in 1..cycle.size {
+      expect graph.nodes[cycle[at - 1]].edges.any(
+        edge => edge.to == cycle[at] and not (edge.link is some(number) and left_out.has(number))
+      )
+    }
+  }
+}
+
+test "no folder drops out of the export, if none outside has subfolders" (sample: Sample) {
+  graph = Sample { ..sample, subfolders: sample.subfolders.filter(pair => pair.0 == top) }.graph()
+  for node in 0..graph.nodes.size {
+    expect reaches(graph, top, node, cut_links(graph)) == reaches(graph, top, node)
+  }
+}
