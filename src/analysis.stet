@@ -1,7 +1,8 @@
 // Everything that's worked out about a library, once it has been scanned.
 import ./bulk { Bulk }
 import ./library { Library, Uncounted }
-import ./link_graph { LinkGraph }
+import ./link_graph { LinkGraph, top }
+import ./plan { Plan, plan }
 import ./tangles { Tangle, tangles }
 import ./totals { totals }
 
@@ -9,13 +10,18 @@ pub data Analysis {
   totals: List<Bulk?>,     // by node
   is_partial: List<Bool>,  // by node: whether it reaches something that couldn't be read
   tangles: List<Tangle>,
+  plan: Plan,
+  is_plan_partial: Bool,
 }
 
 pub fn analyze(library: Library) -> Analysis {
+  suggested = plan(library.graph)
   Analysis {
     totals: totals(library.graph),
     is_partial: partial_nodes(library.graph, library.uncounted),
     tangles: tangles(library.graph),
+    is_plan_partial: partial_nodes(suggested.remaining, library.uncounted)[top],
+    plan: suggested,
   }
 }
 

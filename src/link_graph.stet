@@ -34,3 +34,15 @@ pub fn LinkGraph.links(self) -> List<Link> {
 
   links
 }
+
+// The same graph, less the links that have these numbers.
+pub fn LinkGraph.without(self, links: Set<Size>) -> LinkGraph {
+  LinkGraph {
+    nodes: @nodes.map(node => Node {
+      own: node.own,
+      edges: node.edges.filter(edge => not edge.is_among(links)),
+    }),
+  }
+}
+
+fn Edge.is_among(self, links: Set<Size>) -> Bool { @link is some(number) and links.has(number) }

@@ -47,10 +47,15 @@ test "a shelf that reaches a cycle is endless" with scenarios {
     stdout = """
       Library: /here/lib
       Export: endless
+      Without 1 suggested link: 2 files, 1,200 bytes (1.2 KiB)
 
       Cycles:
         1 shelf leads to itself by:
           history/again -> history
+
+      Suggested links to leave out:
+        history/again -> history
+          closes the cycle history > history
 
       Shelves:
           files  bytes  shelf

@@ -1,6 +1,7 @@
 // Writes what was worked out about a library, for a person to read.
 import ./analysis { Analysis }
 import ./bulk { Bulk }
+import ./cuts { Cut }
 import ./library { Library, Reason }
 import ./link_graph { Link, top }
 import ./tangles { Tangle }
@@ -9,7 +10,14 @@ import ./wording { Row, aligned, escaped, in_words, short_name, with_commas }
 pub fn report(library: Library, analysis: Analysis) -> Text {
   var out = "Library: {escaped(library.places[top].path)}\n"
   out.add("Export: {headline(analysis.totals[top], analysis.is_partial[top])}\n")
+  cuts = analysis.plan.cuts
+  if not cuts.is_empty() {
+    remaining = headline(analysis.plan.total, analysis.is_plan_partial)
+    out.add("Without {cuts.size.with_noun("suggested link", "suggested links")}: {remaining}\n")
+  }
+
   add_section(edit out, "Cycles", tangle_lines(library, analysis.tangles))
+  add_section(edit out, "Suggested links to leave out", cut_lines(library, cuts))
   add_section(edit out, "Shelves", shelf_lines(library, analysis))
   add_section(edit out, "Not counted", uncounted_lines(library))
   out
@@ -23,9 +31,10 @@ fn add_section(edit out: Text, title: Str, lines: [Text]) {
 
 fn name_of(library: Library, path: Str) -> Text { short_name(library.places[top].path, path) }
 
+fn place_name(library: Library, node: Size) -> Text { name_of(library, library.places[node].path) }
+
 fn link_name(library: Library, link: Link) -> Text {
-  from = name_of(library, library.link_paths[link.number])
-  "{from} -> {name_of(library, library.places[link.to].path)}"
+  "{name_of(library, library.link_paths[link.number])} -> {place_name(library, link.to)}"
 }
 
 fn headline(total: Bulk?, is_partial: Bool) -> Text {
@@ -42,6 +51,17 @@ fn tangle_lines(library: Library, tangles: [Tangle]) -> List<Text> {
     })
 
     lines.append(tangle.links.map(link => "  {link_name(library, link)}").sorted())
+  }
+
+  lines
+}
+
+fn cut_lines(library: Library, cuts: [Cut]) -> List<Text> {
+  var lines = List<Text>()
+  for cut in cuts.sorted_by(cut => library.link_paths[cut.link.number][..]) {
+    round_trip = (cut.cycle + [cut.link.to]).map(node => place_name(library, node))
+    lines.push(link_name(library, cut.link))
+    lines.push("  closes the cycle {round_trip.join(" > ")}")
   }
 
   lines
