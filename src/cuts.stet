@@ -4,6 +4,7 @@
 // is cut only if it would close a cycle among the edges that stay, so no cut is needless.
 import ./kept { Kept }
 import ./link_graph { Link, LinkGraph, top }
+import ./suspects { Verdict, find_suspects }
 
 // `cycle` is the nodes of a cycle that the link would close, from its target to its own folder.
 pub data Cut { link: Link, cycle: List<Size> }
@@ -13,7 +14,10 @@ type Chooser { components: List<u32>, kept: Kept, cuts: List<Cut> = [] }
 
 pub fn choose_cuts(graph: LinkGraph) -> List<Cut> {
   var chooser = Chooser.new(graph)
-  for link in chooser.keep_ways_in(graph) { _ = chooser.keep_or_cut(link) }
+  undecided = chooser.keep_ways_in(graph)
+  Verdict { innocent, suspects } = find_suspects(chooser.kept.onward, undecided)
+  for link in innocent { chooser.kept.add(link.from, link.to) }
+  for link in reverse suspects { _ = chooser.keep_or_cut(link) }
   take chooser.cuts
 }
 

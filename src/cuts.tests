@@ -51,3 +51,25 @@ test "no folder drops out of the export, if none outside has subfolders" (sample
     expect reaches(graph, top, node, cut_links(graph)) == reaches(graph, top, node)
   }
 }
+
+test "one stray link is cut, and not the many that it ties into cycles" {
+  // Five layers of three shelves, each linked to the whole next layer. Link 0 leads back.
+  var links: List<(Int, Int)> = [(1, 15)]
+  for from in 4..16 {
+    layer = (from - 1) / 3
+    for to in 3 * layer - 2..=3 * layer { links.push((from, to)) }
+  }
+
+  expect cut_links(graph_of(16, List.filled_by(15, shelf => (0, shelf + 1)), links)) == [0]
+}
+
+test "a tangle of 100,000 shelves, each linked to the top and to both neighbors" {
+  size = 100_000
+  var links = List<(Int, Int)>()
+  for shelf in 1..size {
+    links.extend([(shelf, 0), (shelf, shelf + 1), (shelf + 1, shelf)])
+  }
+
+  graph = graph_of(size + 1, List.filled_by(size, shelf => (0, shelf + 1)), links)
+  expect cut_links(graph).size == 2 * (size - 1)
+}
