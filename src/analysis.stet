@@ -3,6 +3,7 @@ import ./bulk { Bulk }
 import ./library { Library, Uncounted }
 import ./link_graph { LinkGraph, top }
 import ./plan { Plan, plan }
+import ./ranking { Ranked, rank }
 import ./tangles { Tangle, tangles }
 import ./totals { totals }
 
@@ -11,7 +12,8 @@ pub data Analysis {
   is_partial: List<Bool>,  // by node: whether it reaches something that couldn't be read
   tangles: List<Tangle>,
   plan: Plan,
-  is_plan_partial: Bool,
+  is_partial_after: List<Bool>,  // the same as `is_partial`, once the plan is followed
+  ranking: List<Ranked>,         // the links that the plan leaves
 }
 
 pub fn analyze(library: Library) -> Analysis {
@@ -20,7 +22,8 @@ pub fn analyze(library: Library) -> Analysis {
     totals: totals(library.graph),
     is_partial: partial_nodes(library.graph, library.uncounted),
     tangles: tangles(library.graph),
-    is_plan_partial: partial_nodes(suggested.remaining, library.uncounted)[top],
+    is_partial_after: partial_nodes(suggested.remaining, library.uncounted),
+    ranking: rank(suggested.remaining),
     plan: suggested,
   }
 }

@@ -26,3 +26,12 @@ pub fn Bulk.plus(self, other: Bulk) -> Bulk {
 
   Bulk { files: @files.add(other.files), bytes: @bytes.add(other.bytes) }
 }
+
+pub fn Bulk.times(self, copies: Nat) -> Bulk {
+  Bulk { files: @files.mul(copies), bytes: @bytes.mul(copies) }
+}
+
+// Compares the bytes, and then the files.
+pub fn Bulk.is_more_than(self, other: Bulk) -> Bool {
+  (@bytes.compare(other.bytes), @files.compare(other.files)) > (0, 0)
+}

@@ -1,4 +1,4 @@
-// shelves LIBRARY
+// shelves [--top N] LIBRARY
 import cli
 import io
 import ./analysis { Analysis, analyze }
@@ -7,7 +7,12 @@ import ./report { report }
 import ./scan { scan }
 
 // Works out how large a library becomes when an export follows its symbolic links.
-data Options { library: cli.File }
+data Options {
+  library: cli.File,
+  top: RankCount = 20,  // how many links to rank
+}
+
+type RankCount = Size where it >= 1
 
 Options is cli.Cli { library as "LIBRARY" }
 
@@ -30,7 +35,7 @@ fn main() -> u8 {
   }
 
   analysis = analyze(library)
-  io.with_stdout(add => add(report(library, analysis))) catch e {
+  io.with_stdout(add => add(report(library, analysis, options.top))) catch e {
     return io.report(Outcome.output_lost.exit_code, "shelves: the output is incomplete: {e}")
   }
 

@@ -26,6 +26,11 @@ test "a library that ends has a total for each shelf" with scenarios {
       Library: /here/lib
       Export: 4 files, 2,230 bytes (2.2 KiB)
 
+      Links by the bulk they add:
+        files  bytes  followed  link
+            1  1,000         1  history/novels -> fiction
+            1     30         1  history/maps -> /here/depot
+
       Shelves:
         files  bytes  shelf
             4  2,230  .
@@ -68,12 +73,56 @@ test "a shelf that reaches a cycle is endless" with scenarios {
   })
 }
 
+test "the links that remain are ranked, as many as --top says" with scenarios {
+  with_library(() => {
+    add_link("lib/classics", "history")
+    add_link("lib/fiction/background", "../history")
+    add_link("lib/fiction/sources", "../history")
+    add_link("lib/history/novels", "../fiction")
+    add_link("lib/history/novel", "../fiction/emma")
+    stdout = """
+      Library: /here/lib
+      Export: endless
+      Without 1 suggested link: 9 files, 5,800 bytes (5.7 KiB)
+
+      Cycles:
+        2 shelves lead to each other by:
+          fiction/background -> history
+          fiction/sources -> history
+          history/novels -> fiction
+
+      Suggested links to leave out:
+        history/novels -> fiction
+          closes the cycle fiction > history > fiction
+
+      Remaining links by the bulk they add:
+        files  bytes  followed  link
+            4  4,000         4  history/novel -> fiction/emma
+            2  1,200         1  classics -> history
+        and 2 more (see --top)
+
+      Shelves:
+          files  bytes  shelf
+        endless      -  .
+        endless      -  fiction
+        endless      -  history
+
+      """
+    expect run_command("lib --top 2") == CommandResult { exit_code: 1, stdout }
+  })
+}
+
 test "a total that misses an unreadable folder is marked" with scenarios {
   with_library(() => {
+    add_link("lib/old", "history")
     file_details.chmod("lib/history", 0)
     stdout = """
       Library: /here/lib
       Export: at least 1 file, 1,000 bytes
+
+      Links by the bulk they add:
+        files  bytes  followed  link
+           0+     0+         1  old -> history
 
       Shelves:
         files   bytes  shelf
@@ -95,6 +144,7 @@ test "a wrong command line is refused" with scenarios {
     expect run_command("x")
       == CommandResult { exit_code: 2, stderr: "shelves: \"x\": no such file or folder\n" }
     expect run_command("lib/fiction/emma").exit_code == 2
+    expect run_command("lib --top 0").exit_code == 2
     expect run_command("").exit_code == 2
     expect run_command("--help").stdout.contains("usage")
   })

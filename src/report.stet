@@ -4,20 +4,23 @@ import ./bulk { Bulk }
 import ./cuts { Cut }
 import ./library { Library, Reason }
 import ./link_graph { Link, top }
+import ./ranking { Ranked }
 import ./tangles { Tangle }
 import ./wording { Row, aligned, escaped, in_words, short_name, with_commas }
 
-pub fn report(library: Library, analysis: Analysis) -> Text {
+pub fn report(library: Library, analysis: Analysis, max_ranked: Size) -> Text {
   var out = "Library: {escaped(library.places[top].path)}\n"
   out.add("Export: {headline(analysis.totals[top], analysis.is_partial[top])}\n")
   cuts = analysis.plan.cuts
   if not cuts.is_empty() {
-    remaining = headline(analysis.plan.total, analysis.is_plan_partial)
+    remaining = headline(analysis.plan.total, analysis.is_partial_after[top])
     out.add("Without {cuts.size.with_noun("suggested link", "suggested links")}: {remaining}\n")
   }
 
   add_section(edit out, "Cycles", tangle_lines(library, analysis.tangles))
   add_section(edit out, "Suggested links to leave out", cut_lines(library, cuts))
+  links = if cuts.is_empty() { "Links" } else { "Remaining links" }
+  add_section(edit out, "{links} by the bulk they add", rank_lines(library, analysis, max_ranked))
   add_section(edit out, "Shelves", shelf_lines(library, analysis))
   add_section(edit out, "Not counted", uncounted_lines(library))
   out
@@ -71,6 +74,21 @@ fn cut_lines(library: Library, cuts: [Cut]) -> List<Text> {
 fn cells(bulk: Bulk, is_partial: Bool) -> List<Text> {
   mark = if is_partial { "+" } else { "" }
   [with_commas(bulk.files) + mark, with_commas(bulk.bytes) + mark]
+}
+
+fn rank_lines(library: Library, analysis: Analysis, max_ranked: Size) -> List<Text> {
+  shown = analysis.ranking.first_items(max_ranked)
+  if shown.is_empty() { return [] }
+  var rows: List<Row> = [Row { numbers: ["files", "bytes", "followed"], name: "link" }]
+  for Ranked { link, times, added } in shown {
+    numbers = cells(added, analysis.is_partial_after[link.to]) + [with_commas(times)]
+    rows.push(Row { numbers, name: link_name(library, link) })
+  }
+
+  var lines = aligned(rows)
+  hidden = analysis.ranking.size - shown.size
+  if hidden > 0 { lines.push("and {hidden.with_commas()} more (see --top)") }
+  lines
 }
 
 fn shelf_lines(library: Library, analysis: Analysis) -> List<Text> {
