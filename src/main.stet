@@ -1,15 +1,16 @@
-// shelves [--top N] LIBRARY
+// shelves [--top N] [--print0] LIBRARY
 import cli
 import io
 import ./analysis { Analysis, analyze }
 import ./link_graph { top }
-import ./report { report }
+import ./report { cut_paths, report }
 import ./scan { scan }
 
 // Works out how large a library becomes when an export follows its symbolic links.
 data Options {
   library: cli.File,
   top: RankCount = 20,  // how many links to rank
+  print0: Bool,         // print only the full paths of the suggested links, each followed by a NUL
 }
 
 type RankCount = Size where it >= 1
@@ -35,7 +36,13 @@ fn main() -> u8 {
   }
 
   analysis = analyze(library)
-  io.with_stdout(add => add(report(library, analysis, options.top))) catch e {
+  output = if options.print0 {
+    cut_paths(library, analysis.plan.cuts)
+  } else {
+    report(library, analysis, options.top).into_bytes()
+  }
+
+  io.with_stdout(add => add(output)) catch e {
     return io.report(Outcome.output_lost.exit_code, "shelves: the output is incomplete: {e}")
   }
 

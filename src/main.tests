@@ -139,6 +139,18 @@ test "a total that misses an unreadable folder is marked" with scenarios {
   })
 }
 
+test "--print0 lists just the suggested links, with their names unchanged" with scenarios {
+  with_library(() => {
+    add_link("lib/history/novels", "../fiction")
+    expect run_command("lib --print0") == CommandResult {}
+
+    add_link("lib/history/two\nlines", "..")
+    add_link("lib/fiction/up", "..")
+    stdout = "/here/lib/fiction/up\0/here/lib/history/two\nlines\0"
+    expect run_command("lib --print0") == CommandResult { exit_code: 1, stdout }
+  })
+}
+
 test "a wrong command line is refused" with scenarios {
   with_library(() => {
     expect run_command("x")

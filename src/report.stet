@@ -1,4 +1,5 @@
-// Writes what was worked out about a library, for a person to read.
+// Writes what was worked out about a library.
+import system
 import ./analysis { Analysis }
 import ./bulk { Bulk }
 import ./cuts { Cut }
@@ -8,6 +9,13 @@ import ./ranking { Ranked }
 import ./tangles { Tangle }
 import ./wording { Row, aligned, escaped, in_words, short_name, with_commas }
 
+// The suggested links for `xargs -0`, with the exact bytes of their names.
+pub fn cut_paths(library: Library, cuts: [Cut]) -> List<u8> {
+  paths = cuts.map(cut => library.link_paths[cut.link.number]).sorted()
+  paths.flat_map(path => system.raw_name_bytes(path) + [0])
+}
+
+// The whole report, for a person to read.
 pub fn report(library: Library, analysis: Analysis, max_ranked: Size) -> Text {
   var out = "Library: {escaped(library.places[top].path)}\n"
   out.add("Export: {headline(analysis.totals[top], analysis.is_partial[top])}\n")
