@@ -5,6 +5,9 @@
   The folders that they reach are counted and reported like any other shelf.
 - **Does "size" mean length or disk space?** It's taken as the files' lengths in bytes. A sparse
   file counts in full, each name of a hard-linked file counts, and folders count for nothing.
+- **Does "leave out" mean that the export skips a link, or that it's deleted?** The numbers are for
+  skipping it wherever it's met. Deleting the suggested links ends the export too, but it also
+  breaks any other link whose target is spelled through one of them, so even less may be copied.
 - **Must the suggested links be the fewest possible?** Finding the fewest is NP-hard, so they
   aren't always. None of them is needless, though.
 - **Is a link that only leads round other links (`a -> b -> a`) a cycle?** An export can't enter
