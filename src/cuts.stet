@@ -15,7 +15,7 @@ type Chooser { components: List<u32>, kept: Kept, cuts: List<Cut> = [] }
 pub fn choose_cuts(graph: LinkGraph) -> List<Cut> {
   var chooser = Chooser.new(graph)
   undecided = chooser.keep_ways_in(graph)
-  Verdict { innocent, suspects } = find_suspects(chooser.kept.onward, undecided)
+  Verdict { innocent, suspects } = find_suspects(chooser.kept.targets(), undecided)
   for link in innocent { chooser.kept.add(link.from, link.to) }
   for link in reverse suspects { _ = chooser.keep_or_cut(link) }
   take chooser.cuts

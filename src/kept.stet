@@ -1,68 +1,88 @@
 // The edges that have been chosen to stay, and a search for the cycle that one more would close.
 
-// `onward` and `backward` list each node's neighbors, along the edges and against them.
-pub type Kept { pub readonly onward: List<List<Size>>, backward: List<List<Size>> }
+// `ahead` searches along the edges, and `behind` against them.
+pub type Kept { ahead: Search, behind: Search }
 
 pub fn Kept.new(node_count: Size) -> Kept {
-  Kept { onward: List.filled(node_count, []), backward: List.filled(node_count, []) }
+  Kept { ahead: Search.new(node_count), behind: Search.new(node_count) }
 }
 
 pub fn Kept.add(edit self, from: Size, to: Size) {
-  @onward[from].push(to)
-  @backward[to].push(from)
+  @ahead.neighbors[from].push(to)
+  @behind.neighbors[to].push(from)
 }
+
+// Lists the targets of each node's edges.
+pub fn Kept.targets(self) -> [List<Size>] { @ahead.neighbors }
 
 // Returns the nodes of a path, with both of its ends, or none if there's no path.
 //
 // It searches from both ends, and always advances the one that has cost less. So it's quick when
 // either end has few neighbors, as with a link from a small shelf back to a huge one.
-pub fn Kept.path(self, from: Size, to: Size) -> List<Size>? {
+pub fn Kept.path(edit self, from: Size, to: Size) -> List<Size>? {
   if from == to { return [from] }
-  var ahead = Search.new(from), behind = Search.new(to)
+  @ahead.restart(from)
+  @behind.restart(to)
   loop {
-    meeting = if (try ahead.next_cost(@onward)) <= (try behind.next_cost(@backward)) {
-      ahead.advance(@onward, behind)
-    } else {
-      behind.advance(@backward, ahead)
-    }
-
+    is_ahead_cheaper = (try @ahead.next_cost()) <= (try @behind.next_cost())
+    meeting = if is_ahead_cheaper { @ahead.advance(@behind) } else { @behind.advance(@ahead) }
     if meeting is some(node) {
-      return ahead.way_back(node).reversed() + behind.way_back(node)[1..]
+      return @ahead.way_back(node).reversed() + @behind.way_back(node)[1..]
     }
   }
 }
 
-// A breadth-first search. `came_from` has every node that it has found, and none for its start.
-type Search { came_from: Map<Size, Size?>, waiting: Deque<Size>, cost: Int = 0 }
-
-fn Search.new(start: Size) -> Search {
-  var search = Search { came_from: Map(), waiting: Deque() }
-  search.came_from.put(start, none)
-  search.waiting.push_back(start)
-  search
+// A breadth-first search. Its lists are reused, so each search costs only as much as it finds.
+type Search {
+  neighbors: List<List<Size>>,
+  is_found: List<Bool>,
+  came_from: List<Size>,   // only meaningful for a node that's found, other than the start
+  found: List<Size> = [],  // in the order of finding
+  done: Size = 0,          // how many of those have had their edges followed
+  cost: Int = 0,           // how many edges that was
 }
 
-// How many edges it will have followed after one more step, or none if it has found all it can.
-fn Search.next_cost(self, neighbors: [List<Size>]) -> Int? {
-  @cost + neighbors[try @waiting.first()].size
+fn Search.new(node_count: Size) -> Search {
+  Search {
+    neighbors: List.filled(node_count, []),
+    is_found: List.filled(node_count, false),
+    came_from: List.filled(node_count, 0),
+  }
 }
+
+fn Search.restart(edit self, start: Size) {
+  while @found.pop() is some(node) { @is_found[node] = false }
+  @found.push(start)
+  @is_found[start] = true
+  @done = 0
+  @cost = 0
+}
+
+// What it will have cost after one more step, or none if it has found all that it can.
+fn Search.next_cost(self) -> Int? { @cost + @neighbors[try @found.get(@done)].size }
 
 // Follows one node's edges, and returns the first new node that the other search has found too.
-fn Search.advance(edit self, neighbors: [List<Size>], other: Search) -> Size? {
-  node = try @waiting.pop_front()
-  @cost += neighbors[node].size
-  for next in neighbors[node] {
-    if @came_from.has(next) { continue }
-    @came_from.put(next, node)
-    if other.came_from.has(next) { return next }
-    @waiting.push_back(next)
+fn Search.advance(edit self, other: Search) -> Size? {
+  node = @found[@done]
+  @done += 1
+  @cost += @neighbors[node].size
+  for next in @neighbors[node] {
+    if @is_found[next] { continue }
+    @is_found[next] = true
+    @came_from[next] = node
+    @found.push(next)
+    if other.is_found[next] { return next }
   }
 
   none
 }
 
 fn Search.way_back(self, from: Size) -> List<Size> {
-  var way: List<Size> = [from]
-  while @came_from.get(way[way.size - 1]) is some(some(previous)) { way.push(previous) }
+  var node = from, way: List<Size> = [from]
+  while node != @found[0] {
+    node = @came_from[node]
+    way.push(node)
+  }
+
   way
 }
