@@ -102,7 +102,9 @@ fn reason_for(failure: io.Error) -> Reason {
   :unreadable(cause_of(failure))
 }
 
-fn cause_of(failure: io.Error) -> Text { "{failure.reason}" }
+fn cause_of(failure: io.Error) -> Text {
+  if failure.reason is :invalid { "the path is too long" } else { "{failure.reason}" }
+}
 
 // An export follows a link wherever it leads, so the scan has to as well.
 fn on_disk(path: Str) -> Path { system.any_path(path) }

@@ -28,6 +28,13 @@ ln -s .. lib/fiction/up
 expect_exit 1 "$PROGRAM" lib
 expect_text out 'Export: endless'
 
+ln -s loop lib/loop
+expect_exit 1 "$PROGRAM" lib
+expect_text out 'loop: a link that goes through too many other links'
+
+expect_exit 3 sh -c '"$PROGRAM" lib > /dev/full'
+expect_text err 'the output is incomplete'
+
 expect_exit 2 "$PROGRAM" missing
 expect_text err 'no such file or folder'
 

@@ -1,0 +1,53 @@
+#!/usr/bin/env python3
+"""Runs the built program on libraries whose numbers, tangles and paths are very large."""
+import os
+import random
+import subprocess
+
+
+def shelves(exit_code, *arguments):
+    result = subprocess.run([os.environ["PROGRAM"], *arguments], capture_output=True, timeout=120)
+    assert result.returncode == exit_code, result.stderr
+    return result.stdout
+
+
+def make_shelves(library, count, links):
+    for shelf in range(count):
+        os.makedirs(f"{library}/{shelf}")
+    for number, (source, target) in enumerate(links):
+        os.symlink(f"../{target}", f"{library}/{source}/link{number}")
+
+
+def check_doubling_chain(depth):
+    make_shelves("chain", depth, [(shelf, shelf + 1) for shelf in range(depth - 1)] * 2)
+    with open(f"chain/{depth - 1}/book", "w") as book:
+        book.write("1234567")
+    files = 2**depth - 1
+    assert f"Export: {files:,} files, {7 * files:,} bytes\n".encode() in shelves(0, "chain")
+
+
+def check_random_tangle(count):
+    rng = random.Random(1)
+    links = [(rng.randrange(count), rng.randrange(count)) for _ in range(3 * count)]
+    make_shelves("tangle", count, links)
+    assert b"Export: endless\n" in shelves(1, "tangle")
+    for link in shelves(1, "--print0", "tangle").split(b"\0")[:-1]:
+        os.unlink(link)
+    assert b"endless" not in shelves(0, "tangle")
+
+
+def check_path_too_long():
+    start = os.getcwd()
+    for name in ["deep"] + ["x" * 200] * 25:
+        os.mkdir(name)
+        os.chdir(name)
+    os.chdir(start)
+    report = shelves(2, "deep")
+    subprocess.check_call(["rm", "-r", "deep"])
+    assert b"Export: at least 0 files" in report
+    assert b"couldn't be read (the path is too long)" in report
+
+
+check_doubling_chain(5_000)
+check_random_tangle(20_000)
+check_path_too_long()
