@@ -37,6 +37,8 @@ pub fn LinkGraph.links(self) -> List<Link> {
 
 // The same graph, less the links that have these numbers.
 pub fn LinkGraph.without(self, links: Set<Size>) -> LinkGraph {
+  claim result.is_all_but(self, links)
+
   LinkGraph {
     nodes: @nodes.map(node => Node {
       own: node.own,
@@ -46,3 +48,12 @@ pub fn LinkGraph.without(self, links: Set<Size>) -> LinkGraph {
 }
 
 fn Edge.is_among(self, links: Set<Size>) -> Bool { @link is some(number) and links.has(number) }
+
+// Whether this has every file, every real folder and every link of `whole`, apart from these links.
+pub spec fn LinkGraph.is_all_but(self, whole: LinkGraph, links: Set<Size>) -> Bool {
+  @nodes.size == whole.nodes.size and every at, node in whole.nodes {
+    @nodes[at].own == node.own
+      and @nodes[at].edges
+        == node.edges.filter(edge => not (edge.link is some(number) and links.has(number)))
+  }
+}

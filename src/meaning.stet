@@ -33,3 +33,58 @@ pub spec fn is_exact(nodes: [Node], at: Int, total: Bulk) -> Bool {
     }
   }
 }
+
+// Whether an export can go from each of these nodes straight to the next.
+pub spec fn is_route(nodes: [Node], route: [Int]) -> Bool {
+  (every at in route { 0 <= at < nodes.size }) and every i in 0..route.size - 1 {
+    any edge in nodes[route[i]].edges { edge.to == route[i + 1] }
+  }
+}
+
+// These two lemmas show that a node is endless just if it can reach a cycle.
+pub proof fn a_cycle_is_endless(nodes: [Node], route: [Int], repeated: Int) {
+  require is_route(nodes, route), 0 <= repeated < route.size - 1
+  require route[repeated] == route[route.size - 1]
+  claim is_endless(nodes, route[0])
+
+  prove every steps: Int { can_descend(nodes, route[0], steps) } by {
+    go_round(nodes, route, repeated, 0, steps)
+  }
+}
+
+pub proof fn the_endless_reach_a_cycle(nodes: [Node], at: Int) {
+  require is_endless(nodes, at)
+  claim is_route(nodes, descent(nodes, at, nodes.size)), descent(nodes, at, nodes.size)[0] == at
+  claim not descent(nodes, at, nodes.size).all_distinct(node => node)
+
+  prove can_descend(nodes, at, nodes.size)
+
+  spec route = descent(nodes, at, nodes.size)
+  if route.all_distinct(node => node) { pigeonhole_in_range(route, node => node, 0, nodes.size) }
+}
+
+proof fn go_round(nodes: [Node], route: [Int], repeated: Int, i: Int, steps: Int) {
+  require is_route(nodes, route), 0 <= repeated < route.size - 1, 0 <= i < route.size - 1
+  require route[repeated] == route[route.size - 1]
+  claim can_descend(nodes, route[i], steps)
+  decreases max(steps, 0)
+
+  if steps > 0 {
+    go_round(nodes, route, repeated, if i + 2 == route.size { repeated } else { i + 1 }, steps - 1)
+  }
+}
+
+// A route of this many steps, if there is one.
+pub spec fn descent(nodes: [Node], at: Int, steps: Int) -> [Int] {
+  claim result.size > 0 and result[0] == at
+  claim if steps >= 0 and can_descend(nodes, at, steps) {
+    result.size == steps + 1 and is_route(nodes, result)
+  }
+
+  decreases max(steps, 0)
+
+  if steps <= 0 or not 0 <= at < nodes.size { return [at] }
+  edges = nodes[at].edges
+  k = edges.find_where(edge => can_descend(nodes, edge.to, steps - 1)) else return [at]
+  [at] + descent(nodes, edges[k].to, steps - 1)
+}
