@@ -32,8 +32,6 @@ pub fn finite_order(graph: LinkGraph) -> List<Size> {
 
   var marks = List.filled(graph.nodes.size, Mark.unseen), order = List<Size>()
   for start in 0..graph.nodes.size {
-    invariant are_right(graph.nodes, marks, order)
-    invariant every mark in marks { mark is not :open(_) }
     invariant every at in 0..start { marks[at] is not :unseen }
 
     if marks[start] is :unseen { explore(graph, start, edit marks, edit order) }
@@ -42,6 +40,7 @@ pub fn finite_order(graph: LinkGraph) -> List<Size> {
   order
 }
 
+// The finite nodes are just those in the order, and each endless one leads to another.
 spec fn are_right(nodes: [Node], marks: [Mark], order: [Size]) -> Bool {
   marks.size == nodes.size
     and is_bottom_up(nodes, order)
@@ -93,9 +92,6 @@ fn explore(graph: LinkGraph, start: Size, edit marks: List<Mark>, edit order: Li
   marks[start] = :open(0)
   while trail.last() is some(visit) {
     invariant are_right(graph.nodes, marks, order), is_trail(graph.nodes, marks, trail)
-    invariant every at in 0..marks.size {
-      if marks[at] is :unseen { at != start and (old marks)[at] is :unseen }
-    }
 
     edges = graph.nodes[visit.node].edges
     if visit.next_edge == edges.size {
@@ -119,7 +115,6 @@ fn explore(graph: LinkGraph, start: Size, edit marks: List<Mark>, edit order: Li
   // Whatever is still on the trail leads to the cycle that stopped the search.
   spec before = marks
   for done, visit in trail {
-    invariant marks.size == before.size
     invariant every at in 0..marks.size {
       marks[at] == if before[at] is :open(i) and i < done { :endless } else { before[at] }
     }

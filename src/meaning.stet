@@ -57,6 +57,7 @@ pub proof fn the_endless_reach_a_cycle(nodes: [Node], at: Int) {
   claim is_route(nodes, descent(nodes, at, nodes.size)), descent(nodes, at, nodes.size)[0] == at
   claim not descent(nodes, at, nodes.size).all_distinct(node => node)
 
+  // A route of this many steps has more stops than there are nodes, so it repeats one.
   prove can_descend(nodes, at, nodes.size)
 
   spec route = descent(nodes, at, nodes.size)

@@ -15,7 +15,6 @@ pub fn totals(graph: LinkGraph) -> List<Bulk?> {
   order = finite_order(graph)
   var known = List<Bulk?>.filled(graph.nodes.size, none)
   for done, node in order {
-    invariant known.size == graph.nodes.size
     invariant every at in 0..known.size { (known[at] is not none) == order[..done].has(at) }
     invariant every at in 0..known.size {
       if known[at] is some(total) { is_exact(graph.nodes, at, total) }
