@@ -13,7 +13,7 @@ data Options {
   print0: Bool,         // print only the full paths of the suggested links, each followed by a NUL
 }
 
-type RankCount = Size where it >= 1
+type RankCount = Int where it >= 1
 
 Options is cli.Cli { library as "LIBRARY" }
 

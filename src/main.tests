@@ -109,6 +109,7 @@ test "the links that remain are ranked, as many as --top says" with scenarios {
 
       """
     expect run_command("lib --top 2") == CommandResult { exit_code: 1, stdout }
+    expect run_command("lib --top {Int.max_value()}") == run_command("lib --top 4")
   })
 }
 

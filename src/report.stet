@@ -16,7 +16,7 @@ pub fn cut_paths(library: Library, cuts: [Cut]) -> List<u8> {
 }
 
 // The whole report, for a person to read.
-pub fn report(library: Library, analysis: Analysis, max_ranked: Size) -> Text {
+pub fn report(library: Library, analysis: Analysis, max_ranked: Int) -> Text {
   var out = "Library: {escaped(library.places[top].path)}\n"
   out.add("Export: {headline(analysis.totals[top], analysis.is_partial[top])}\n")
   cuts = analysis.plan.cuts
@@ -84,8 +84,8 @@ fn cells(bulk: Bulk, is_partial: Bool) -> List<Text> {
   [with_commas(bulk.files) + mark, with_commas(bulk.bytes) + mark]
 }
 
-fn rank_lines(library: Library, analysis: Analysis, max_ranked: Size) -> List<Text> {
-  shown = analysis.ranking.first_items(max_ranked)
+fn rank_lines(library: Library, analysis: Analysis, max_ranked: Int) -> List<Text> {
+  shown = analysis.ranking[..min(max_ranked, analysis.ranking.size)]
   if shown.is_empty() { return [] }
   var rows: List<Row> = [Row { numbers: ["files", "bytes", "followed"], name: "link" }]
   for Ranked { link, times, added } in shown {
