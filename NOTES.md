@@ -21,3 +21,17 @@
 5. The bulk shown for a link is exactly what I'd save by leaving out that link too.
 6. Each real folder is read once, and nothing on the disk is changed.
 7. If something couldn't be read, I'm told, and no total that misses it is passed off as exact.
+
+## Other rules
+- Every folder that an export reaches is a shelf. A link to a file adds one copy of that file.
+- A real folder is known by its path once links are resolved, so one that's mounted in two places
+  is two shelves. Mounts are crossed.
+- The counts are for an export that has no limit of its own on depth, or on links in one path.
+- A link that first brings an outside folder into the export is kept, unless it closes a cycle with
+  real folders and other such links. A link to the library's parent is one that can't be kept.
+- A cycle outside the library gets no suggestion of its own, and its links aren't ranked, if the
+  export no longer reaches it without the suggested links.
+- Links are ranked by bytes, then by files, and then in the order in which the scan met them.
+- Names inside the library are shown relative to it, and others in full. A backslash is doubled,
+  and control characters and bytes that aren't UTF-8 are shown as `\xNN`.
+- The scan isn't a snapshot. If the library changes meanwhile, each folder counts as it was read.
