@@ -93,6 +93,14 @@ test "a locked folder is noted, as is a link into it, and the rest is still coun
   ]
 }
 
+test "a link that a failing disk hides is unreadable, and isn't taken for a broken one" {
+  add_book("lib/a", 1)
+  add_link("lib/b", "a")
+  FileInfo.stat.answer_next(:failed(:other))
+  [(path, :unreadable(_))] = reasons(scan("lib")) else panic("one entry should be unreadable")
+  expect path == "/here/lib/b"
+}
+
 test "the library has to be a folder" {
   add_book("book", 1)
   expect scan("book") fails io.Error { reason: :not_folder, .. }
