@@ -20,7 +20,7 @@
 4. I'm only told to leave out links, never a real folder, and never a link that I could keep.
 5. The bulk shown for a link is exactly what I'd save by leaving out that link too.
 6. Each real folder is read once, and nothing on the disk is changed.
-7. If something couldn't be read, I'm told, and no total that misses it is passed off as exact.
+7. If something couldn't be read, I'm told, and no number that misses it is passed off as exact.
 
 ## Other rules
 - Every folder that an export reaches is a shelf. A link to a file adds one copy of that file.
@@ -32,6 +32,8 @@
 - A cycle outside the library gets no suggestion of its own, and its links aren't ranked, if the
   export no longer reaches it without the suggested links.
 - Links are ranked by bytes, then by files, and then in the order in which the scan met them.
+- Anything unreadable may hide a link to anywhere. So if the export still reaches something
+  unreadable without the suggested links, every number in the ranking has a `+`.
 - Names inside the library are shown relative to it, and others in full. A backslash is doubled,
   and control characters and bytes that aren't UTF-8 are shown as `\xNN`.
 - The scan isn't a snapshot. If the library changes meanwhile, each folder counts as it was read.

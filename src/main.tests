@@ -3,6 +3,9 @@ import file_details
 import system
 import server/scenarios { CommandResult, run_command, start_command, write_file }
 
+const unreadable_warning =
+  "shelves: part of the library couldn't be read, and may hold more books or cycles\n"
+
 // Runs a test's commands beside a small library that has no links yet.
 fn with_library(scene: fn()) {
   scenarios.run(main, autostart: false, () => {
@@ -123,7 +126,7 @@ test "a total that misses an unreadable folder is marked" with scenarios {
 
       Links by the bulk they add:
         files  bytes  followed  link
-           0+     0+         1  old -> history
+           0+     0+        1+  old -> history
 
       Shelves:
         files   bytes  shelf
@@ -135,8 +138,36 @@ test "a total that misses an unreadable folder is marked" with scenarios {
         history: couldn't be read (access is denied)
 
       """
-    stderr = "shelves: part of the library couldn't be read, and may hold more books or cycles\n"
-    expect run_command("lib") == CommandResult { exit_code: 2, stdout, stderr }
+    expect run_command("lib") == CommandResult { exit_code: 2, stdout, stderr: unreadable_warning }
+  })
+}
+
+test "a link's numbers are marked if an unreadable folder may lead to it" with scenarios {
+  scenarios.run(main, autostart: false, () => {
+    write_file("lib/b/book", "12345")
+    io.make_folders("lib/a")
+    io.make_folders("lib/locked")
+    add_link("lib/a/l", "../b")
+    add_link("lib/locked/x", "../a")
+    expect run_command("lib").stdout.contains("   2     10         2  a/l -> b\n")
+
+    file_details.chmod("lib/locked", 0)
+    expect run_command("lib").stdout.contains("  1+     5+        1+  a/l -> b\n")
+  })
+}
+
+test "a tangle's size is marked if an unreadable folder may be part of it" with scenarios {
+  with_library(() => {
+    write_file("lib/history/locked/book", "x")
+    add_link("lib/history/locked/up", "..")
+    add_link("lib/history/again", ".")
+    add_link("lib/fiction/again", ".")
+    expect run_command("lib").stdout.contains("  2 shelves lead to each other by:\n    history/")
+
+    file_details.chmod("lib/history/locked", 0)
+    stdout = run_command("lib").stdout
+    expect stdout.contains("  at least 1 shelf leads to itself by:\n    history/again")
+    expect stdout.contains("\n  1 shelf leads to itself by:\n    fiction/again")
   })
 }
 

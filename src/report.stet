@@ -1,4 +1,5 @@
 // Writes what was worked out about a library.
+import big { Nat }
 import system
 import ./analysis { Analysis }
 import ./bulk { Bulk }
@@ -6,7 +7,6 @@ import ./cuts { Cut }
 import ./library { Library, Reason }
 import ./link_graph { Link, top }
 import ./ranking { Ranked }
-import ./tangles { Tangle }
 import ./wording { Row, aligned, escaped, in_words, short_name, with_commas }
 
 // The suggested links for `xargs -0`, with the exact bytes of their names.
@@ -25,7 +25,7 @@ pub fn report(library: Library, analysis: Analysis, max_ranked: Int) -> Text {
     out.add("Without {cuts.size.with_noun("suggested link", "suggested links")}: {remaining}\n")
   }
 
-  add_section(edit out, "Cycles", tangle_lines(library, analysis.tangles))
+  add_section(edit out, "Cycles", tangle_lines(library, analysis))
   add_section(edit out, "Suggested links to leave out", cut_lines(library, cuts))
   links = if cuts.is_empty() { "Links" } else { "Remaining links" }
   add_section(edit out, "{links} by the bulk they add", rank_lines(library, analysis, max_ranked))
@@ -53,12 +53,14 @@ fn headline(total: Bulk?, is_partial: Bool) -> Text {
   if is_partial { "at least {in_words(bulk)}" } else { in_words(bulk) }
 }
 
-fn tangle_lines(library: Library, tangles: [Tangle]) -> List<Text> {
+fn tangle_lines(library: Library, analysis: Analysis) -> List<Text> {
   var lines = List<Text>()
-  for tangle in tangles {
+  for tangle in analysis.tangles {
+    // An unreadable folder that the tangle reaches may lead back into it.
+    mark = if tangle.links.any(link => analysis.is_partial[link.from]) { "at least " } else { "" }
     lines.push(match tangle.folder_count {
-      1 => "1 shelf leads to itself by:"
-      else => "{tangle.folder_count.with_commas()} shelves lead to each other by:"
+      1 => "{mark}1 shelf leads to itself by:"
+      else => "{mark}{tangle.folder_count.with_commas()} shelves lead to each other by:"
     })
 
     lines.append(tangle.links.map(link => "  {link_name(library, link)}").sorted())
@@ -78,10 +80,9 @@ fn cut_lines(library: Library, cuts: [Cut]) -> List<Text> {
   lines
 }
 
-// A plus sign marks a number that would be larger if everything could be read.
-fn cells(bulk: Bulk, is_partial: Bool) -> List<Text> {
-  mark = if is_partial { "+" } else { "" }
-  [with_commas(bulk.files) + mark, with_commas(bulk.bytes) + mark]
+// A plus sign marks a number that might be larger if everything could be read.
+fn cells(numbers: [Nat], is_partial: Bool) -> List<Text> {
+  numbers.map(number => with_commas(number) + if is_partial { "+" } else { "" })
 }
 
 fn rank_lines(library: Library, analysis: Analysis, max_ranked: Int) -> List<Text> {
@@ -89,7 +90,8 @@ fn rank_lines(library: Library, analysis: Analysis, max_ranked: Int) -> List<Tex
   if shown.is_empty() { return [] }
   var rows: List<Row> = [Row { numbers: ["files", "bytes", "followed"], name: "link" }]
   for Ranked { link, times, added } in shown {
-    numbers = cells(added, analysis.is_partial_after[link.to]) + [with_commas(times)]
+    // Anything unreadable in the export may hide another way to this link, wherever the link is.
+    numbers = cells([added.files, added.bytes, times], analysis.is_partial_after[top])
     rows.push(Row { numbers, name: link_name(library, link) })
   }
 
@@ -104,7 +106,7 @@ fn shelf_lines(library: Library, analysis: Analysis) -> List<Text> {
   for node, place in library.places {
     if not place.is_folder { continue }
     numbers: List<Text> = match analysis.totals[node] {
-      some(total) => cells(total, analysis.is_partial[node])
+      some(total) => cells([total.files, total.bytes], analysis.is_partial[node])
       none => ["endless", "-"]
     }
 
