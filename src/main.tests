@@ -2,6 +2,7 @@
 import file_details
 import system
 import server/scenarios { CommandResult, run_command, start_command, write_file }
+import ./disk_samples { DiskSample, Walk, folders }
 
 const unreadable_warning =
   "shelves: part of the library couldn't be read, and may hold more books or cycles\n"
@@ -168,6 +169,113 @@ test "a tangle's size is marked if an unreadable folder may be part of it" with 
     stdout = run_command("lib").stdout
     expect stdout.contains("  at least 1 shelf leads to itself by:\n    history/again")
     expect stdout.contains("\n  1 shelf leads to itself by:\n    fiction/again")
+  })
+}
+
+test "a library that's both endless and partly unreadable exits with 2" with scenarios {
+  with_library(() => {
+    add_link("lib/fiction/again", ".")
+    file_details.chmod("lib/history", 0)
+    result = run_command("lib")
+    expect result.exit_code == 2 and result.stderr == unreadable_warning
+    expect result.stdout.contains(
+      "Export: endless\nWithout 1 suggested link: at least 1 file, 1,000 bytes\n"
+    )
+
+    stdout = "/here/lib/fiction/again\0"
+    expect run_command("lib --print0")
+      == CommandResult { exit_code: 2, stdout, stderr: unreadable_warning }
+  })
+}
+
+test "what only a suggested link leads to doesn't mark the export without it" with scenarios {
+  with_library(() => {
+    write_file("private/diary", "x")
+    add_link("lib/up", "..")
+    add_link("lib/old", "history")
+    file_details.chmod("private", 0)
+    result = run_command("lib")
+    expect result.exit_code == 2
+    expect result.stdout.contains("Without 1 suggested link: 3 files, 1,400 bytes")
+    expect result.stdout.contains("   1    200         1  old -> history\n")
+  })
+}
+
+// The words of each row of a table in the report, without the heading.
+fn table_rows(stdout: Str, title: Str) -> List<List<Text>> {
+  (_, some(rest)) = stdout.cut_text("{title}:\n") else return []
+  rest.cut_text("\n\n").0.lines()[1..].map(line => line.words().map(word => "{word}"))
+}
+
+fn shown_name(path: Str) -> Text {
+  if path == folders[0] { "." } else { path.trim_prefix("{folders[0]}/") }
+}
+
+fn marked(numbers: [Int], walk: Walk) -> List<Text> {
+  numbers.map(number => "{number.with_commas()}{if walk.is_partial { "+" } else { "" }}")
+}
+
+fn total_words(walk: Walk) -> Text {
+  if walk.is_endless { return "endless" }
+  mark = if walk.is_partial { "at least " } else { "" }
+  "{mark}{walk.files.with_noun("file", "files")}, {walk.bytes.with_noun("byte", "bytes")}"
+}
+
+fn shelf_row(sample: DiskSample, folder: Int) -> List<Text> {
+  walk = sample.walk(folder)
+  if walk.is_endless { return ["endless", "-", shown_name(folders[folder])] }
+  marked([walk.files, walk.bytes], walk) + [shown_name(folders[folder])]
+}
+
+fn link_row(sample: DiskSample, link: Int, left_out: [Int]) -> List<Text> {
+  walk = sample.walk(0, left_out)
+  less = sample.walk(0, left_out + [link])
+  times = walk.followed.count(other => other == link)
+  marked([walk.files - less.files, walk.bytes - less.bytes, times], walk)
+    + [shown_name(sample.link_path(link)), "->", shown_name(folders[sample.links[link].1])]
+}
+
+// Each row has to be what this user can see. And if it has no mark, it has to be just what a user
+// who can read everything would see.
+fn check_report(sample: DiskSample) {
+  unlocked = DiskSample { ..sample, locked: [] }
+  result = run_command("lib")
+  walk = sample.walk(0)
+  expect result.exit_code == if walk.is_partial { 2 } else if walk.is_endless { 1 } else { 0 }
+  expect result.stderr == if walk.is_partial { unreadable_warning } else { "" }
+  expect result.stdout.contains("couldn't be read") == walk.is_partial
+  expect result.stdout.contains("\nExport: {total_words(walk)}")
+
+  shelves = table_rows(result.stdout, "Shelves")
+  expect shelves.sorted() == walk.entered.map(folder => shelf_row(sample, folder)).sorted()
+  for folder in walk.entered {
+    row = shelf_row(sample, folder)
+    expect row[0].ends_with("+") or row == shelf_row(unlocked, folder)
+  }
+
+  paths = run_command("lib --print0").stdout
+  suggested = List
+    .filled_by(sample.links.size, link => link)
+    .filter(link => paths.contains("{sample.link_path(link)}\0"))
+  after = sample.walk(0, suggested)
+  expect not after.is_endless
+  without = "Without {suggested.size.with_noun("suggested link", "suggested links")}"
+  expect result.stdout.contains("\n{without}: {total_words(after)}") == walk.is_endless
+  expect after.is_partial or total_words(after) == total_words(unlocked.walk(0, suggested))
+
+  links = Set.of(after.followed)
+  ranked = table_rows(result.stdout, "by the bulk they add")
+  expect ranked.sorted() == links.map(link => link_row(sample, link, suggested)).sorted()
+  for link in links {
+    row = link_row(sample, link, suggested)
+    expect row[0].ends_with("+") or row == link_row(unlocked, link, suggested)
+  }
+}
+
+test "a report is right, and marks all that a lock may hide" (sample: DiskSample) with scenarios {
+  scenarios.run(main, autostart: false, () => {
+    sample.create()
+    check_report(sample)
   })
 }
 

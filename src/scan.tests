@@ -1,5 +1,6 @@
 import file_details
 import system { FakeDisk }
+import ./disk_samples { DiskSample, folders }
 import ./samples { bulk }
 import ./totals { totals }
 
@@ -99,6 +100,44 @@ test "a link that a failing disk hides is unreadable, and isn't taken for a brok
   FileInfo.stat.answer_next(:failed(:other))
   [(path, :unreadable(_))] = reasons(scan("lib")) else panic("one entry should be unreadable")
   expect path == "/here/lib/b"
+}
+
+test "a link that can't be resolved is unreadable, whatever the cause" {
+  add_book("lib/a", 1)
+  add_link("lib/b", "a")
+  Disk.real_path.answer_next(:ok("/here/lib"))
+  Disk.real_path.answer_next(:failed(each(:missing, :denied, :invalid, :not_folder, :other)))
+  [(path, :unreadable(_))] = reasons(scan("lib")) else panic("one entry should be unreadable")
+  expect path == "/here/lib/b"
+}
+
+test "whichever call the disk fails, the scan is whole or says that it isn't" {
+  add_book("lib/a/book", 1)
+  add_book("depot/book", 20)
+  add_link("lib/a/out", "../../depot")
+  add_link("lib/copy", "a/book")
+  add_link("lib/same", "a")
+
+  call = each(0..60)
+  Fs.failing_calls = [call]
+  library = scan("lib") catch e {
+    expect "{e}".starts_with(`"lib":`)  // Only the library's own folder may stop the scan.
+    return
+  }
+
+  has_failed = Fs.failing_calls.is_empty()
+  expect call < 59 or not has_failed  // So every call has had its turn.
+  expect library.uncounted.map(entry => entry.reason is :unreadable(_))
+    == if has_failed { [true] } else { [] }
+  expect (total(library) == bulk(5, 43)) == not has_failed
+}
+
+test "each folder that can be reached is listed once" (sample: DiskSample) {
+  sample.create()
+  library = scan("lib")
+  reached = sample.walk(0).entered.map(folder => folders[folder])
+  expect library.places.map(place => place.path).sorted() == reached.sorted()
+  expect Fs.list_with_stat.calls.size == reached.size
 }
 
 test "the library has to be a folder" {

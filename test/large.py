@@ -48,6 +48,25 @@ def check_path_too_long():
     assert b"couldn't be read (the path is too long)" in report
 
 
+def check_link_to_path_too_long():
+    """The kernel can follow this link, but can't say where it leads."""
+    ten_deep = "/".join(["x" * 200] * 10)
+    os.makedirs(f"far/{ten_deep}")
+    os.symlink(f"far/{ten_deep}", "hop1")
+    for hop in (1, 2):
+        os.makedirs(f"hop{hop}/{ten_deep}")
+        os.symlink(f"hop{hop}/{ten_deep}", f"hop{hop + 1}")
+    with open("hop3/book", "w") as book:
+        book.write("12345")
+    os.mkdir("near")
+    os.symlink("../hop3", "near/link")
+    report = shelves(2, "near")
+    subprocess.check_call(["rm", "-r", "far"])
+    assert b"Export: at least 0 files" in report
+    assert b"link: couldn't be read (the path is too long)" in report
+
+
 check_doubling_chain(5_000)
 check_random_tangle(20_000)
 check_path_too_long()
+check_link_to_path_too_long()

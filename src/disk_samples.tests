@@ -1,0 +1,86 @@
+// Small libraries on a simulated disk, some partly locked, and a slow model of what a user can see
+// of them. It shares nothing with the program.
+import file_details
+import io
+import system
+
+// The first is the library. Folder n holds one book of n + 1 bytes.
+pub const folders: List<Text> = [
+  "/here/lib",
+  "/here/lib/a",
+  "/here/lib/a/b",
+  "/here/lib/c",
+  "/here/depot",
+  "/here/depot/d",
+]
+
+const subfolders: List<(Int, Int)> = [(0, 1), (1, 2), (0, 3), (4, 5)]
+
+pub type Folder = Int where 0 <= it < 6
+pub type Lockable = Int where 1 <= it < 6
+
+// Each link is (from, to), and is named by its position.
+pub data DiskSample { links: List<(Folder, Folder)>, locked: List<Lockable> }
+  where links.size <= 7, locked.size <= 2
+
+pub fn DiskSample.link_path(self, link: Int) -> Text { "{folders[@links[link].0]}/link{link}" }
+
+pub fn DiskSample.create(self) {
+  for number, folder in folders {
+    io.make_folders(system.any_path(folder))
+    io.save(system.any_path("{folder}/book"), "x".repeat(number + 1))
+  }
+
+  for link, (_, to) in @links {
+    file_details.make_symlink(system.any_path(folders[to]), system.any_path(@link_path(link)))
+  }
+
+  for folder in reverse Set.of(@locked).keys().sorted() {
+    file_details.chmod(system.any_path(folders[folder]), 0)
+  }
+}
+
+// What a walk of every branch met. `followed` has a link once for each time that it was followed.
+pub data Walk {
+  files: Int = 0,
+  bytes: Int = 0,
+  followed: List<Int> = [],
+  entered: Set<Int> = Set(),
+  is_endless: Bool = false,
+  is_partial: Bool = false,
+}
+
+pub fn DiskSample.walk(self, start: Int, left_out: [Int] = []) -> Walk {
+  var walk = Walk {}
+  @walk_inside(start, left_out, [], edit walk)
+  walk
+}
+
+fn DiskSample.walk_inside(self, at: Int, left_out: [Int], inside: [Int], edit walk: Walk) {
+  walk.entered.add(at)
+  if inside.has(at) {
+    walk.is_endless = true
+    return
+  }
+
+  if @locked.any(folder => folder == at) {
+    walk.is_partial = true
+    return
+  }
+
+  walk.files += 1
+  walk.bytes += at + 1
+  for (parent, child) in subfolders {
+    if parent == at { @walk_inside(child, left_out, inside + [at], edit walk) }
+  }
+
+  for link, (from, to) in @links {
+    if from != at or left_out.has(link) { continue }
+    if @locked.any(folder => folders[to].starts_with("{folders[folder]}/")) {
+      walk.is_partial = true
+    } else {
+      walk.followed.push(link)
+      @walk_inside(to, left_out, inside + [at], edit walk)
+    }
+  }
+}
