@@ -8,6 +8,9 @@
 - **Does "leave out" mean that the export skips a link, or that it's deleted?** The numbers are for
   skipping it wherever it's met. Deleting the suggested links ends the export too, but it also
   breaks any other link whose target is spelled through one of them, so even less may be copied.
+- **Does "every cycle" include one that the export no longer reaches?** It's taken to. With
+  `lib/up -> ..`, a cycle in a folder beside `lib` is shown and gets a suggestion of its own, though
+  leaving out `up` is enough to end the export. So a link to `/` may bring many such suggestions.
 - **Must the suggested links be the fewest possible?** Finding the fewest is NP-hard, so they
   aren't always. None of them is needless, though.
 - **Is a link that only leads round other links (`a -> b -> a`) a cycle?** An export can't enter
@@ -16,8 +19,9 @@
 ## Rules that must always hold
 1. A shelf's total is exactly what an export would copy, however large the numbers grow.
 2. A shelf that can reach a cycle is called endless and has no total. Every other shelf has one.
-3. Leaving out the suggested links leaves no cycle in the export.
-4. I'm only told to leave out links, never a real folder, and never a link that I could keep.
+3. Leaving out the suggested links leaves no cycle, from any shelf in the report.
+4. I'm only told to leave out links, never a real folder, and never a link that I could keep without
+   leaving a cycle.
 5. The bulk shown for a link is exactly what I'd save by leaving out that link too.
 6. Each real folder is read once, and nothing on the disk is changed.
 7. If something couldn't be read, I'm told, and no number that misses it is passed off as exact.
@@ -29,8 +33,7 @@
 - The counts are for an export that has no limit of its own on depth, or on links in one path.
 - A link that first brings an outside folder into the export is kept, unless it closes a cycle with
   real folders and other such links. A link to the library's parent is one that can't be kept.
-- A cycle outside the library gets no suggestion of its own, and its links aren't ranked, if the
-  export no longer reaches it without the suggested links.
+- A link isn't ranked if the export no longer reaches it without the suggested links.
 - Links are ranked by bytes, then by files, and then in the order in which the scan met them.
 - Anything unreadable may hide a link to anywhere. So if the export still reaches something
   unreadable without the suggested links, every number in the ranking has a `+`.

@@ -50,8 +50,8 @@ After a line with the library's full path, that prints:
 - `--top N` ranks N links, in place of 20.
 - `--print0` prints only the full paths of the suggested links, each followed by a NUL, as in
   `./shelves --print0 lib | xargs -0r ls -ld`. An export may meet one link under many paths, and has
-  to skip it under all of them. Before you delete one, check that no other link's target is spelled
-  through it.
+  to skip it under all of them. Before you delete one, check that it's yours, since it may be
+  outside the library, and that no other link's target is spelled through it.
 - Broken links, pipes, sockets, devices and whatever couldn't be read are listed under "Not
   counted". A number that may lack something unreadable has a `+` after it, or "at least" before it.
   That includes anything whose real path is longer than Linux's 4,095 bytes.

@@ -1,4 +1,4 @@
-// Chooses links to leave out, so that the export ends.
+// Chooses links to leave out, so that no cycle is left.
 //
 // It starts from the real subfolders, which have no cycle, and adds the links one at a time. A link
 // is cut only if it would close a cycle among the edges that stay, so no cut is needless.
@@ -48,7 +48,7 @@ fn Chooser.keep_or_cut(edit self, link: Link) -> Bool {
 }
 
 // Decides first on the links that bring a new folder into the export, since cutting one of those
-// could lose its books. Returns the export's other links that are on a cycle.
+// could lose its books. Returns all the other links that are on a cycle.
 fn Chooser.keep_ways_in(edit self, graph: LinkGraph) -> List<Link> {
   var is_reached = List.filled(graph.nodes.size, false), waiting = Deque<Link>()
   var undecided = List<Link>()
@@ -61,7 +61,7 @@ fn Chooser.keep_ways_in(edit self, graph: LinkGraph) -> List<Link> {
     }
   }
 
-  undecided
+  undecided + graph.links().filter(link => not is_reached[link.from] and @is_on_cycle(link))
 }
 
 // Marks a node and the real folders below it, and queues the links in those that are new.

@@ -16,17 +16,19 @@ test "the only way to an outside folder is kept, though cutting it would take fe
   expect cut_links(graph_of(2, [], links: [(0, 1), (1, 0), (1, 0)])) == [1, 2]
 }
 
-test "a cycle that the export no longer reaches needs no cut of its own" {
+test "a cycle that the export no longer reaches is cut too" {
   // Node 1 holds the library, and also node 2, which links to itself.
-  expect cut_links(graph_of(3, subfolders: [(1, 0), (1, 2)], links: [(0, 1), (2, 2)])) == [0]
+  expect cut_links(graph_of(3, subfolders: [(1, 0), (1, 2)], links: [(0, 1), (2, 2)])) == [0, 1]
 }
 
-test "the export ends without the cut links, and not if any one is put back" (sample: Sample) {
+test "every shelf ends without the cut links, and not if any one is put back" (sample: Sample) {
   graph = sample.graph()
   cuts = cut_links(graph)
-  expect walk(graph, top, cuts) is not none
-  for cut in cuts {
-    expect walk(graph, top, cuts.filter(other => other != cut)) is none
+  for node in 0..graph.nodes.size { expect walk(graph, node, cuts) is not none }
+  for link in graph.links().filter(link => cuts.has(link.number)) {
+    others = cuts.filter(other => other != link.number)
+    expect walk(graph, link.from, others) is none
+    expect (walk(graph, top, others) is none) == reaches(graph, top, link.from, cuts)
   }
 }
 

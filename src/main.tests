@@ -77,6 +77,22 @@ test "a shelf that reaches a cycle is endless" with scenarios {
   })
 }
 
+test "every cycle that's shown gets a suggestion, even one outside the library" with scenarios {
+  with_library(() => {
+    io.make_folders("other")
+    add_link("other/self", ".")
+    add_link("lib/up", "..")
+    expect run_command("lib").stdout.contains("""
+      Suggested links to leave out:
+        up -> /here
+          closes the cycle /here > . > /here
+        /here/other/self -> /here/other
+          closes the cycle /here/other > /here/other
+
+      """)
+  })
+}
+
 test "the links that remain are ranked, as many as --top says" with scenarios {
   with_library(() => {
     add_link("lib/classics", "history")
@@ -258,7 +274,7 @@ fn check_report(sample: DiskSample) {
     .filled_by(sample.links.size, link => link)
     .filter(link => paths.contains("{sample.link_path(link)}\0"))
   after = sample.walk(0, suggested)
-  expect not after.is_endless
+  for folder in walk.entered { expect not sample.walk(folder, suggested).is_endless }
   without = "Without {suggested.size.with_noun("suggested link", "suggested links")}"
   expect result.stdout.contains("\n{without}: {total_words(after)}") == walk.is_endless
   expect after.is_partial or total_words(after) == total_words(unlocked.walk(0, suggested))

@@ -24,6 +24,12 @@ def export(folder):
     return len(sizes), sum(sizes)
 
 
+def entered(folder):
+    """Returns the real paths of the folders that find reaches."""
+    found = subprocess.run(["find", "-L", folder, "-type", "d", "-print0"], capture_output=True)
+    return {os.path.realpath(path) for path in found.stdout.split(b"\0")[:-1]}
+
+
 def number(text):
     return int(text.replace(",", ""))
 
@@ -41,7 +47,7 @@ def real_name(library, shown):
     return os.path.join(library, re.sub(rb"\\x(..)|\\\\", unescape, shown.encode()))
 
 
-def make_library(base, rng):
+def make_library(base, rng, more_targets):
     library, depot = base + b"/lib", base + b"/depot"
     folders, books = [library, depot], []
     for folder in folders:
@@ -60,7 +66,7 @@ def make_library(base, rng):
             book.truncate(rng.randint(0, 5000))
     os.mkfifo(new_path())
 
-    targets = folders * 3 + books + [base + b"/nothing"]
+    targets = folders * 3 + books + [base + b"/nothing"] + more_targets
     for _ in range(rng.randint(0, 9)):
         link, target = new_path(), rng.choice(targets)
         if rng.random() < 0.7:
@@ -103,12 +109,15 @@ def check_plan(library):
     report = shelves("--top", "100", library).stdout.decode()
     suggested = shelves("--print0", library).stdout.split(b"\0")[:-1]
     with without(suggested):
-        assert export(library) is not None, library
+        for _, _, name in rows(report, "Shelves"):
+            assert export(real_name(library, name)) is not None, (library, name)
 
     straighten_links(os.path.dirname(library))
     for link in suggested:
         with without(set(suggested) - {link}):
-            assert export(library) is None, link
+            assert export(os.path.dirname(link)) is None, link
+            if os.path.dirname(link) in entered(library):
+                assert export(library) is None, link
 
     promised = re.search(r"^(?:Export|Without .*): (\S+) files?, (\S+) bytes?", report, re.M)
     files, size = number(promised[1]), number(promised[2])
@@ -120,7 +129,9 @@ def check_plan(library):
                 assert export(library) == left, (library, arrow)
 
 
-for seed in range(150):
-    library = make_library(b"%s/%d" % (os.getcwdb(), seed), random.Random(seed))
+for seed in range(200):
+    base = b"%s/%d" % (os.getcwdb(), seed)
+    # A link to the library's parent brings in folders that the export loses once it's left out.
+    library = make_library(base, random.Random(seed), [base] * 6 if seed >= 150 else [])
     check_shelves(library)
     check_plan(library)
