@@ -1,3 +1,5 @@
+import random
+import ./link_graph { top }
 import ./samples { Sample, doubling_chain, graph_of, reaches, walk }
 
 fn cut_links(graph: LinkGraph) -> List<Size> {
@@ -21,15 +23,25 @@ test "a cycle that the export no longer reaches is cut too" {
   expect cut_links(graph_of(3, subfolders: [(1, 0), (1, 2)], links: [(0, 1), (2, 2)])) == [0, 1]
 }
 
-test "every shelf ends without the cut links, and not if any one is put back" (sample: Sample) {
-  graph = sample.graph()
-  cuts = cut_links(graph)
+fn check_cuts(graph: LinkGraph, cuts: [Size]) {
   for node in 0..graph.nodes.size { expect walk(graph, node, cuts) is not none }
   for link in graph.links().filter(link => cuts.has(link.number)) {
     others = cuts.filter(other => other != link.number)
     expect walk(graph, link.from, others) is none
     expect (walk(graph, top, others) is none) == reaches(graph, top, link.from, cuts)
   }
+}
+
+test "every shelf ends without the cut links, and not if any one is put back" (sample: Sample) {
+  graph = sample.graph()
+  check_cuts(graph, cut_links(graph))
+}
+
+test "that holds however badly the links are ordered" (sample: Sample, seed: u32) {
+  graph = sample.graph()
+  var links = graph.links(), rng = random.new(seed)
+  rng.shuffle(edit links)
+  check_cuts(graph, cut_in_order(graph, links).map(cut => cut.link.number))
 }
 
 test "each cut's cycle is real, and needs no other link that's cut" (sample: Sample) {
@@ -74,4 +86,10 @@ test "a tangle of 100,000 shelves, each linked to the top and to both neighbors"
 
   graph = graph_of(size + 1, List.filled_by(size, shelf => (0, shelf + 1)), links)
   expect cut_links(graph).size == 2 * (size - 1)
+}
+
+test "a chain of 100,000 outside shelves, each linked twice to the next, with one link back" {
+  size = 100_000
+  links = List.filled_by(2 * size - 1, link => (link / 2, (link / 2 + 1) % size))
+  expect cut_links(graph_of(size, [], links)) == [2 * size - 2]
 }

@@ -1,15 +1,48 @@
 // The edges that have been chosen to stay, and a search for the cycle that one more would close.
+import ./link_graph { Link, LinkGraph }
 
-// `ahead` searches along the edges, and `behind` against them.
-pub type Kept { ahead: Search, behind: Search }
+// `ahead` searches along the edges, and `behind` against them. An edge that leads to a lower level
+// is on no cycle, so the searches leave those out.
+pub type Kept { levels: List<u32>, ahead: Search, behind: Search }
 
-pub fn Kept.new(node_count: Size) -> Kept {
-  Kept { ahead: Search.new(node_count), behind: Search.new(node_count) }
+// Starts with the real subfolders, and no links.
+pub fn Kept.new(graph: LinkGraph) -> Kept {
+  levels = levels_of(graph)
+  var ahead = Search.new(graph.nodes.size), behind = Search.new(graph.nodes.size)
+  for from, node in graph.nodes {
+    for edge in node.edges {
+      if edge.link is none and levels[from] == levels[edge.to] {
+        ahead.neighbors[from].push(edge.to)
+        behind.neighbors[edge.to].push(from)
+      }
+    }
+  }
+
+  Kept { levels, ahead, behind }
 }
 
-pub fn Kept.add(edit self, from: Size, to: Size) {
-  @ahead.neighbors[from].push(to)
-  @behind.neighbors[to].push(from)
+// Numbers the nodes so that no edge leads to a higher number. The components are the finest such
+// levels. Finding them isn't proved, so they're checked, and one level for all is only slower.
+fn levels_of(graph: LinkGraph) -> List<u32> {
+  labels = graph.shape().strongly_connected_components().labels
+  for from, node in graph.nodes {
+    if node.edges.any(edge => labels[edge.to] > labels[from]) {
+      return List.filled(graph.nodes.size, u32(0))
+    }
+  }
+
+  labels
+}
+
+pub fn Kept.may_be_on_cycle(self, from: Size, to: Size) -> Bool { @levels[from] == @levels[to] }
+
+// Keeps the link, or else returns the cycle that it would close, from its target to its own folder.
+pub fn Kept.add_unless_cycle(edit self, link: Link) -> List<Size>? {
+  if not @may_be_on_cycle(link.from, link.to) { return none }
+  if find_path(edit @ahead, edit @behind, link.to, link.from) is some(cycle) { return cycle }
+  @ahead.neighbors[link.from].push(link.to)
+  @behind.neighbors[link.to].push(link.from)
+  none
 }
 
 // Lists the targets of each node's edges.
@@ -19,15 +52,15 @@ pub fn Kept.targets(self) -> [List<Size>] { @ahead.neighbors }
 //
 // It searches from both ends, and always advances the one that has cost less. So it's quick when
 // either end has few neighbors, as with a link from a small shelf back to a huge one.
-pub fn Kept.path(edit self, from: Size, to: Size) -> List<Size>? {
+fn find_path(edit ahead: Search, edit behind: Search, from: Size, to: Size) -> List<Size>? {
   if from == to { return [from] }
-  @ahead.restart(from)
-  @behind.restart(to)
+  ahead.restart(from)
+  behind.restart(to)
   loop {
-    is_ahead_cheaper = (try @ahead.next_cost()) <= (try @behind.next_cost())
-    meeting = if is_ahead_cheaper { @ahead.advance(@behind) } else { @behind.advance(@ahead) }
+    is_ahead_cheaper = (try ahead.next_cost()) <= (try behind.next_cost())
+    meeting = if is_ahead_cheaper { ahead.advance(behind) } else { behind.advance(ahead) }
     if meeting is some(node) {
-      return @ahead.way_back(node).reversed() + @behind.way_back(node)[1..]
+      return ahead.way_back(node).reversed() + behind.way_back(node)[1..]
     }
   }
 }

@@ -9,17 +9,13 @@ import ./link_graph { Link }
 const wandering_steps = 24
 const careful_rounds = 8  // These take only one link from each tangle.
 
-// `innocent` makes no cycle, even with the fixed edges. `suspects` has the likeliest first.
-pub data Verdict { innocent: List<Link>, suspects: List<Link> }
-
+// Returns the suspects, with the likeliest first. The other links make no cycle, even with `fixed`.
 // `fixed` lists each node's targets by the edges that have to stay.
-pub fn find_suspects(fixed: [List<Size>], links: [Link]) -> Verdict {
-  var verdict = Verdict { innocent: [], suspects: [] }
-  var undecided = copy links, rounds = 0, batch: Size = 1
+pub fn find_suspects(fixed: [List<Size>], links: [Link]) -> List<Link> {
+  var suspects = List<Link>(), undecided = copy links, rounds = 0, batch: Size = 1
   while not undecided.is_empty() {
     all = graph_of(fixed, undecided)
     tangle_of = all.strongly_connected_components().labels
-    verdict.innocent.append(undecided.filter(link => tangle_of[link.from] != tangle_of[link.to]))
     undecided.retain(link => tangle_of[link.from] == tangle_of[link.to])
 
     tangled = all.filter_edges((from, edge) => tangle_of[from] == tangle_of[edge.target])
@@ -30,7 +26,7 @@ pub fn find_suspects(fixed: [List<Size>], links: [Link]) -> Verdict {
     var seen = List.filled(fixed.size, 0)
     for link in replace(edit undecided, []) {
       edit rank = seen[tangle_of[link.from]]
-      if rank < batch { verdict.suspects.push(link) } else { undecided.push(link) }
+      if rank < batch { suspects.push(link) } else { undecided.push(link) }
       rank += 1
     }
 
@@ -39,7 +35,7 @@ pub fn find_suspects(fixed: [List<Size>], links: [Link]) -> Verdict {
     if rounds >= careful_rounds { batch += batch.ceil_div(4) }
   }
 
-  verdict
+  suspects
 }
 
 fn graph_of(fixed: [List<Size>], links: [Link]) -> Graph {

@@ -1,0 +1,64 @@
+// Decides which links get the first chance to stay. Of the links on a cycle, the last one is cut.
+import ./kept { Kept }
+import ./link_graph { Link, LinkGraph, top }
+import ./suspects { find_suspects }
+
+// Returns all the links, with those that are best left out last.
+pub fn best_order(graph: LinkGraph) -> List<Link> {
+  turns = choose_turns(graph)
+  var links = graph.links()
+  links.sort_by_int(link => turns.get(link.number) else 0)
+  links
+}
+
+// Maps each link's number to its place in the order.
+fn choose_turns(graph: LinkGraph) -> Map<Size, Int> {
+  var kept = Kept.new(graph)
+  WaysIn { blocked, undecided } = keep_ways_in(graph, edit kept)
+  doubtful = blocked + find_suspects(kept.targets(), undecided).reversed()
+
+  // The others make no cycle. Adding those from the bottom up keeps each search for one short,
+  // since no link leads to the new link's folder yet.
+  harmless = graph.without(Set.of(doubtful.map(link => link.number)))
+  heights = harmless.shape().strongly_connected_components().labels
+  var turns = Map.of(harmless.links(), link => (link.number, Int(heights[link.from])))
+  for at, link in doubtful { turns[link.number] = graph.nodes.size + at }
+  turns
+}
+
+// `blocked` would bring in a new folder, but close a cycle. `undecided` is the other links that are
+// on a cycle and haven't been kept.
+data WaysIn { blocked: List<Link> = [], undecided: List<Link> = [] }
+
+// Favors the links that bring a new folder into the export, since cutting one could lose its books.
+fn keep_ways_in(graph: LinkGraph, edit kept: Kept) -> WaysIn {
+  var is_reached = List.filled(graph.nodes.size, false), waiting = Deque<Link>(), ways = WaysIn {}
+  reach(graph, top, edit is_reached, edit waiting)
+  while waiting.pop_front() is some(link) {
+    if is_reached[link.to] {
+      ways.undecided.push(link)
+    } else if kept.add_unless_cycle(link) is none {
+      reach(graph, link.to, edit is_reached, edit waiting)
+    } else {
+      ways.blocked.push(link)
+    }
+  }
+
+  ways.undecided.append(graph.links().filter(link => not is_reached[link.from]))
+  ways.undecided.retain(link => kept.may_be_on_cycle(link.from, link.to))
+  ways
+}
+
+// Marks a node and the real folders below it, and queues the links in those that are new.
+fn reach(graph: LinkGraph, start: Size, edit is_reached: List<Bool>, edit links: Deque<Link>) {
+  var folders: List<Size> = [start]
+  while folders.pop() is some(from) {
+    if replace(edit is_reached[from], true) { continue }
+    for edge in graph.nodes[from].edges {
+      match edge.link {
+        some(number) => links.push_back(Link { number, from, to: edge.to })
+        none => folders.push(edge.to)
+      }
+    }
+  }
+}
