@@ -1,7 +1,8 @@
 // Everything that's worked out about a library, once it has been scanned.
 import ./bulk { Bulk }
 import ./library { Library, Uncounted }
-import ./link_graph { LinkGraph, top }
+import ./link_graph { LinkGraph, has_distinct_links, top }
+import ./meaning { subfolders_nest }
 import ./plan { Plan, plan }
 import ./ranking { Ranked, rank }
 import ./tangles { Tangle, tangles }
@@ -17,6 +18,8 @@ pub data Analysis {
 }
 
 pub fn analyze(library: Library) -> Analysis {
+  proved require subfolders_nest(library.graph.nodes), has_distinct_links(library.graph.nodes)
+
   suggested = plan(library.graph)
   Analysis {
     totals: totals(library.graph),

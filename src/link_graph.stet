@@ -23,11 +23,68 @@ pub fn LinkGraph.shape(self) -> Graph {
 
 pub data Link { number: Size, from: Size, to: Size }
 
+pub spec fn has_link(nodes: [Node], link: Link) -> Bool {
+  link.from < nodes.size
+    and any edge in nodes[link.from].edges { edge.link == link.number and edge.to == link.to }
+}
+
+pub spec fn has_distinct_links(nodes: [Node]) -> Bool {
+  every a, first in nodes {
+    every b, second in nodes {
+      every i, one in first.edges {
+        every j, other in second.edges {
+          if one.link is not none and one.link == other.link { a == b and i == j }
+        }
+      }
+    }
+  }
+}
+
+// Whether these are just the links that there are, each once.
+pub spec fn are_all_links(nodes: [Node], links: [Link]) -> Bool {
+  links.all_distinct(link => link.number)
+    and (every link in links { has_link(nodes, link) })
+    and every from, node in nodes {
+      every edge in node.edges {
+        if edge.link is some(number) {
+          any link in links {
+            link.number == number and link.from == from and link.to == edge.to
+          }
+        }
+      }
+    }
+}
+
 // Lists the links, in the order of the nodes that hold them.
 pub fn LinkGraph.links(self) -> List<Link> {
+  claim if has_distinct_links(@nodes) { are_all_links(@nodes, result) }
+
   var links = List<Link>()
   for from, node in @nodes {
-    for edge in node.edges {
+    invariant if has_distinct_links(@nodes) { are_all_links(@nodes[..from], links) }
+
+    for done, edge in node.edges {
+      invariant if has_distinct_links(@nodes) { links.all_distinct(link => link.number) }
+      invariant if has_distinct_links(@nodes) {
+        every link in links {
+          link.from <= from
+            and has_link(@nodes, link)
+            and (link.from < from or any i in 0..done { node.edges[i].link == link.number })
+        }
+      }
+
+      invariant if has_distinct_links(@nodes) {
+        every at in 0..=from {
+          every i, other in @nodes[at].edges {
+            if (at < from or i < done) and other.link is some(number) {
+              any link in links {
+                link.number == number and link.from == at and link.to == other.to
+              }
+            }
+          }
+        }
+      }
+
       if edge.link is some(number) { links.push(Link { number, from, to: edge.to }) }
     }
   }

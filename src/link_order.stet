@@ -1,10 +1,14 @@
 // Decides which links get the first chance to stay. Of the links on a cycle, the last one is cut.
 import ./kept { Kept }
-import ./link_graph { Link, LinkGraph, top }
+import ./link_graph { Link, LinkGraph, are_all_links, has_distinct_links, top }
+import ./meaning { subfolders_nest }
 import ./suspects { find_suspects }
 
 // Returns all the links, with those that are best left out last.
 pub fn best_order(graph: LinkGraph) -> List<Link> {
+  proved require subfolders_nest(graph.nodes), has_distinct_links(graph.nodes)
+  claim are_all_links(graph.nodes, result)
+
   turns = choose_turns(graph)
   var links = graph.links()
   links.sort_by_int(link => turns.get(link.number) else 0)
@@ -13,6 +17,8 @@ pub fn best_order(graph: LinkGraph) -> List<Link> {
 
 // Maps each link's number to its place in the order.
 fn choose_turns(graph: LinkGraph) -> Map<Size, Int> {
+  proved require subfolders_nest(graph.nodes)
+
   var kept = Kept.new(graph)
   WaysIn { blocked, undecided } = keep_ways_in(graph, edit kept)
   doubtful = blocked + find_suspects(kept.targets(), undecided).reversed()

@@ -41,6 +41,53 @@ pub spec fn is_route(nodes: [Node], route: [Int]) -> Bool {
   }
 }
 
+// Any list of nodes at all, however long.
+pub spec data Trip { stops: List<Int> }
+
+pub spec fn is_round_trip(stops: [Int]) -> Bool {
+  stops.size > 1 and stops[0] == stops[stops.size - 1]
+}
+
+pub spec fn has_no_cycle(nodes: [Node]) -> Bool {
+  every trip: Trip {
+    not (is_round_trip(trip.stops) and is_route(nodes, trip.stops))
+  }
+}
+
+// No folder is inside itself.
+pub spec fn subfolders_nest(nodes: [Node]) -> Bool {
+  every trip: Trip {
+    not (is_round_trip(trip.stops) and every i in 0..trip.stops.size - 1 {
+      has_subfolder(nodes, trip.stops[i], trip.stops[i + 1])
+    })
+  }
+}
+
+pub spec fn has_subfolder(nodes: [Node], from: Int, to: Int) -> Bool {
+  0 <= from < nodes.size and any edge in nodes[from].edges { edge.to == to and edge.link is none }
+}
+
+// A round trip that never climbs can't descend either.
+pub proof fn stays_level(stops: [Int], height: fn(Int) -> Int) {
+  require is_round_trip(stops)
+  require every i in 0..stops.size - 1 { height(stops[i + 1]) <= height(stops[i]) }
+  claim every i in 0..stops.size { height(stops[i]) == height(stops[0]) }
+
+  prove every i in 0..stops.size { height(stops[i]) == height(stops[0]) } by {
+    never_climbs(stops, height, 0, i)
+    never_climbs(stops, height, i, stops.size - 1)
+  }
+}
+
+proof fn never_climbs(stops: [Int], height: fn(Int) -> Int, first: Int, last: Int) {
+  require 0 <= first <= last < stops.size
+  require every i in 0..stops.size - 1 { height(stops[i + 1]) <= height(stops[i]) }
+  claim height(stops[last]) <= height(stops[first])
+  decreases last - first
+
+  if first < last { never_climbs(stops, height, first, last - 1) }
+}
+
 // These two lemmas show that a node is endless just if it can reach a cycle.
 pub proof fn a_cycle_is_endless(nodes: [Node], route: [Int], repeated: Int) {
   require is_route(nodes, route), 0 <= repeated < route.size - 1
@@ -62,6 +109,23 @@ pub proof fn the_endless_reach_a_cycle(nodes: [Node], at: Int) {
 
   spec route = descent(nodes, at, nodes.size)
   if route.all_distinct(node => node) { pigeonhole_in_range(route, node => node, 0, nodes.size) }
+}
+
+pub proof fn without_a_cycle_all_end(nodes: [Node], at: Size) {
+  require has_no_cycle(nodes), nodes.size <= Size.max_items()
+  claim not is_endless(nodes, at)
+
+  if is_endless(nodes, at) {
+    the_endless_reach_a_cycle(nodes, at)
+    spec route = descent(nodes, at, nodes.size)
+    prove every last in 0..route.size {
+      every first in 0..last { route[first] != route[last] }
+    } by {
+      spec trip = Trip { stops: route[first..last + 1] }
+      prove is_route(nodes, trip.stops)
+      prove not is_round_trip(trip.stops)
+    }
+  }
 }
 
 proof fn go_round(nodes: [Node], route: [Int], repeated: Int, i: Int, steps: Int) {

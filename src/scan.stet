@@ -8,7 +8,8 @@ import system
 import unix { FileInfo }
 import ./bulk { Bulk }
 import ./library { Library, Place, Reason, Uncounted }
-import ./link_graph { Edge, LinkGraph, Node, top }
+import ./link_graph { Edge, LinkGraph, Node, has_distinct_links, top }
+import ./meaning { Trip, has_subfolder, is_round_trip, stays_level, subfolders_nest }
 
 const eloop = 40  // Linux's error for too many levels of symbolic links
 
@@ -19,9 +20,55 @@ type Scan {
   link_paths: List<Text> = [],
   uncounted: List<Uncounted> = [],
 }
+  claim @nodes.size == @places.size
+  claim every path, node in @node_at { node < @places.size and @places[node].path == path }
+  claim paths_grow(@nodes, @places)
+  claim has_distinct_links(@nodes)
+  claim every node in @nodes {
+    every edge in node.edges {
+      if edge.link is some(number) { number < @link_paths.size }
+    }
+  }
+
+// A subfolder's path is longer than its parent's.
+spec fn paths_grow(nodes: [Node], places: [Place]) -> Bool {
+  nodes.size == places.size and every from, node in nodes {
+    every edge in node.edges {
+      edge.to < places.size
+        and (edge.link is not none or places[edge.to].path.size > places[from].path.size)
+    }
+  }
+}
+
+proof fn growing_paths_nest(nodes: [Node], places: [Place]) {
+  require paths_grow(nodes, places)
+  claim subfolders_nest(nodes)
+
+  prove every trip: Trip {
+    not (is_round_trip(trip.stops) and every i in 0..trip.stops.size - 1 {
+      has_subfolder(nodes, trip.stops[i], trip.stops[i + 1])
+    })
+  } by {
+    if is_round_trip(trip.stops) and every i in 0..trip.stops.size - 1 {
+      has_subfolder(nodes, trip.stops[i], trip.stops[i + 1])
+    } {
+      stays_level(trip.stops, node => if 0 <= node < places.size {
+        -places[node].path.size
+      } else {
+        0
+      })
+
+      prove has_subfolder(nodes, trip.stops[0], trip.stops[1])
+    }
+  }
+}
 
 // Fails if the library's own folder can't be listed. Any other trouble is noted in the result.
 pub fn scan(folder: Path) -> Library {
+  claim if succeeds {
+    subfolders_nest(result.graph.nodes) and has_distinct_links(result.graph.nodes)
+  }
+
   var found = Scan {}
   _ = found.node_for(Place { path: io.real_path(folder), is_folder: true }, Bulk.zero())
   found.add_entries(top, io.list(folder))
@@ -33,6 +80,7 @@ pub fn scan(folder: Path) -> Library {
     node += 1
   }
 
+  proof growing_paths_nest(found.nodes, found.places)
   Scan { nodes, places, link_paths, uncounted, .. } = take found
   Library { graph: LinkGraph { nodes }, places, link_paths, uncounted }
 }
@@ -57,9 +105,8 @@ fn Scan.read_folder(edit self, folder: Size) {
 }
 
 fn Scan.add_entries(edit self, folder: Size, entries: [io.Entry]) {
-  prefix = "{@places[folder].path.trim_suffix("/")}/"
   for entry in entries {
-    path = prefix + entry.name
+    path = path_inside(@places[folder].path, entry.name)
     match entry.stat.kind {
       :file => @nodes[folder].own = @nodes[folder].own.plus(Bulk.of_file(u64(entry.stat.size)))
       :folder => {
@@ -71,6 +118,13 @@ fn Scan.add_entries(edit self, folder: Size, entries: [io.Entry]) {
         @uncounted.push(Uncounted { folder, path, reason: :special_file })
     }
   }
+}
+
+fn path_inside(folder: Str, name: Str) -> Text {
+  require not name.is_empty()
+  claim result.size > folder.size
+
+  if folder.ends_with("/") { "{folder}{name}" } else { "{folder}/{name}" }
 }
 
 fn Scan.add_link(edit self, folder: Size, take path: Text) {
