@@ -44,14 +44,17 @@ pub fn choose_cuts(graph: LinkGraph) -> List<Cut> {
   proved require subfolders_nest(graph.nodes), has_distinct_links(graph.nodes)
   claim leave_no_cycle(graph.nodes, result), are_all_needed(graph.nodes, result)
 
-  cut_in_order(graph, best_order(graph))
+  components = graph.shape().strongly_connected_components().labels
+  cut_in_order(graph, components, best_order(graph, components))
 }
 
-fn cut_in_order(graph: LinkGraph, links: [Link]) -> List<Cut> {
+fn cut_in_order(graph: LinkGraph, components: [u32], links: [Link]) -> List<Cut> {
   proved require subfolders_nest(graph.nodes), are_all_links(graph.nodes, links)
+  claim never panics
+  claim terminates
   claim leave_no_cycle(graph.nodes, result), are_all_needed(graph.nodes, result)
 
-  var kept = Kept.new(graph), cuts = List<Cut>()
+  var kept = Kept.new(graph, components), cuts = List<Cut>()
   for done, link in links {
     invariant kept.is_for(graph.nodes), cuts.all_distinct(cut => cut.link.number)
     invariant every cut in cuts {

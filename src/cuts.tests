@@ -37,11 +37,12 @@ test "every shelf ends without the cut links, and not if any one is put back" (s
   check_cuts(graph, cut_links(graph))
 }
 
-test "that holds however badly the links are ordered" (sample: Sample, seed: u32) {
+test "that holds for any order and any components" (sample: Sample, seed: u32) {
   graph = sample.graph()
   var links = graph.links(), rng = random.new(seed)
   rng.shuffle(edit links)
-  check_cuts(graph, cut_in_order(graph, links).map(cut => cut.link.number))
+  components = List.filled_by(each(0, 6), _ => u32(rng.below(2)))
+  check_cuts(graph, cut_in_order(graph, components, links).map(cut => cut.link.number))
 }
 
 test "each cut's cycle is real, and needs no other link that's cut" (sample: Sample) {

@@ -29,7 +29,7 @@ spec fn never_climb(nodes: [Node], levels: [u32]) -> Bool {
 }
 
 // Starts with the real subfolders, and no links.
-pub fn Kept.new(graph: LinkGraph) -> Kept {
+pub fn Kept.new(graph: LinkGraph, components: [u32]) -> Kept {
   proved require subfolders_nest(graph.nodes)
   claim result.is_for(graph.nodes)
   claim every from, node in graph.nodes {
@@ -40,7 +40,7 @@ pub fn Kept.new(graph: LinkGraph) -> Kept {
 
   claim are_subfolders(graph.nodes, result.targets())
 
-  levels = levels_of(graph)
+  levels = levels_of(graph, components)
   var edges = Edges.new(graph.nodes.size)
   for from, node in graph.nodes {
     invariant edges.targets().size == levels.size, are_subfolders(graph.nodes, edges.targets())
@@ -85,23 +85,22 @@ pub spec fn are_subfolders(nodes: [Node], targets: [List<Size>]) -> Bool {
 
 // Numbers the nodes so that no edge leads to a higher number. The components are the finest such
 // levels. Finding them isn't proved, so they're checked, and one level for all is only slower.
-fn levels_of(graph: LinkGraph) -> List<u32> {
+fn levels_of(graph: LinkGraph, components: [u32]) -> List<u32> {
   claim never_climb(graph.nodes, result)
 
-  labels = graph.shape().strongly_connected_components().labels
+  var are_levels = components.size == graph.nodes.size
   for from, node in graph.nodes {
-    if node.edges.any(edge => labels[edge.to] > labels[from]) {
-      return List.filled(graph.nodes.size, u32(0))
-    }
+    are_levels = are_levels and node.edges.all(edge => components[edge.to] <= components[from])
   }
 
-  labels
+  if are_levels { copy components } else { List.filled(graph.nodes.size, u32(0)) }
 }
 
 pub fn Kept.may_be_on_cycle(self, from: Size, to: Size) -> Bool { @levels[from] == @levels[to] }
 
 // Keeps the link, or else returns the cycle that it would close, from its target to its own folder.
 pub fn Kept.add_unless_cycle(edit self, link: Link) -> List<Size>? {
+  require link.from < @levels.size, link.to < @levels.size
   claim @levels == old @levels
   claim every from: Int {
     every to: Int {

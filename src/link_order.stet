@@ -5,21 +5,21 @@ import ./meaning { subfolders_nest }
 import ./suspects { find_suspects }
 
 // Returns all the links, with those that are best left out last.
-pub fn best_order(graph: LinkGraph) -> List<Link> {
+pub fn best_order(graph: LinkGraph, components: [u32]) -> List<Link> {
   proved require subfolders_nest(graph.nodes), has_distinct_links(graph.nodes)
   claim are_all_links(graph.nodes, result)
 
-  turns = choose_turns(graph)
+  turns = choose_turns(graph, components)
   var links = graph.links()
   links.sort_by_int(link => turns.get(link.number) else 0)
   links
 }
 
 // Maps each link's number to its place in the order.
-fn choose_turns(graph: LinkGraph) -> Map<Size, Int> {
+fn choose_turns(graph: LinkGraph, components: [u32]) -> Map<Size, Int> {
   proved require subfolders_nest(graph.nodes)
 
-  var kept = Kept.new(graph)
+  var kept = Kept.new(graph, components)
   WaysIn { blocked, undecided } = keep_ways_in(graph, edit kept)
   doubtful = blocked + find_suspects(kept.targets(), undecided).reversed()
 

@@ -81,6 +81,7 @@ pub fn Edges.path(edit self, from: Size, to: Size) -> List<Size>? {
     invariant @behind.is_tidy(), @behind.is_traced(to), @behind.is_thorough()
     invariant @ahead.neighbors == old @ahead.neighbors, @behind.neighbors == old @behind.neighbors
     invariant are_apart(@ahead, @behind)
+    decreases @ahead.unfinished() + @behind.unfinished()
 
     is_ahead_cheaper = (try @ahead.next_cost()) <= (try @behind.next_cost())
     meeting = if is_ahead_cheaper { @ahead.advance(@behind) } else { @behind.advance(@ahead) }
@@ -97,7 +98,7 @@ type Search {
   came_from: List<Size>,   // only meaningful for a node that's found, other than the start
   found: List<Size> = [],  // in the order of finding
   done: Size = 0,          // how many of those have had their edges followed
-  cost: Int = 0,           // how many edges that was
+  cost: Int = 0,           // how many edges that was, which only decides whose turn it is
 }
 
 // `is_found` agrees with `found`.
@@ -130,6 +131,10 @@ spec fn Search.is_thorough(self) -> Bool {
   }
 }
 
+spec fn Search.unfinished(self) -> Int {
+  @is_found.count(is_found => not is_found) + @found.size - @done
+}
+
 spec fn are_apart(a: Search, b: Search) -> Bool {
   a.is_found.size == b.is_found.size
     and every node in 0..a.is_found.size { not (a.is_found[node] and b.is_found[node]) }
@@ -156,7 +161,7 @@ fn Search.restart(edit self, start: Size) {
 }
 
 // What it will have cost after one more step, or none if it has found all that it can.
-fn Search.next_cost(self) -> Int? { @cost + @neighbors[try @found.get(@done)].size }
+fn Search.next_cost(self) -> Int? { @cost.saturating_add(@neighbors[try @found.get(@done)].size) }
 
 // Follows one node's edges, and returns the first new node that the other search has found too.
 fn Search.advance(edit self, other: Search) -> Size? {
@@ -164,14 +169,14 @@ fn Search.advance(edit self, other: Search) -> Size? {
   claim @is_tidy(), @is_traced(old @found[0]), @neighbors == old @neighbors
   claim match result {
     some(node) => node < @neighbors.size and @is_found[node] and other.is_found[node]
-    none => @is_thorough() and are_apart(self, other)
+    none => @is_thorough() and are_apart(self, other) and @unfinished() < (old self).unfinished()
   }
 
   node = @found[@done]
-  @cost += @neighbors[node].size
+  @cost = @cost.saturating_add(@neighbors[node].size)
   for at, next in @neighbors[node] {
     invariant @is_thorough(), @is_traced(old @found[0]), are_apart(self, other)
-    invariant @done < @found.size, @found[@done] == node
+    invariant @done < @found.size, @found[@done] == node, @unfinished() == (old self).unfinished()
     invariant every i in 0..at { @is_found[@neighbors[node][i]] }
 
     if @is_found[next] { continue }
@@ -194,6 +199,7 @@ fn Search.way_back(self, from: Size) -> List<Size> {
   while node != @found[0] {
     invariant @found.has(node), way.size > 0, way[0] == from, way[way.size - 1] == node
     invariant every i in 0..way.size - 1 { leads(@neighbors, way[i + 1], way[i]) }
+    decreases @found.find(node) else 0
 
     node = @came_from[node]
     way.push(node)
