@@ -28,10 +28,7 @@ pub fn Bulk.plus(self, other: Bulk) -> Bulk {
 }
 
 pub fn Bulk.times(self, copies: Nat) -> Bulk {
-  Bulk { files: @files.mul(copies), bytes: @bytes.mul(copies) }
-}
+  claim every measure: Measure { result.amount(measure) == @amount(measure) * copies.value() }
 
-// Compares the bytes, and then the files.
-pub fn Bulk.is_more_than(self, other: Bulk) -> Bool {
-  (@bytes.compare(other.bytes), @files.compare(other.files)) > (0, 0)
+  Bulk { files: @files.mul(copies), bytes: @bytes.mul(copies) }
 }

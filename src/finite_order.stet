@@ -29,6 +29,7 @@ pub spec fn has_no_way_out(nodes: [Node], order: [Size]) -> Bool {
 pub fn finite_order(graph: LinkGraph) -> List<Size> {
   claim is_bottom_up(graph.nodes, result)
   claim has_no_way_out(graph.nodes, result)
+  claim result.all_distinct(node => node)
 
   var marks = List.filled(graph.nodes.size, Mark.unseen), order = List<Size>()
   for start in 0..graph.nodes.size {

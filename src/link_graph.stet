@@ -95,6 +95,7 @@ pub fn LinkGraph.links(self) -> List<Link> {
 // The same graph, less the links that have these numbers.
 pub fn LinkGraph.without(self, links: Set<Size>) -> LinkGraph {
   claim result.is_all_but(self, links)
+  claim if has_distinct_links(@nodes) { has_distinct_links(result.nodes) }
 
   LinkGraph {
     nodes: @nodes.map(node => Node {

@@ -1,6 +1,6 @@
 // What an export does, said as plainly as possible, for the claims. None of this is ever run.
 import ./bulk { Bulk, Measure }
-import ./link_graph { Node }
+import ./link_graph { Node, top }
 
 // Whether an export that starts at a node ever gets this many steps below it.
 pub spec fn can_descend(nodes: [Node], at: Int, steps: Int) -> Bool {
@@ -12,6 +12,10 @@ pub spec fn can_descend(nodes: [Node], at: Int, steps: Int) -> Bool {
 
 pub spec fn is_endless(nodes: [Node], at: Int) -> Bool {
   every steps: Int { can_descend(nodes, at, steps) }
+}
+
+pub spec fn all_end(nodes: [Node]) -> Bool {
+  every at in 0..nodes.size { not is_endless(nodes, at) }
 }
 
 // What an export copies from its first few levels, by walking every branch.
@@ -29,6 +33,48 @@ pub spec fn is_exact(nodes: [Node], at: Int, total: Bulk) -> Bool {
     every measure: Measure {
       if not can_descend(nodes, at, levels) {
         total.amount(measure) == copied(nodes, at, levels, measure)
+      }
+    }
+  }
+}
+
+// The same walk as `copied`, except that it skips one link wherever it meets it.
+pub spec fn copied_skipping(
+  nodes: [Node],
+  at: Int,
+  levels: Int,
+  measure: Measure,
+  link: Int,
+) -> Int {
+  decreases max(levels, 0)
+
+  if levels <= 0 or not 0 <= at < nodes.size { return 0 }
+  nodes[at].own.amount(measure) + nodes[at].edges.sum(edge => {
+    if edge.link == link { 0 } else { copied_skipping(nodes, edge.to, levels - 1, measure, link) }
+  })
+}
+
+// How many times a walk of every branch follows one link, in its first few levels.
+pub spec fn follows(nodes: [Node], at: Int, levels: Int, link: Int) -> Int {
+  claim result >= 0
+  decreases max(levels, 0)
+
+  if levels <= 0 or not 0 <= at < nodes.size { return 0 }
+  nodes[at].edges.sum(
+    edge => (if edge.link == link { 1 } else { 0 }) + follows(nodes, edge.to, levels - 1, link)
+  )
+}
+
+// Whether an export of the top follows a link this many times, and would copy this much less if it
+// skipped that link.
+pub spec fn is_exact_for_link(nodes: [Node], link: Int, times: Int, saved: Bulk) -> Bool {
+  every levels: Int {
+    every measure: Measure {
+      if not can_descend(nodes, top, levels) {
+        times == follows(nodes, top, levels, link)
+          and saved.amount(measure)
+            == copied(nodes, top, levels, measure)
+              - copied_skipping(nodes, top, levels, measure, link)
       }
     }
   }

@@ -2,7 +2,9 @@
 import ./bulk { Bulk }
 import ./cuts { Cut, are_all_needed, choose_cuts }
 import ./link_graph { LinkGraph, has_distinct_links, top }
-import ./meaning { has_no_cycle, is_endless, is_exact, subfolders_nest, without_a_cycle_all_end }
+import ./meaning {
+  all_end, has_no_cycle, is_endless, is_exact, subfolders_nest, without_a_cycle_all_end,
+}
 import ./totals { totals }
 
 // `total` is what an export of `remaining` copies.
@@ -12,7 +14,7 @@ pub fn plan(graph: LinkGraph) -> Plan {
   proved require subfolders_nest(graph.nodes), has_distinct_links(graph.nodes)
   claim result.remaining.is_all_but(graph, cut_numbers(result.cuts))
   claim has_no_cycle(result.remaining.nodes)
-  claim every at in 0..graph.nodes.size { not is_endless(result.remaining.nodes, at) }
+  claim all_end(result.remaining.nodes), has_distinct_links(result.remaining.nodes)
   claim are_all_needed(graph.nodes, result.cuts)
   claim is_exact(result.remaining.nodes, top, result.total)
 

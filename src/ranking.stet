@@ -1,39 +1,158 @@
 // Ranks links by the bulk that they add, which is what the export would lose without each one.
+part proofs/ranking
+
 import big { Nat }
-import ./bulk { Bulk }
-import ./finite_order { finite_order }
-import ./link_graph { Link, LinkGraph, top }
-import ./totals { totals }
+import ./bulk { Bulk, Measure }
+import ./finite_order { finite_order, has_no_way_out, is_bottom_up }
+import ./link_graph { Edge, Link, LinkGraph, Node, has_distinct_links, has_link, top }
+import ./meaning {
+  all_end, can_descend, copied, copied_skipping, follows, is_endless, is_exact, is_exact_for_link,
+}
+import ./totals { ordered_nodes_end, other_nodes_never_end, totals }
 
 // An export follows the link `times` times, and copies `added` by way of it.
 pub data Ranked { link: Link, times: Nat, added: Bulk }
 
-// Returns every link that an export follows, with the most bytes first, and then the most files.
-// The export has to end.
+// Each entry is a link that the export follows, with its exact numbers.
+pub spec fn are_exact(nodes: [Node], ranking: [Ranked]) -> Bool {
+  every entry in ranking {
+    has_link(nodes, entry.link)
+      and entry.times.value() > 0
+      and is_exact_for_link(nodes, entry.link.number, entry.times.value(), entry.added)
+  }
+}
+
+// Each link that the export follows has one entry.
+pub spec fn is_complete(nodes: [Node], ranking: [Ranked]) -> Bool {
+  ranking.all_distinct(entry => entry.link.number) and every link: Link {
+    if has_link(nodes, link) and is_followed(nodes, link) {
+      any entry in ranking { entry.link == link }
+    }
+  }
+}
+
+spec fn is_followed(nodes: [Node], link: Link) -> Bool {
+  any levels: Int {
+    not can_descend(nodes, top, levels) and follows(nodes, top, levels, link.number) > 0
+  }
+}
+
+// The most bytes come first, then the most files, and then the link that the scan met first.
+pub spec fn is_in_order(ranking: [Ranked]) -> Bool {
+  every later in 0..ranking.size {
+    every earlier in 0..later {
+      a = ranking[earlier]
+      b = ranking[later]
+      more_bytes = a.added.amount(:bytes) - b.added.amount(:bytes)
+      more_files = a.added.amount(:files) - b.added.amount(:files)
+      more_bytes > 0
+        or (more_bytes == 0
+          and (more_files > 0 or (more_files == 0 and a.link.number < b.link.number)))
+    }
+  }
+}
+
 pub fn rank(graph: LinkGraph) -> List<Ranked> {
+  proved require has_distinct_links(graph.nodes), all_end(graph.nodes)
+  claim are_exact(graph.nodes, result), is_complete(graph.nodes, result), is_in_order(result)
+
+  var ranked = measure_links(graph)
+  ranked.sort_with(comes_before)
+  ranked
+}
+
+fn comes_before(a: Ranked, b: Ranked) -> Bool {
+  by_bytes = a.added.bytes.compare(b.added.bytes)
+  if by_bytes != 0 { return by_bytes > 0 }
+  by_files = a.added.files.compare(b.added.files)
+  if by_files != 0 { by_files > 0 } else { a.link.number < b.link.number }
+}
+
+fn measure_links(graph: LinkGraph) -> List<Ranked> {
+  proved require has_distinct_links(graph.nodes), all_end(graph.nodes)
+  claim are_exact(graph.nodes, result), is_complete(graph.nodes, result)
+
   below = totals(graph)
   visits = visit_counts(graph)
+  links = graph.links()
   var ranked = List<Ranked>()
-  for link in graph.links() {
-    times = visits[link.from]
-    if times.is_zero() { continue }
+  for done, link in links {
+    invariant are_exact(graph.nodes, ranked), ranked.all_distinct(entry => entry.link.number)
+    invariant every entry in ranked {
+      any i in 0..done { links[i] == entry.link }
+    }
 
-    // With no cycle, no route uses a link twice, so this counts nothing twice.
-    target = below[link.to] else panic("all that a finite export reaches is finite")
-    ranked.push(Ranked { link, times, added: target.times(times) })
+    invariant every i in 0..done {
+      if is_followed(graph.nodes, links[i]) {
+        any entry in ranked { entry.link == links[i] }
+      }
+    }
+
+    times = visits[link.from]
+    prove below[link.to] is not none
+    target = below[link.to] else never
+    added = target.times(times)
+    proof visits_measure_a_link(graph.nodes, link, times.value(), target, added)
+    if not times.is_zero() { ranked.push(Ranked { link, times, added }) }
   }
 
-  ranked.sort_with((a, b) => a.added.is_more_than(b.added))
   ranked
 }
 
 // How many routes lead from the top to each node.
 fn visit_counts(graph: LinkGraph) -> List<Nat> {
+  proved require all_end(graph.nodes)
+  claim result.size == graph.nodes.size
+  claim every goal, count in result { is_visit_count(graph.nodes, goal, count.value()) }
+
+  order = finite_order(graph)
+  proof order_has_every_node(graph.nodes, order)
   var visits = List.filled(graph.nodes.size, Nat.zero())
   visits[top] = Nat.from_u64(1)
-  for node in reverse finite_order(graph) {
-    for edge in graph.nodes[node].edges { visits[edge.to] = visits[edge.to].add(visits[node]) }
+  prove every goal in 0..visits.size {
+    is_on_course(graph.nodes, order, order.size, visits, goal)
+  } by {
+    starts_on_course(graph.nodes, order, visits, goal)
+  }
+
+  for left in reverse 0..order.size {
+    invariant visits.size == graph.nodes.size
+    invariant every goal in 0..visits.size { is_on_course(graph.nodes, order, left, visits, goal) }
+
+    spec before = visits
+    pass_on(graph.nodes[order[left]], order[left], edit visits)
+    prove every goal in 0..visits.size { is_on_course(graph.nodes, order, left, visits, goal) } by {
+      stays_on_course(graph.nodes, order, left, before, visits, goal)
+    }
+  }
+
+  prove every goal, count in visits { is_visit_count(graph.nodes, goal, count.value()) } by {
+    prove every levels: Int {
+      if not can_descend(graph.nodes, top, levels) {
+        count.value() == arrivals(graph.nodes, top, levels, goal)
+      }
+    } by {
+      arrivals_settle(graph.nodes, top, levels, order.size, goal)
+    }
   }
 
   visits
+}
+
+// Each visit to a node makes one visit by each of its edges.
+fn pass_on(node: Node, at: Size, edit visits: List<Nat>) {
+  proved require at < visits.size, every edge in node.edges { edge.to < visits.size }
+  claim is_passed_on(node, at, old visits, visits)
+
+  times = copy visits[at]
+  for done, edge in node.edges {
+    invariant visits.size == (old visits).size
+    invariant every to in 0..visits.size {
+      visits[to].value()
+        == (old visits)[to].value()
+          + node.edges[..done].sum(other => if other.to == to { times.value() } else { 0 })
+    }
+
+    visits[edge.to] = visits[edge.to].add(times)
+  }
 }

@@ -1,4 +1,3 @@
-import ./link_graph { Edge, Node }
 import ./plan { plan }
 import ./samples { Sample, bulk, doubling_chain, graph_of, reaches, walk }
 
@@ -29,7 +28,7 @@ test "a link's bulk is what a walk loses without it, and the most comes first" (
     expected.push((link.number, files - files_left, bytes - bytes_left))
   }
 
-  expected.sort_by(entry => (-entry.2, -entry.1))
+  expected.sort_by(entry => (-entry.2, -entry.1, entry.0))
   expect rank(graph).map(entry => (entry.link.number, entry.added))
     == expected.map(entry => (entry.0, bulk(entry.1, entry.2)))
 }

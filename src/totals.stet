@@ -65,7 +65,7 @@ fn total_of(nodes: [Node], at: Size, known: [Bulk?]) -> Bulk {
   total
 }
 
-proof fn ordered_nodes_end(nodes: [Node], order: [Size], steps: Int) {
+pub proof fn ordered_nodes_end(nodes: [Node], order: [Size], steps: Int) {
   require is_bottom_up(nodes, order)
   claim every i in 0..min(steps, order.size) { not can_descend(nodes, order[i], steps) }
   decreases max(steps, 0)
@@ -73,7 +73,7 @@ proof fn ordered_nodes_end(nodes: [Node], order: [Size], steps: Int) {
   if steps > 0 { ordered_nodes_end(nodes, order, steps - 1) }
 }
 
-proof fn other_nodes_never_end(nodes: [Node], order: [Size], steps: Int) {
+pub proof fn other_nodes_never_end(nodes: [Node], order: [Size], steps: Int) {
   require has_no_way_out(nodes, order)
   require every node in nodes {
     every edge in node.edges { edge.to < nodes.size }
