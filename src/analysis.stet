@@ -1,12 +1,13 @@
 // Everything that's worked out about a library, once it has been scanned.
 import ./bulk { Bulk }
-import ./library { Library, Uncounted }
-import ./link_graph { LinkGraph, has_distinct_links, top }
+import ./gaps { marks_gaps, partial_nodes }
+import ./library { Library }
+import ./link_graph { has_distinct_links }
 import ./meaning { subfolders_nest }
 import ./plan { Plan, plan }
-import ./ranking { Ranked, rank }
+import ./ranking { Ranked, are_exact, is_complete, is_in_order, rank }
 import ./tangles { Tangle, tangles }
-import ./totals { totals }
+import ./totals { are_totals, totals }
 
 pub data Analysis {
   totals: List<Bulk?>,     // by node
@@ -19,6 +20,12 @@ pub data Analysis {
 
 pub fn analyze(library: Library) -> Analysis {
   proved require subfolders_nest(library.graph.nodes), has_distinct_links(library.graph.nodes)
+  claim are_totals(library.graph.nodes, result.totals)
+  claim marks_gaps(library.graph.nodes, library.uncounted, result.is_partial)
+  claim result.plan.is_right_for(library.graph)
+  claim marks_gaps(result.plan.remaining.nodes, library.uncounted, result.is_partial_after)
+  claim are_exact(result.plan.remaining.nodes, result.ranking)
+  claim is_complete(result.plan.remaining.nodes, result.ranking), is_in_order(result.ranking)
 
   suggested = plan(library.graph)
   Analysis {
@@ -29,13 +36,4 @@ pub fn analyze(library: Library) -> Analysis {
     ranking: rank(suggested.remaining),
     plan: suggested,
   }
-}
-
-fn partial_nodes(graph: LinkGraph, uncounted: [Uncounted]) -> List<Bool> {
-  var has_gap = List.filled(graph.nodes.size, false)
-  for entry in uncounted {
-    if entry.reason is :unreadable(_) { has_gap[entry.folder] = true }
-  }
-
-  graph.shape().ancestors(has_gap)
 }

@@ -2,7 +2,9 @@
 import cli
 import io
 import ./analysis { Analysis, analyze }
+import ./library { Library }
 import ./link_graph { top }
+import ./meaning { is_endless }
 import ./report { cut_paths, report }
 import ./scan { scan }
 
@@ -24,12 +26,23 @@ table Outcome | exit_code: u8 {
   output_lost | 3
 }
 
-fn outcome_of(analysis: Analysis) -> Outcome {
-  if analysis.is_partial[top] { return :unreadable }
+fn outcome_of(library: Library, analysis: Analysis) -> Outcome {
+  if library.uncounted.any(entry => entry.reason is :unreadable(_)) { return :unreadable }
   if analysis.totals[top] is none { :endless } else { :finite }
 }
 
+// The table of exit codes in README.md.
+spec fn promised_exit_code(library: Library) -> Int {
+  if any entry in library.uncounted { entry.reason is :unreadable(_) } { return 2 }
+  if is_endless(library.graph.nodes, top) { 1 } else { 0 }
+}
+
 fn main() -> u8 {
+  claim if scan failed _ { result == 2 }
+  claim every scan(_) returned library {
+    result == if io.with_stdout failed _ { 3 } else { promised_exit_code(library) }
+  }
+
   options = cli.read<Options>("shelves") catch e { return cli.report(e) }
   library = scan(options.library.path()) catch e {
     return io.report(Outcome.unreadable.exit_code, "shelves: {e}")
@@ -46,7 +59,7 @@ fn main() -> u8 {
     return io.report(Outcome.output_lost.exit_code, "shelves: the output is incomplete: {e}")
   }
 
-  outcome = outcome_of(analysis)
+  outcome = outcome_of(library, analysis)
   if outcome is :unreadable {
     io.print_error(
       "shelves: part of the library couldn't be read, and may hold more books or cycles"

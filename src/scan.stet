@@ -7,6 +7,7 @@ import io
 import system
 import unix { FileInfo }
 import ./bulk { Bulk }
+import ./gaps { has_gap }
 import ./library { Library, Place, Reason, Uncounted }
 import ./link_graph { Edge, LinkGraph, Node, has_distinct_links, top }
 import ./meaning { Trip, has_subfolder, is_round_trip, stays_level, subfolders_nest }
@@ -69,6 +70,10 @@ pub fn scan(folder: Path) -> Library {
     subfolders_nest(result.graph.nodes) and has_distinct_links(result.graph.nodes)
   }
 
+  claim if succeeds and (io.list failed _ or io.real_path failed _) {
+    any entry in result.uncounted { entry.reason is :unreadable(_) }
+  }
+
   var found = Scan {}
   _ = found.node_for(Place { path: io.real_path(folder), is_folder: true }, Bulk.zero())
   found.add_entries(top, io.list(folder))
@@ -95,6 +100,8 @@ fn Scan.node_for(edit self, take place: Place, take own: Bulk) -> Size {
 }
 
 fn Scan.read_folder(edit self, folder: Size) {
+  claim if io.list failed _ { has_gap(@uncounted, folder) }
+
   path = @places[folder].path
   entries = io.list(on_disk(path)) catch e {
     @uncounted.push(Uncounted { folder, path, reason: :unreadable(cause_of(e)) })
@@ -128,6 +135,8 @@ fn path_inside(folder: Str, name: Str) -> Text {
 }
 
 fn Scan.add_link(edit self, folder: Size, take path: Text) {
+  claim if follow failed Reason.unreadable(_) { has_gap(@uncounted, folder) }
+
   (place, own) = follow(on_disk(path)) catch reason {
     @uncounted.push(Uncounted { folder, path, reason })
     return
@@ -140,6 +149,9 @@ fn Scan.add_link(edit self, folder: Size, take path: Text) {
 
 // Returns where a link leads, and that place's bulk if it's a file. Fails with a Reason.
 fn follow(link: Path) -> (Place, Bulk) {
+  claim if fails Reason.broken_link { io.stat returned none }
+  claim if io.real_path failed _ { fails Reason.unreadable(_) }
+
   FileInfo.forget_causes()
   found = io.stat(link) catch e { fail reason_for(e) }
   target = found else fail Reason.broken_link

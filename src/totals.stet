@@ -4,13 +4,16 @@ import ./finite_order { finite_order, has_no_way_out, is_bottom_up }
 import ./link_graph { LinkGraph, Node }
 import ./meaning { can_descend, copied, is_endless, is_exact }
 
+pub spec fn are_totals(nodes: [Node], found: [Bulk?]) -> Bool {
+  found.size == nodes.size and every at in 0..found.size {
+    (found[at] is none) == is_endless(nodes, at)
+      and if found[at] is some(total) { is_exact(nodes, at, total) }
+  }
+}
+
 // Returns each node's total, or none for a node that can reach a cycle.
 pub fn totals(graph: LinkGraph) -> List<Bulk?> {
-  claim result.size == graph.nodes.size
-  claim every at in 0..result.size { (result[at] is none) == is_endless(graph.nodes, at) }
-  claim every at in 0..result.size {
-    if result[at] is some(total) { is_exact(graph.nodes, at, total) }
-  }
+  claim are_totals(graph.nodes, result)
 
   order = finite_order(graph)
   var known = List<Bulk?>.filled(graph.nodes.size, none)
