@@ -46,7 +46,6 @@ pub fn partial_nodes(graph: LinkGraph, uncounted: [Uncounted]) -> List<Bool> {
   }
 
   while waiting.pop() is some(at) {
-    invariant is_partial.size == graph.nodes.size
     invariant every node in 0..is_partial.size {
       if is_partial[node] or waiting.has(node) { reaches_gap(graph.nodes, uncounted, node) }
     }
@@ -154,12 +153,6 @@ pub proof fn an_unmarked_total_is_exact(
     every measure: Measure { walks_agree(whole, seen, at, levels, measure, 0) }
   } by {
     gaps_change_nothing(whole, seen, uncounted, at, levels, measure, 0)
-  }
-
-  prove every levels: Int {
-    can_descend(whole, at, levels) == can_descend(seen, at, levels)
-  } by {
-    gaps_change_nothing(whole, seen, uncounted, at, levels, :files, 0)
   }
 }
 

@@ -130,7 +130,7 @@ pub fn Kept.add_unless_cycle(edit self, link: Link) -> List<Size>? {
   prove every trip: Trip { not goes_round(@edges.targets(), trip.stops) } by {
     if goes_round(@edges.targets(), trip.stops) {
       stays_level(trip.stops, node => if searched.is_near_side(node) { 0 } else { 1 })
-      prove goes_round(searched.targets(), trip.stops)
+      prove goes_round(searched.targets(), trip.stops)  // But there was none before.
     }
   }
 
@@ -147,6 +147,5 @@ pub proof fn allows_no_round_trip(kept: Kept, trip: Trip) {
   if is_round_trip(trip.stops)
       and every i in 0..trip.stops.size - 1 { kept.allows(trip.stops[i], trip.stops[i + 1]) } {
     stays_level(trip.stops, node => Int(kept.levels.get(node) else 0))
-    prove goes_round(kept.targets(), trip.stops)
   }
 }

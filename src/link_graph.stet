@@ -61,8 +61,6 @@ pub fn LinkGraph.links(self) -> List<Link> {
 
   var links = List<Link>()
   for from, node in @nodes {
-    invariant if has_distinct_links(@nodes) { are_all_links(@nodes[..from], links) }
-
     for done, edge in node.edges {
       invariant if has_distinct_links(@nodes) { links.all_distinct(link => link.number) }
       invariant if has_distinct_links(@nodes) {

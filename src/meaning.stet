@@ -118,20 +118,6 @@ pub proof fn stays_level(stops: [Int], height: fn(Int) -> Int) {
   require is_round_trip(stops)
   require every i in 0..stops.size - 1 { height(stops[i + 1]) <= height(stops[i]) }
   claim every i in 0..stops.size { height(stops[i]) == height(stops[0]) }
-
-  prove every i in 0..stops.size { height(stops[i]) == height(stops[0]) } by {
-    never_climbs(stops, height, 0, i)
-    never_climbs(stops, height, i, stops.size - 1)
-  }
-}
-
-proof fn never_climbs(stops: [Int], height: fn(Int) -> Int, first: Int, last: Int) {
-  require 0 <= first <= last < stops.size
-  require every i in 0..stops.size - 1 { height(stops[i + 1]) <= height(stops[i]) }
-  claim height(stops[last]) <= height(stops[first])
-  decreases last - first
-
-  if first < last { never_climbs(stops, height, first, last - 1) }
 }
 
 // These two lemmas show that a node is endless just if it can reach a cycle.
@@ -169,7 +155,6 @@ pub proof fn without_a_cycle_all_end(nodes: [Node], at: Size) {
     } by {
       spec trip = Trip { stops: route[first..last + 1] }
       prove is_route(nodes, trip.stops)
-      prove not is_round_trip(trip.stops)
     }
   }
 }

@@ -47,7 +47,7 @@ fn total_of_top(graph: LinkGraph) -> Bulk {
   claim is_exact(graph.nodes, top, result)
 
   total = totals(graph)[top]
-  prove total is not none
+  prove total is not none  // So the next line can't stop the program.
   total else never
 }
 

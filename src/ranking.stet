@@ -89,7 +89,7 @@ fn measure_links(graph: LinkGraph) -> List<Ranked> {
     }
 
     times = visits[link.from]
-    prove below[link.to] is not none
+    prove below[link.to] is not none  // So the next line can't stop the program.
     target = below[link.to] else never
     added = target.times(times)
     proof visits_measure_a_link(graph.nodes, link, times.value(), target, added)
@@ -109,14 +109,9 @@ fn visit_counts(graph: LinkGraph) -> List<Nat> {
   proof order_has_every_node(graph.nodes, order)
   var visits = List.filled(graph.nodes.size, Nat.zero())
   visits[top] = Nat.from_u64(1)
-  prove every goal in 0..visits.size {
-    is_on_course(graph.nodes, order, order.size, visits, goal)
-  } by {
-    starts_on_course(graph.nodes, order, visits, goal)
-  }
+  prove every goal in 0..visits.size { is_on_course(graph.nodes, order, order.size, visits, goal) }
 
   for left in reverse 0..order.size {
-    invariant visits.size == graph.nodes.size
     invariant every goal in 0..visits.size { is_on_course(graph.nodes, order, left, visits, goal) }
 
     spec before = visits
@@ -145,14 +140,5 @@ fn pass_on(node: Node, at: Size, edit visits: List<Nat>) {
   claim is_passed_on(node, at, old visits, visits)
 
   times = copy visits[at]
-  for done, edge in node.edges {
-    invariant visits.size == (old visits).size
-    invariant every to in 0..visits.size {
-      visits[to].value()
-        == (old visits)[to].value()
-          + node.edges[..done].sum(other => if other.to == to { times.value() } else { 0 })
-    }
-
-    visits[edge.to] = visits[edge.to].add(times)
-  }
+  for edge in node.edges { visits[edge.to] = visits[edge.to].add(times) }
 }

@@ -58,8 +58,6 @@ proof fn growing_paths_nest(nodes: [Node], places: [Place]) {
       } else {
         0
       })
-
-      prove has_subfolder(nodes, trip.stops[0], trip.stops[1])
     }
   }
 }

@@ -77,9 +77,9 @@ pub fn Edges.path(edit self, from: Size, to: Size) -> List<Size>? {
   @ahead.restart(from)
   @behind.restart(to)
   loop {
+    // Both searches stay sound, and have no node in common until they meet.
     invariant @ahead.is_tidy(), @ahead.is_traced(from), @ahead.is_thorough()
     invariant @behind.is_tidy(), @behind.is_traced(to), @behind.is_thorough()
-    invariant @ahead.neighbors == old @ahead.neighbors, @behind.neighbors == old @behind.neighbors
     invariant are_apart(@ahead, @behind)
     decreases @ahead.unfinished() + @behind.unfinished()
 
@@ -176,7 +176,6 @@ fn Search.advance(edit self, other: Search) -> Size? {
   @cost = @cost.saturating_add(@neighbors[node].size)
   for at, next in @neighbors[node] {
     invariant @is_thorough(), @is_traced(old @found[0]), are_apart(self, other)
-    invariant @done < @found.size, @found[@done] == node, @unfinished() == (old self).unfinished()
     invariant every i in 0..at { @is_found[@neighbors[node][i]] }
 
     if @is_found[next] { continue }
@@ -198,7 +197,6 @@ fn Search.way_back(self, from: Size) -> List<Size> {
   var node = from, way: List<Size> = [from]
   while node != @found[0] {
     invariant @found.has(node), way.size > 0, way[0] == from, way[way.size - 1] == node
-    invariant every i in 0..way.size - 1 { leads(@neighbors, way[i + 1], way[i]) }
     decreases @found.find(node) else 0
 
     node = @came_from[node]

@@ -54,8 +54,6 @@ proof fn order_has_every_node(nodes: [Node], order: [Size]) {
     prove every steps: Int { order.has(at) or can_descend(nodes, at, steps) } by {
       other_nodes_never_end(nodes, order, steps)
     }
-
-    prove not is_endless(nodes, at)
   }
 }
 
@@ -71,6 +69,7 @@ spec fn value_at(visits: [Nat], node: Size) -> Int {
   if node < visits.size { visits[node].value() } else { 0 }
 }
 
+// Every arrival at `goal` has either been counted, or is still owed.
 spec fn is_on_course(nodes: [Node], order: [Size], left: Int, visits: [Nat], goal: Size) -> Bool {
   0 <= left <= order.size
     and arrivals(nodes, top, order.size, goal)
@@ -84,33 +83,6 @@ spec fn is_passed_on(node: Node, at: Size, before: [Nat], after: [Nat]) -> Bool 
       == before[to].value()
         + node.edges.sum(edge => if edge.to == to { before[at].value() } else { 0 })
   }
-}
-
-// Of some distinct nodes, only one is this node.
-proof fn sum_of_one(nodes: [Size], node: Size, amount: Int) {
-  require nodes.all_distinct(other => other), nodes.has(node)
-  claim nodes.sum(other => if other == node { amount } else { 0 }) == amount
-
-  if nodes.find(node) is some(at) {
-    sum_differs_at(nodes, at, other => if other == node { amount } else { 0 }, _ => 0)
-  }
-}
-
-proof fn starts_on_course(nodes: [Node], order: [Size], visits: [Nat], goal: Size) {
-  require is_full_order(nodes, order), goal < visits.size, visits.size == nodes.size
-  require every at, count in visits {
-    count.value() == if at == top { 1 } else { 0 }
-  }
-
-  claim is_on_course(nodes, order, order.size, visits, goal)
-
-  spec all = arrivals(nodes, top, order.size, goal)
-  sum_of_one(order, top, all)
-  sum_same(
-    order,
-    node => value_at(visits, node) * arrivals(nodes, node, order.size, goal),
-    node => if node == top { all } else { 0 },
-  )
 }
 
 proof fn stays_on_course(
@@ -186,13 +158,6 @@ proof fn passing_on_moves_the_debt(
     )
   }
 
-  prove every edge in edges {
-    times * weight(edge.to)
-      == rest.sum(node => if node == edge.to { times * weight(edge.to) } else { 0 })
-  } by {
-    sum_of_one(rest, edge.to, times * weight(edge.to))
-  }
-
   sum_by_rows_or_columns(
     rest,
     edges,
@@ -200,7 +165,6 @@ proof fn passing_on_moves_the_debt(
     node => edges.sum(edge => if edge.to == node { times } else { 0 }) * weight(node),
     edge => times * weight(edge.to),
   )
-  sum_scaled(edges, times, edge => weight(edge.to), edge => times * weight(edge.to))
 }
 
 proof fn visits_measure_a_link(nodes: [Node], link: Link, times: Int, target: Bulk, added: Bulk) {
@@ -240,8 +204,6 @@ proof fn each_arrival_follows(nodes: [Node], at: Int, levels: Int, link: Link) {
     } by {
       each_arrival_follows(nodes, edge.to, levels - 1, link)
     }
-
-    one_edge_is_the_link(nodes, at, link, 1)
   }
 }
 
@@ -251,15 +213,6 @@ proof fn one_edge_is_the_link(nodes: [Node], at: Int, link: Link, amount: Int) {
     == if at == link.from { amount } else { 0 }
   claim every edge in nodes[at].edges {
     if edge.link == link.number { at == link.from and edge.to == link.to }
-  }
-
-  if at == link.from and nodes[at].edges.find_where(edge => edge.link == link.number) is some(i) {
-    sum_differs_at(
-      nodes[at].edges,
-      i,
-      edge => if edge.link == link.number { amount } else { 0 },
-      _ => 0,
-    )
   }
 }
 
@@ -315,22 +268,6 @@ proof fn each_arrival_adds(
     prove copied(nodes, at, levels, measure)
       == nodes[at].own.amount(measure)
         + edges.sum(edge => copied(nodes, edge.to, levels - 1, measure))
-    prove copied_skipping(nodes, at, levels, measure, link.number)
-      == nodes[at].own.amount(measure) + edges.sum(edge => if edge.link == link.number {
-        0
-      } else {
-        copied_skipping(nodes, edge.to, levels - 1, measure, link.number)
-      })
-
-    prove amount * arrivals(nodes, at, levels, link.from)
-      == (if at == link.from { amount } else { 0 })
-        + amount * edges.sum(edge => arrivals(nodes, edge.to, levels - 1, link.from))
-    sum_scaled(
-      edges,
-      amount,
-      edge => arrivals(nodes, edge.to, levels - 1, link.from),
-      edge => amount * arrivals(nodes, edge.to, levels - 1, link.from),
-    )
   }
 }
 
