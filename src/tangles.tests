@@ -17,3 +17,14 @@ test "a link is in a tangle just if it's on a cycle" (sample: Sample) {
     expect found.count(tangle => tangle.links.has(link)) == expected
   }
 }
+
+test "a tangle counts just the shelves that lead to each other" (sample: Sample) {
+  graph = sample.graph()
+  nodes = List.filled_by(graph.nodes.size, node => node)
+  for Tangle { folder_count, links } in tangles(graph) {
+    for link in links {
+      expect folder_count
+        == nodes.count(node => reaches(graph, link.from, node) and reaches(graph, node, link.from))
+    }
+  }
+}
