@@ -53,8 +53,9 @@ After a line with the library's full path, that prints:
   to skip it under all of them. Before you delete one, check that it's yours, since it may be
   outside the library, and that no other link's target is spelled through it.
 - Broken links, pipes, sockets, devices and whatever couldn't be read are listed under "Not
-  counted". A number that may lack something unreadable has a `+` after it, or "at least" before it.
-  That includes anything whose real path is longer than Linux's 4,095 bytes.
+  counted". A count of files, bytes, follows or shelves that may lack something unreadable has a `+`
+  after it, or "at least" before it. That includes anything whose real path is longer than Linux's
+  4,095 bytes. What's unreadable may also hide more links and cycles.
 
 | Exit code | Meaning |
 |-|-|
@@ -65,25 +66,49 @@ After a line with the library's full path, that prints:
 
 ## How sure the answers are
 
-**Proved,** for any graph of folders and links (src/meaning.stet has the definitions):
+**Proved,** for any graph of folders and links that the scan can give. `analyze` in
+src/analysis.stet and the lemmas in src/gaps.stet have the claims, and src/meaning.stet defines the
+export that they speak of.
 - Each shelf's total is exactly the files and bytes that a walk of every branch would copy.
 - A shelf has no total if it can reach a cycle, and has one otherwise.
+- Without the suggested links there's no cycle anywhere, even where the export no longer goes.
+- Only links are suggested, and none is needless: the cycle that's given for each is real, and uses
+  no other suggested link.
 - The total without the suggested links is exact too, and leaves out nothing but those links.
+- The ranking has each link that the export still follows, once. Its bulk is exactly what skipping
+  it would save, and `followed` is exact. The most bytes come first, and then the most files.
+- A shelf's total is flagged as partial just if the shelf reaches something unreadable, and so is
+  the total without the suggested links. A total that isn't flagged is exact whatever the unreadable
+  parts hold, and so is every ranked number if the total without the suggested links isn't flagged.
 
-**Checked on every run:** without the suggested links, the export meets no cycle. If that check
-ever failed, the program would stop without printing a report.
+**Also proved:**
+- A folder that can't be listed, or a link whose real path can't be found, is noted as unreadable.
+  A link is called broken only if the system says that its target is missing.
+- Once the command line is accepted, the exit code is as in the table, for what the scan found. 3
+  comes before 2, and 2 before 1.
 
-**Only tested,** against a slow model, and against `find -L` on a real disk:
-- Reading the disk into that graph, and printing the results.
-- Which links are listed under "Cycles", and the cycle that's shown for each suggestion.
-- That no suggested link is needless. They're usually few, but aren't always the fewest possible.
-- Each link's bulk, and the ranking.
+**Where the proofs stop.** They're about runs that finish, and they assume the standard library and
+its big numbers. The step that keeps or cuts each link is proved to finish without a crash, whatever
+order the links come in. The guesswork that picks that order isn't: a slip there can't make a wrong
+suggestion, but could make more suggestions, or crash, or be slow.
 
-Listing each folder only once, and folders that the user may not read, are tested on a simulated
-disk. package.stet allows the program only to read, and that's enforced as it runs.
+**Checked as it runs:** package.stet allows the program only to read. It also stops if the system
+lists a file with an empty name, which the proof that no folder is inside itself relies on.
+
+**Only tested,** against slow models, and most of it against `find -L` on a real disk too:
+- That the graph is what's on the disk, and that each folder is listed only once.
+- Printing the results, which includes turning the flags into `+` and "at least".
+- What's listed under "Cycles".
+- That few links are suggested, and that the ways into outside folders are kept. The suggestions
+  aren't always the fewest possible.
+
+Folders that the user may not read, and a disk that fails, are tested only on a simulated disk.
+Bind mounts aren't tested.
 
 ## Speed
 
 A chain of 10,000 shelves that doubles at each step, whose totals have over 3,000 digits, takes
 about a second. 200,000 books with 400,000 links take about 5 seconds. Choosing links to leave out
 is the slowest part: 100,000 shelves tangled by 300,000 random links take about 30 seconds.
+A long ring of shelves in which no link stands out takes time by the square of its length: about 2
+seconds for 20,000 shelves that are each linked twice to the next.

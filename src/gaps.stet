@@ -137,7 +137,7 @@ pub spec fn could_be(whole: [Node], seen: [Node], uncounted: [Uncounted]) -> Boo
   }
 }
 
-// Whatever the gaps hide, an unmarked number is still exact.
+// These two lemmas show that an unmarked number is still exact, whatever the gaps hide.
 pub proof fn an_unmarked_total_is_exact(
   whole: [Node],
   seen: [Node],

@@ -3,7 +3,7 @@ import ./bulk { Bulk }
 import ./cuts { Cut, are_all_needed, choose_cuts, still_leads }
 import ./link_graph { LinkGraph, has_distinct_links, top }
 import ./meaning {
-  Trip, is_round_trip, is_route, all_end, has_no_cycle, is_endless, is_exact, subfolders_nest,
+  Trip, all_end, has_no_cycle, is_endless, is_exact, is_round_trip, is_route, subfolders_nest,
   without_a_cycle_all_end,
 }
 import ./totals { totals }
