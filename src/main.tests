@@ -1,5 +1,6 @@
 // These tests run the real main on a simulated machine.
 import file_details
+import sim
 import system
 import server/scenarios { CommandResult, run_command, start_command, write_file }
 import ./disk_samples { DiskSample, Walk, folders }
@@ -292,6 +293,35 @@ test "a report is right, and marks all that a lock may hide" (sample: DiskSample
   scenarios.run(main, autostart: false, () => {
     sample.create()
     check_report(sample)
+  })
+}
+
+// Runs the tool, and makes a change just before each one of its file operations in turn.
+fn run_during(change: fn()) -> CommandResult {
+  operation = each(1..=40)
+  (result, changed) =
+    sim.pause_at_file_operation(operation, 1m, () => run_command("lib"), _ => change())
+
+  expect operation < 40 or changed is none  // So every operation has had its turn.
+  result
+}
+
+fn repoint_link(path: Str, target: Str) {
+  io.remove(system.any_path(path))
+  add_link(path, target)
+}
+
+test "a link that's repointed doesn't give one book the size of another" with scenarios {
+  scenarios.run(main, autostart: false, () => {
+    write_file("depot/long", "x".repeat(100))
+    write_file("depot/short", "x")
+    io.make_folders("lib")
+    add_link("lib/current", "../depot/long")
+    add_link("lib/pinned", "../depot/short")
+
+    result = run_during(() => repoint_link("lib/current", "../depot/short"))
+    expect result.stdout.lines()[1] is "Export: 2 files, 101 bytes" | "Export: 2 files, 2 bytes"
+      | "Export: at least 1 file, 1 byte"
   })
 }
 
