@@ -325,6 +325,51 @@ test "a link that's repointed doesn't give one book the size of another" with sc
   })
 }
 
+// The files and bytes of the first row of shelves, which is the whole export.
+fn export_cells(result: CommandResult) -> List<Text> {
+  copy table_rows(result.stdout, "Shelves")[0][..2]
+}
+
+test "a link that's repointed counts as before or after, or else is reported" with scenarios {
+  with_library(() => {
+    write_file("depot/atlas", "x".repeat(30))
+    add_link("lib/maps", "../depot")
+    add_link("lib/novel", "fiction/emma")
+    without = run_command("lib")
+
+    targets = ["fiction/emma", "history/rome", "../depot", ".", "nowhere"]
+    (from, to) = (each(targets), each(targets))
+    add_link("lib/current", to)
+    after = run_command("lib")
+    repoint_link("lib/current", from)
+    before = run_command("lib")
+
+    result = run_during(() => repoint_link("lib/current", to))
+    if result.stdout.contains("current: couldn't be read") {
+      expect result.exit_code == 2 and from != to
+      expect export_cells(result) == export_cells(without).map(cell => cell + "+")
+    } else {
+      expect result == before or result == after
+    }
+  })
+}
+
+test "a library whose own link is repointed counts as before or after" with scenarios {
+  scenarios.run(main, autostart: false, () => {
+    write_file("monday/index", "x")
+    write_file("monday/fiction/emma", "x".repeat(20))
+    write_file("tuesday/index", "x".repeat(300))
+    write_file("tuesday/fiction/emma", "x".repeat(4000))
+    add_link("lib", "tuesday")
+    after = run_command("lib")
+    repoint_link("lib", "monday")
+    before = run_command("lib")
+
+    result = run_during(() => repoint_link("lib", "tuesday"))
+    expect result == before or result == after
+  })
+}
+
 test "--print0 lists just the suggested links, with their names unchanged" with scenarios {
   with_library(() => {
     add_link("lib/history/novels", "../fiction")
