@@ -13,6 +13,7 @@ import ./link_graph { Edge, LinkGraph, Node, has_distinct_links, top }
 import ./meaning { Trip, has_subfolder, is_round_trip, stays_level, subfolders_nest }
 
 const eloop = 40  // Linux's error for too many levels of symbolic links
+const changed = "it changed during the scan"
 
 type Scan {
   nodes: List<Node> = [],
@@ -73,8 +74,10 @@ pub fn scan(folder: Path) -> Library {
   }
 
   var found = Scan {}
-  _ = found.node_for(Place { path: io.real_path(folder), is_folder: true }, Bulk.zero())
-  found.add_entries(top, io.list(folder))
+  path = io.real_path(folder)
+  _ = found.node_for(Place { path, is_folder: true }, Bulk.zero())
+  entries = io.list(on_disk(path)) catch e { fail io.error(folder, e.reason) }
+  found.add_entries(top, entries)
 
   // The places are also the queue, which grows as folders are read.
   var node = top + 1
@@ -152,10 +155,16 @@ fn follow(link: Path) -> (Place, Bulk) {
 
   FileInfo.forget_causes()
   found = io.stat(link) catch e { fail reason_for(e) }
-  target = found else fail Reason.broken_link
-  if target.kind is not :file | :folder { fail Reason.special_file }
+  seen = found else fail Reason.broken_link
+  if seen.kind is not :file | :folder { fail Reason.special_file }
 
+  // The link may be repointed meanwhile. Every link to a place shares its kind and size, so those
+  // have to come from the place itself.
   path = io.real_path(link) catch e { fail Reason.unreadable(cause_of(e)) }
+  there = io.stat_no_follow(on_disk(path)) catch e { fail Reason.unreadable(cause_of(e)) }
+  target = there else fail Reason.unreadable(changed)
+  if not target.is_same_file(seen) or target.kind != seen.kind { fail Reason.unreadable(changed) }
+
   is_folder = target.kind is :folder
   (Place { path, is_folder }, if is_folder { Bulk.zero() } else { Bulk.of_file(u64(target.size)) })
 }
