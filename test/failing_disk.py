@@ -1,0 +1,47 @@
+#!/usr/bin/env python3
+"""Runs the built program on a real disk, while strace makes the lookup of one name fail."""
+import os
+import shutil
+import subprocess
+import sys
+
+STRACE = ["strace", "--follow-forks", "--output=/dev/null"]
+
+
+def shelves_failing(name, error):
+    """The name is still listed in its folder, but looking it up there fails."""
+    fault = [f"--trace-path={name}", "--trace=%%stat", f"--inject=%%stat:error={error}"]
+    command = [*STRACE, *fault, os.environ["PROGRAM"], "lib"]
+    return subprocess.run(command, capture_output=True, text=True, timeout=60)
+
+
+def add_book(path, size):
+    os.makedirs(os.path.dirname(path), exist_ok=True)
+    with open(path, "wb") as book:
+        book.truncate(size)
+
+
+def check_listed_book_that_is_missing():
+    result = shelves_failing("emma", "ENOENT")
+    assert result.returncode == 2, result
+    assert "Export: at least 3 files, 321 bytes\n" in result.stdout, result
+
+
+def check_one_bad_book_among_good_ones():
+    result = shelves_failing("index", "EIO")
+    assert "Export: at least 3 files, 4,320 bytes" in result.stdout, result
+    assert "\n  index: couldn't be read" in result.stdout, result
+
+
+if not shutil.which("strace") or subprocess.run([*STRACE, "true"]).returncode != 0:
+    with open(os.environ["SKIP_FILE"], "w") as reason:
+        reason.write("strace can't run here")
+    sys.exit()
+
+add_book("lib/index", 1)
+add_book("lib/fiction/emma", 4000)
+add_book("lib/fiction/ivanhoe", 20)
+add_book("lib/history/rome", 300)
+
+check_listed_book_that_is_missing()
+check_one_bad_book_among_good_ones()
