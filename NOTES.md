@@ -40,5 +40,7 @@
 - Names inside the library are shown relative to it, and others in full. A backslash is doubled,
   and control characters and bytes that aren't UTF-8 are shown as `\xNN`.
 - The scan isn't a snapshot. If the library changes meanwhile, each folder counts as it was read.
-  A link whose target changes just as it's being followed is reported as unreadable.
-  An entry that's gone by the time it's looked up is left out, and isn't reported.
+  An entry that's gone by the time it's looked up is reported as unreadable, and so is a link whose
+  target changes just as it's being followed.
+- An entry that can't be looked up is reported by name, and the rest of its folder still counts. A
+  folder that may be listed but not entered is unreadable as a whole, even if it's empty.

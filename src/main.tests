@@ -370,6 +370,15 @@ test "a library whose own link is repointed counts as before or after" with scen
   })
 }
 
+test "a book or a shelf that's renamed is counted, or else is reported" with scenarios {
+  with_library(() => {
+    name = each("lib/fiction", "lib/fiction/emma")
+    result = run_during(() => io.rename(system.any_path(name), system.any_path("{name} 2")))
+    expect (result.exit_code, export_cells(result)) == (0, ["2", "1,200"])
+      or (result.exit_code, export_cells(result)) == (2, ["1+", "200+"])
+  })
+}
+
 test "--print0 lists just the suggested links, with their names unchanged" with scenarios {
   with_library(() => {
     add_link("lib/history/novels", "../fiction")

@@ -63,21 +63,31 @@ proof fn growing_paths_nest(nodes: [Node], places: [Place]) {
   }
 }
 
+// Whether a folder couldn't be listed, a listed name couldn't be looked up, or a link's real path
+// couldn't be found.
+spec fn has_had_trouble() -> Bool {
+  io.Folder.open_to_read failed _
+    or io.Folder.list_names failed _
+    or io.Folder.stat failed _
+    or io.Folder.stat returned none
+    or io.real_path failed _
+}
+
 // Fails if the library's own folder can't be listed. Any other trouble is noted in the result.
 pub fn scan(folder: Path) -> Library {
   claim if succeeds {
     subfolders_nest(result.graph.nodes) and has_distinct_links(result.graph.nodes)
   }
 
-  claim if succeeds and (io.list failed _ or io.real_path failed _) {
+  claim if succeeds and has_had_trouble() {
     any entry in result.uncounted { entry.reason is :unreadable(_) }
   }
 
   var found = Scan {}
   path = io.real_path(folder)
   _ = found.node_for(Place { path, is_folder: true }, Bulk.zero())
-  entries = io.list(on_disk(path)) catch e { fail io.error(folder, e.reason) }
-  found.add_entries(top, entries)
+  listing = list_folder(path) catch e { fail io.error(folder, e.reason) }
+  found.add_entries(top, listing)
 
   // The places are also the queue, which grows as folders are read.
   var node = top + 1
@@ -101,22 +111,39 @@ fn Scan.node_for(edit self, take place: Place, take own: Bulk) -> Size {
 }
 
 fn Scan.read_folder(edit self, folder: Size) {
-  claim if io.list failed _ { has_gap(@uncounted, folder) }
+  claim if list_folder failed _ { has_gap(@uncounted, folder) }
 
   path = @places[folder].path
-  entries = io.list(on_disk(path)) catch e {
+  listing = list_folder(path) catch e {
     @uncounted.push(Uncounted { folder, path, reason: :unreadable(cause_of(e)) })
     return
   }
 
-  @add_entries(folder, entries)
+  @add_entries(folder, listing)
 }
 
-fn Scan.add_entries(edit self, folder: Size, entries: [io.Entry]) {
-  for entry in entries {
-    path = path_inside(@places[folder].path, entry.name)
-    match entry.stat.kind {
-      :file => @nodes[folder].own = @nodes[folder].own.plus(Bulk.of_file(u64(entry.stat.size)))
+// Each name is looked up by itself. `io.list` would drop one that's missing by then without a word,
+// and would give up on the whole folder if one lookup failed.
+data Listing { opened: io.Folder, names: List<Text> }
+
+fn list_folder(path: Str) -> Listing {
+  opened = io.Folder.open_to_read(on_disk(path))
+  names = opened.list_names()
+  Listing { opened, names }
+}
+
+fn Scan.add_entries(edit self, folder: Size, listing: Listing) {
+  claim if io.Folder.stat failed _ or io.Folder.stat returned none { has_gap(@uncounted, folder) }
+
+  for name in listing.names {
+    path = path_inside(@places[folder].path, name)
+    stat = listing.look_up(name) catch reason {
+      @uncounted.push(Uncounted { folder, path, reason })
+      continue
+    }
+
+    match stat.kind {
+      :file => @nodes[folder].own = @nodes[folder].own.plus(Bulk.of_file(u64(stat.size)))
       :folder => {
         to = @node_for(Place { path, is_folder: true }, Bulk.zero())
         @nodes[folder].edges.push(Edge { to, link: none })
@@ -126,6 +153,12 @@ fn Scan.add_entries(edit self, folder: Size, entries: [io.Entry]) {
         @uncounted.push(Uncounted { folder, path, reason: :special_file })
     }
   }
+}
+
+// Fails with a Reason. A name that's missing may have been renamed, or be on a damaged disk.
+fn Listing.look_up(self, name: Str) -> io.Stat {
+  found = @opened.stat(name) catch e { fail Reason.unreadable(cause_of(e)) }
+  found else fail Reason.unreadable("it was listed, but then wasn't found")
 }
 
 fn path_inside(folder: Str, name: Str) -> Text {

@@ -28,7 +28,7 @@ test "a folder is listed once, however many links lead to it and however they're
   library = scan("lib")
   expect total(library) == bulk(5, 50)
   expect library.places.map(place => place.path) == ["/here/lib", "/here/lib/books"]
-  expect Fs.list_with_stat.calls.size == 2
+  expect Fs.list.calls.size == 2
 }
 
 test "a link to a book and a second name for it each add a copy" {
@@ -97,6 +97,10 @@ test "a locked folder is noted, as is a link into it, and the rest is still coun
 test "a link that a failing disk hides is unreadable, and isn't taken for a broken one" {
   add_book("lib/a", 1)
   add_link("lib/b", "a")
+
+  // Both names are looked up as usual, and then following the link fails.
+  lookups = [FileInfo.stat(:path("lib/a"), false), FileInfo.stat(:path("lib/b"), false)]
+  for lookup in lookups { FileInfo.stat.answer_next(lookup) }
   FileInfo.stat.answer_next(:failed(:other))
   [(path, :unreadable(_))] = reasons(scan("lib")) else panic("one entry should be unreadable")
   expect path == "/here/lib/b"
@@ -135,9 +139,11 @@ test "whichever call the disk fails, the scan is whole or says that it isn't" {
 test "each folder that can be reached is listed once" (sample: DiskSample) {
   sample.create()
   library = scan("lib")
-  reached = sample.walk(0).entered.map(folder => folders[folder])
-  expect library.places.map(place => place.path).sorted() == reached.sorted()
-  expect Fs.list_with_stat.calls.size == reached.size
+  reached = sample.walk(0).entered
+  expect library.places.map(place => place.path).sorted()
+    == reached.map(folder => folders[folder]).sorted()
+  expect Fs.list.calls.size
+    == reached.count(folder => sample.locked.all(locked => locked != folder))
 }
 
 test "the library has to be a folder" {
