@@ -36,6 +36,23 @@ def check_random_tangle(count):
     assert b"endless" not in shelves(0, "tangle")
 
 
+def make_archive(name, count, links):
+    """Makes shelves outside a library, which links to the first of them."""
+    make_shelves(f"{name}/depot", count, links)
+    os.mkdir(f"{name}/lib")
+    os.symlink("../depot/0", f"{name}/lib/archive")
+    return f"{name}/lib"
+
+
+def check_newspaper(count):
+    """Each issue links to the one before it, and to the latest."""
+    previous = [(issue, issue + 1) for issue in range(count - 1)]
+    latest = [(issue, 0) for issue in range(1, count)]
+    report = shelves(1, make_archive("newspaper", count, previous + latest))
+    assert f"Without {count - 1:,} suggested links".encode() in report
+    assert len(report) < 50 * count * len(os.path.abspath("newspaper/depot/0000")), len(report)
+
+
 def check_path_too_long():
     start = os.getcwd()
     for name in ["deep"] + ["x" * 200] * 25:
@@ -68,5 +85,6 @@ def check_link_to_path_too_long():
 
 check_doubling_chain(5_000)
 check_random_tangle(20_000)
+check_newspaper(3_000)
 check_path_too_long()
 check_link_to_path_too_long()
