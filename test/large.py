@@ -53,6 +53,24 @@ def check_newspaper(count):
     assert len(report) < 50 * count * len(os.path.abspath("newspaper/depot/0000")), len(report)
 
 
+def check_report_keeps_in_step(seed):
+    """Twice the shelves and links may make twice the report, but not four times."""
+    sizes = []
+    for count in (1_000, 2_000):
+        rng = random.Random(seed)
+        reach = int(count * rng.uniform(0.1, 1))
+        back = rng.choice([
+            lambda shelf: 0,
+            lambda shelf: shelf // 2,
+            lambda shelf: max(shelf - reach, 0),
+            lambda shelf: rng.randint(0, shelf),
+        ])
+        links = [(shelf, shelf + 1) for shelf in range(count - 1)]
+        links += [(shelf, back(shelf)) for shelf in range(count)]
+        sizes.append(len(shelves(1, make_archive(f"growth{seed}-{count}", count, links))))
+    assert sizes[1] < 2.5 * sizes[0], (seed, sizes)
+
+
 def check_path_too_long():
     start = os.getcwd()
     for name in ["deep"] + ["x" * 200] * 25:
@@ -86,5 +104,7 @@ def check_link_to_path_too_long():
 check_doubling_chain(5_000)
 check_random_tangle(20_000)
 check_newspaper(3_000)
+for seed in range(8):
+    check_report_keeps_in_step(seed)
 check_path_too_long()
 check_link_to_path_too_long()
