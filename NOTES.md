@@ -33,6 +33,8 @@
 - The counts are for an export that has no limit of its own on depth, or on links in one path.
 - A link that first brings an outside folder into the export is kept, unless it closes a cycle with
   real folders and other such links. A link to the library's parent is one that can't be kept.
+- A suggested link's cycle is shown whole if it has up to 20 shelves. A longer one is shown by its
+  first 10 and its last 10, with the number between them. All its links are still under "Cycles".
 - A link isn't ranked if the export no longer reaches it without the suggested links.
 - Links are ranked by bytes, then by files, and then in the order in which the scan met them.
 - Anything unreadable may hide a link to anywhere. So if the export still reaches something

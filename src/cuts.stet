@@ -7,10 +7,12 @@ import ./kept { Kept, allows_no_round_trip }
 import ./link_graph { Link, LinkGraph, Node, are_all_links, has_distinct_links, has_link }
 import ./link_order { best_order }
 import ./meaning { Trip, has_subfolder, is_round_trip, subfolders_nest }
+import ./outline { Outline }
 import ./search { is_path, leads }
 
 // `cycle` is the nodes of a cycle that the link would close, from its target to its own folder.
-pub data Cut { link: Link, cycle: List<Size> }
+// Only its outline is kept when the program runs.
+pub data Cut { link: Link, cycle: ProofOnly<List<Size>>, outline: Outline }
 
 // Whether a real subfolder, or a link that isn't cut, leads straight from one node to the other.
 pub spec fn still_leads(nodes: [Node], cuts: [Cut], from: Int, to: Int) -> Bool {
@@ -31,6 +33,7 @@ pub spec fn leave_no_cycle(nodes: [Node], cuts: [Cut]) -> Bool {
 pub spec fn are_all_needed(nodes: [Node], cuts: [Cut]) -> Bool {
   cuts.all_distinct(cut => cut.link.number) and every cut in cuts {
     has_link(nodes, cut.link)
+      and cut.outline.is_of(cut.cycle)
       and cut.cycle.size > 0
       and cut.cycle[0] == cut.link.to
       and cut.cycle[cut.cycle.size - 1] == cut.link.from
@@ -79,9 +82,12 @@ fn cut_in_order(graph: LinkGraph, components: [u32], links: [Link]) -> List<Cut>
 
     invariant every cut in cuts {
       is_path(kept.targets(), cut.cycle, cut.link.to, cut.link.from)
+        and cut.outline.is_of(cut.cycle)
     }
 
-    if kept.add_unless_cycle(link) is some(cycle) { cuts.push(Cut { link, cycle }) }
+    if kept.add_unless_cycle(link) is some(cycle) {
+      cuts.push(Cut { link, cycle: proof_only(cycle), outline: Outline(cycle) })
+    }
   }
 
   prove every trip: Trip {

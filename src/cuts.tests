@@ -11,7 +11,8 @@ test "a library with no cycle loses no link" { expect cut_links(doubling_chain(5
 test "a cycle through real folders is cut at its link" {
   // Link 0 enters a subfolder before its parent is seen, so a depth-first search would cut there.
   graph = graph_of(4, subfolders: [(0, 1), (0, 2), (2, 3)], links: [(1, 3), (3, 2)])
-  expect choose_cuts(graph) == [Cut { link: Link { number: 1, from: 3, to: 2 }, cycle: [2, 3] }]
+  expect choose_cuts(graph).map(cut => (cut.link, cut.outline.first))
+    == [(Link { number: 1, from: 3, to: 2 }, [2, 3])]
 }
 
 test "the only way to an outside folder is kept, though cutting it would take fewer cuts" {
@@ -48,7 +49,9 @@ test "that holds for any order and any components" (sample: Sample, seed: u32) {
 test "each cut's cycle is real, and needs no other link that's cut" (sample: Sample) {
   graph = sample.graph()
   left_out = cut_links(graph)
-  for Cut { link, cycle } in choose_cuts(graph) {
+  for Cut { link, outline, .. } in choose_cuts(graph) {
+    expect outline.skipped == 0
+    cycle = outline.first + outline.last
     expect graph.links().has(link)
     expect cycle.first() == link.to and cycle.last() == link.from
     expect Set.of(cycle).size == cycle.size

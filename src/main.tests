@@ -94,6 +94,24 @@ test "every cycle that's shown gets a suggestion, even one outside the library" 
   })
 }
 
+test "a cycle of over 20 shelves is shown by its two ends" with scenarios {
+  with_library(() => {
+    (size, rest) = each(
+      (20, "11 > 12 > 13 > 14 > 15 > 16 > 17 > 18 > 19 > 20"),
+      (21, "(1 more) > 12 > 13 > 14 > 15 > 16 > 17 > 18 > 19 > 20 > 21"),
+      (25, "(5 more) > 16 > 17 > 18 > 19 > 20 > 21 > 22 > 23 > 24 > 25"),
+    )
+
+    for shelf in 1..=size { io.make_folders(system.any_path("depot/{shelf}")) }
+    for shelf in 1..=size { add_link("depot/{shelf}/next", "../{shelf % size + 1}") }
+    add_link("lib/ring", "../depot/1")
+
+    expect run_command("lib").stdout
+      .replace("/here/depot/", "")
+      .contains("closes the cycle 1 > 2 > 3 > 4 > 5 > 6 > 7 > 8 > 9 > 10 > {rest} > 1\n")
+  })
+}
+
 test "the links that remain are ranked, as many as --top says" with scenarios {
   with_library(() => {
     add_link("lib/classics", "history")

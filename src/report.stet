@@ -6,6 +6,7 @@ import ./bulk { Bulk }
 import ./cuts { Cut }
 import ./library { Library, Reason }
 import ./link_graph { Link, top }
+import ./outline { Outline }
 import ./ranking { Ranked }
 import ./wording { Row, aligned, escaped, in_words, short_name, with_commas }
 
@@ -72,7 +73,10 @@ fn tangle_lines(library: Library, analysis: Analysis) -> List<Text> {
 fn cut_lines(library: Library, cuts: [Cut]) -> List<Text> {
   var lines = List<Text>()
   for cut in cuts.sorted_by(cut => library.link_paths[cut.link.number][..]) {
-    round_trip = (cut.cycle + [cut.link.to]).map(node => place_name(library, node))
+    Outline { first, skipped, last } = cut.outline
+    var round_trip = first.map(node => place_name(library, node))
+    if skipped > 0 { round_trip.push("({skipped.with_commas()} more)") }
+    round_trip.append((last + [cut.link.to]).map(node => place_name(library, node)))
     lines.push(link_name(library, cut.link))
     lines.push("  closes the cycle {round_trip.join(" > ")}")
   }
