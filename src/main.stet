@@ -38,6 +38,7 @@ spec fn promised_exit_code(library: Library) -> Int {
 }
 
 fn main() -> u8 {
+  claim cli.read<Options> failed _ or scan failed _ or (scan returned _ and io.with_stdout called)
   claim if scan failed _ { result == 2 }
   claim every scan(_) returned library {
     result == if io.with_stdout failed _ { 3 } else { promised_exit_code(library) }

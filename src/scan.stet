@@ -63,14 +63,15 @@ proof fn growing_paths_nest(nodes: [Node], places: [Place]) {
   }
 }
 
-// Whether a folder couldn't be listed, a listed name couldn't be looked up, or a link's real path
-// couldn't be found.
+// Whether a folder couldn't be listed, a listed name couldn't be looked up, or a link couldn't be
+// followed to its real path.
 spec fn has_had_trouble() -> Bool {
   io.Folder.open_to_read failed _
     or io.Folder.list_names failed _
     or io.Folder.stat failed _
     or io.Folder.stat returned none
     or io.real_path failed _
+    or follow failed Reason.unreadable(_)
 }
 
 // Fails if the library's own folder can't be listed. Any other trouble is noted in the result.
@@ -185,6 +186,10 @@ fn Scan.add_link(edit self, folder: Size, take path: Text) {
 fn follow(link: Path) -> (Place, Bulk) {
   claim if fails Reason.broken_link { io.stat returned none }
   claim if io.real_path failed _ { fails Reason.unreadable(_) }
+  claim if io.stat failed _ { fails Reason.unreadable(_) or fails Reason.link_loop }
+  claim if io.stat_no_follow failed _ or io.stat_no_follow returned none {
+    fails Reason.unreadable(_)
+  }
 
   FileInfo.forget_causes()
   found = io.stat(link) catch e { fail reason_for(e) }
