@@ -15,6 +15,14 @@
   aren't always. None of them is needless, though.
 - **Is a link that only leads round other links (`a -> b -> a`) a cycle?** An export can't enter
   it, so it's treated as a broken link, and doesn't make its shelf endless.
+- **Should a chain of more than 40 links to links count, if it does end at a book or a shelf?**
+  Linux won't open one, so it's treated like that loop: it's listed under "Not counted", no total
+  gets a `+`, and the exit code can be 0. An export that resolves links by itself would copy more.
+- **Which matters more, few suggestions or keeping the books?** Keeping them. If 10,000 outside
+  shelves each link to the next and back to the first, the 9,999 links back are suggested. Leaving
+  out the first link forward would be enough, but the export would lose every shelf after it.
+- **Should folders beyond Linux's limit on a path's length be counted?** Some exports can reach
+  them. They're reported as unreadable, so the totals say "at least".
 
 ## Rules that must always hold
 1. A shelf's total is exactly what an export would copy, however large the numbers grow.
@@ -30,7 +38,8 @@
 - Every folder that an export reaches is a shelf. A link to a file adds one copy of that file.
 - A real folder is known by its path once links are resolved, so one that's mounted in two places
   is two shelves. Mounts are crossed.
-- The counts are for an export that has no limit of its own on depth, or on links in one path.
+- The counts are for an export that has no limit of its own on depth, or on the number of linked
+  shelves that one path goes through.
 - A link that first brings an outside folder into the export is kept, unless it closes a cycle with
   real folders and other such links. A link to the library's parent is one that can't be kept.
 - A suggested link's cycle is shown whole if it has up to 20 shelves. A longer one is shown by its

@@ -54,8 +54,8 @@ After a line with the library's full path, that prints:
   outside the library, and that no other link's target is spelled through it.
 - Broken links, pipes, sockets, devices and whatever couldn't be read are listed under "Not
   counted". A count of files, bytes, follows or shelves that may lack something unreadable has a `+`
-  after it, or "at least" before it. That includes anything whose real path is longer than Linux's
-  4,095 bytes. What's unreadable may also hide more links and cycles.
+  after it, or "at least" before it. That includes a folder or a link whose real path comes up
+  against Linux's limit of 4,095 bytes. What's unreadable may also hide more links and cycles.
 
 | Exit code | Meaning |
 |-|-|
@@ -63,6 +63,9 @@ After a line with the library's full path, that prints:
 | 1 | The export is endless |
 | 2 | The command line was wrong, or something couldn't be read, so the answer may be incomplete |
 | 3 | The output couldn't be written |
+
+A reader that stops early, as `head` does, may end it with 141. A crash exits with 101, and running
+out of memory with 102.
 
 ## How sure the answers are
 
@@ -82,27 +85,32 @@ export that they speak of.
   parts hold, and so is every ranked number if the total without the suggested links isn't flagged.
 
 **Also proved:**
-- A folder that can't be listed, or a link whose real path can't be found, is noted as unreadable.
-  A link is called broken only if the system says that its target is missing.
-- Once the command line is accepted, the exit code is as in the table, for what the scan found. 3
-  comes before 2, and 2 before 1.
+- A folder that can't be listed, a listed name that can't be looked up, or a link whose real path
+  can't be found, is noted as unreadable. A link is called a link to nothing only if the system says
+  that its target is missing.
+- Once the command line is accepted, a run that finishes has the exit code in the table, for what
+  the scan found. 3 comes before 2, and 2 before 1.
 
 **Where the proofs stop.** They're about runs that finish, and they assume the standard library and
 its big numbers. The step that keeps or cuts each link is proved to finish without a crash, whatever
 order the links come in. The guesswork that picks that order isn't: a slip there can't make a wrong
 suggestion, but could make more suggestions, or crash, or be slow.
 
-**Checked as it runs:** package.stet allows the program only to read. It also stops if the system
-lists a file with an empty name, which the proof that no folder is inside itself relies on.
+**Checked when it's built:** package.stet allows the program only to read.
+
+**Checked as it runs:** it stops if the system lists a file with an empty name, which the proof that
+no folder is inside itself relies on.
 
 **Only tested,** against slow models, and most of it against `find -L` on a real disk too:
 - That the graph is what's on the disk, and that each folder is listed only once.
+- Telling a loop of links, which adds nothing, from a link that can't be read.
 - Printing the results, which includes turning the flags into `+` and "at least".
 - What's listed under "Cycles".
 - That few links are suggested, and that the ways into outside folders are kept. The suggestions
   aren't always the fewest possible.
 
-Folders that the user may not read, and a disk that fails, are tested only on a simulated disk.
+Folders that the user may not read, and a library that changes during the scan, are tested only on a
+simulated disk. Failed lookups are also tested on a real one, if strace is there to make them fail.
 Bind mounts aren't tested.
 
 ## Speed
@@ -110,5 +118,9 @@ Bind mounts aren't tested.
 A chain of 10,000 shelves that doubles at each step, whose totals have over 3,000 digits, takes
 about a second. 200,000 books with 400,000 links take about 5 seconds. Choosing links to leave out
 is the slowest part: 100,000 shelves tangled by 300,000 random links take about 30 seconds.
-A long ring of shelves in which no link stands out takes time by the square of its length: about 2
-seconds for 20,000 shelves that are each linked twice to the next.
+
+Two shapes cost by the square of their length:
+- A chain or a ring that doubles at each step, since its numbers grow as long as it does. A chain of
+  50,000 shelves takes about 15 seconds and 3 GB of memory, and its report is 500 MB.
+- A chain outside the library in which every shelf also links back to the first. That takes about a
+  second for 10,000 shelves, and 10 seconds for 36,500.
