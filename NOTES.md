@@ -1,40 +1,42 @@
 # Notes
 
 ## Open questions about the spec
-- **Should links that leave the library be followed?** An export would follow them, so they are.
-  The folders that they reach are counted and reported like any other shelf.
-- **Does "size" mean length or disk space?** It's taken as the files' lengths in bytes. A sparse
-  file counts in full, each name of a hard-linked file counts, and folders count for nothing.
-- **Does "leave out" mean that the export skips a link, or that it's deleted?** The numbers are for
-  skipping it wherever it's met. Deleting the suggested links ends the export too, but it also
-  breaks any other link whose target is spelled through one of them, so even less may be copied.
-- **Does "every cycle" include one that the export no longer reaches?** It's taken to. With
-  `lib/up -> ..`, a cycle in a folder beside `lib` is shown and gets a suggestion of its own, though
-  leaving out `up` is enough to end the export. So a link to `/` may bring many such suggestions.
-- **Must the suggested links be the fewest possible?** Finding the fewest is NP-hard, so they
-  aren't always. None of them is needless, though.
-- **Is a link that only leads round other links (`a -> b -> a`) a cycle?** An export can't enter
-  it, so it's treated as a broken link, and doesn't make its shelf endless.
-- **Should a chain of more than 40 links to links count, if it does end at a book or a shelf?**
-  Linux won't open one, so it's treated like that loop: it's listed under "Not counted", no total
-  gets a `+`, and the exit code can be 0. An export that resolves links by itself would copy more.
-- **Which matters more, few suggestions or keeping the books?** Keeping them. If 10,000 outside
-  shelves each link to the next and back to the first, the 9,999 links back are suggested. Leaving
-  out the first link forward would be enough, but the export would lose every shelf after it.
-- **Should folders beyond Linux's limit on a path's length be counted?** Some exports can reach
-  them. They're reported as unreadable, so the totals say "at least".
+None.
 
 ## Rules that must always hold
 1. A shelf's total is exactly what an export would copy, however large the numbers grow.
 2. A shelf that can reach a cycle is called endless and has no total. Every other shelf has one.
 3. Leaving out the suggested links leaves no cycle, from any shelf in the report.
-4. I'm only told to leave out links, never a real folder, and never a link that I could keep without
-   leaving a cycle.
-5. The bulk shown for a link is exactly what I'd save by leaving out that link too.
+4. Only links are suggested, never a real folder, and never a link that I could keep without leaving
+   a cycle. That's judged before trimming, and doesn't cover trimmed links.
+5. The bulk shown for a ranked link is exactly what I'd save by leaving out that link too. For a
+   trimmed link, it's exactly what putting only that link back would add.
 6. Each real folder is read once, and nothing on the disk is changed.
 7. If something couldn't be read, I'm told, and no number that misses it is passed off as exact.
+8. Trimming takes only links, and never loses a book or a shelf: each that the export reached before
+   trimming is still reached.
+9. Whenever each book once fits, the trimmed export fits, its total is exact, and putting back any
+   one trimmed link would go over SIZE.
+10. A skipped link adds nothing by any path, and is never suggested, trimmed or ranked.
+11. What `--print0` prints, given back through `--skip-from`, yields the promised total, with
+    nothing left to suggest.
 
 ## Other rules
+- Links that leave the library are followed. The folders that they reach are counted and reported
+  like any other shelf.
+- Size is the files' lengths in bytes. A sparse file counts in full, each name of a hard-linked file
+  counts, and folders count for nothing.
+- To leave a link out is to skip it wherever it's met. Deleting it also breaks any other link whose
+  target is spelled through it, so even less may be copied.
+- "Every cycle" includes one that the export no longer reaches. With `lib/up -> ..`, a cycle in a
+  folder beside `lib` is shown and gets a suggestion of its own, though leaving out `up` is enough
+  to end the export.
+- The suggested links needn't be the fewest possible, and keeping the books matters more. If 10,000
+  outside shelves each link to the next and back to the first, the 9,999 links back are suggested.
+- A link that only leads round other links (`a -> b -> a`) is treated as a broken link, and not as a
+  cycle. So is a chain of more than 40 links to links: it's listed under "Not counted", no total
+  gets a `+`, and the exit code can be 0.
+- Folders beyond Linux's limit on a path's length are unreadable, so the totals say "at least".
 - Every folder that an export reaches is a shelf. A link to a file adds one copy of that file.
 - A real folder is known by its path once links are resolved, so one that's mounted in two places
   is two shelves. Mounts are crossed.
@@ -44,10 +46,12 @@
   real folders and other such links. A link to the library's parent is one that can't be kept.
 - A suggested link's cycle is shown whole if it has up to 20 shelves. A longer one is shown by its
   first 10 and its last 10, with the number between them. All its links are still under "Cycles".
-- A link isn't ranked if the export no longer reaches it without the suggested links.
+- A link isn't ranked if the export no longer reaches it without the suggested links. The ranking is
+  of "Remaining links" if any link is suggested or trimmed.
 - Links are ranked by bytes, then by files, and then in the order in which the scan met them.
 - Anything unreadable may hide a link to anywhere. So if the export still reaches something
-  unreadable without the suggested links, every number in the ranking has a `+`.
+  unreadable without the suggested links, every number in the ranking and in "Links to trim" has a
+  `+`. `Each book once` and `Trimmed` then say "at least", and `Trimmed` ends `, so it may not fit`.
 - Names inside the library are shown relative to it, and others in full. A backslash is doubled,
   and control characters and bytes that aren't UTF-8 are shown as `\xNN`.
 - The scan isn't a snapshot. If the library changes meanwhile, each folder counts as it was read.
@@ -55,3 +59,18 @@
   target changes just as it's being followed.
 - An entry that can't be looked up is reported by name, and the rest of its folder still counts. A
   folder that may be listed but not entered is unreadable as a whole, even if it's empty.
+- `Each book once` counts each real file, known by its real path, that the export reaches without
+  the suggested links. So each name of a hard-linked file is a book.
+- A skipped link is known by the real path of its folder and its own name. It's counted once, met or
+  not, and there's no `Skipped` line if there are none, as when FILE is empty.
+- A skipped link isn't looked at, so a broken one isn't under "Not counted". What only skipped links
+  lead to isn't read. Other links, and LIBRARY itself, may still be spelled through them.
+- `--skip-from` may be repeated too. The last name in FILE needs no NUL, and an empty name is an
+  error, like any other that isn't a symbolic link.
+- SIZE is decimal digits, and at most one of the capitals K, M, G and T. Exactly SIZE fits.
+- Skips come first, then the suggestions, and then trimming, which changes neither "Cycles" nor
+  "Shelves". It favors links with much bulk, and the fewest isn't promised. But if one link is
+  enough, just one is trimmed: the highest in the ranking that loses no book or shelf.
+- If each book once is larger than SIZE, nothing is trimmed, and `--print0` prints nothing at all.
+- The exit code is the first that applies of 3 (output lost), 2 (wrong or unreadable), 4 (can't fit)
+  and 1 (endless, or needs trimming), and else 0.
