@@ -5,10 +5,12 @@ import ./bulk { Bulk }
 // The node of the library's own folder, where an export starts.
 pub const top: Size = 0
 
-// `link` is the number of a symbolic link, or none if the edge leads to a real subfolder.
+// `link` is the number of a symbolic link, or none if the edge leads to something that's really in
+// the folder. A linked file counts as a subfolder there.
 pub data Edge { to: Size, link: Size? }
 
-// `own` is the regular files that are directly in a folder, or else the one linked file.
+// `own` is one linked file, or else the files in a folder that no link leads to. So each real file
+// is in just one node.
 pub data Node { own: Bulk, edges: List<Edge> }
 
 pub data LinkGraph { nodes: List<Node> }

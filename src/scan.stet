@@ -15,12 +15,16 @@ import ./meaning { Trip, has_subfolder, is_round_trip, stays_level, subfolders_n
 const eloop = 40  // Linux's error for too many levels of symbolic links
 const changed = "it changed during the scan"
 
+// A regular file, as its folder listed it.
+data Book { folder: Size, name: Text, size: u64 }
+
 type Scan {
   nodes: List<Node> = [],
   places: List<Place> = [],
   node_at: Map<Text, Size> = Map(),
   link_paths: List<Text> = [],
   uncounted: List<Uncounted> = [],
+  books: List<Book> = [],  // not in any node, until all the links are known
 }
   claim @nodes.size == @places.size
   claim every path, node in @node_at { node < @places.size and @places[node].path == path }
@@ -97,6 +101,8 @@ pub fn scan(folder: Path) -> Library {
     node += 1
   }
 
+  for book in replace(edit found.books, []) { found.add_book(book) }
+
   proof growing_paths_nest(found.nodes, found.places)
   Scan { nodes, places, link_paths, uncounted, .. } = take found
   Library { graph: LinkGraph { nodes }, places, link_paths, uncounted }
@@ -129,7 +135,8 @@ data Listing { opened: io.Folder, names: List<Text> }
 
 fn list_folder(path: Str) -> Listing {
   opened = io.Folder.open_to_read(on_disk(path))
-  names = opened.list_names()
+  var names = opened.list_names()
+  names.dedup()  // A name that's replaced during the listing may be in it twice.
   Listing { opened, names }
 }
 
@@ -144,7 +151,7 @@ fn Scan.add_entries(edit self, folder: Size, listing: Listing) {
     }
 
     match stat.kind {
-      :file => @nodes[folder].own = @nodes[folder].own.plus(Bulk.of_file(u64(stat.size)))
+      :file => @books.push(Book { folder, name, size: u64(stat.size) })
       :folder => {
         to = @node_for(Place { path, is_folder: true }, Bulk.zero())
         @nodes[folder].edges.push(Edge { to, link: none })
@@ -153,6 +160,16 @@ fn Scan.add_entries(edit self, folder: Size, listing: Listing) {
       :pipe | :socket | :char_device | :block_device | :unknown =>
         @uncounted.push(Uncounted { folder, path, reason: :special_file })
     }
+  }
+}
+
+fn Scan.add_book(edit self, book: Book) {
+  path = path_inside(@places[book.folder].path, book.name)
+  if @node_at.get(path) is some(linked) and not @places[linked].is_folder {
+    @nodes[linked].own = Bulk.of_file(book.size)
+    @nodes[book.folder].edges.push(Edge { to: linked, link: none })
+  } else {
+    @nodes[book.folder].own = @nodes[book.folder].own.plus(Bulk.of_file(book.size))
   }
 }
 

@@ -38,6 +38,18 @@ test "a link to a book and a second name for it each add a copy" {
   expect total(scan("lib")) == bulk(3, 30)
 }
 
+test "a linked book is in one node, whether its folder or its link is met first" {
+  add_book("lib/m/book", 10)
+  add_book("lib/m/other", 200)
+  add_book("lib/z/last", 3000)
+  add_link(each("lib/first", "lib/m/a", "lib/m/z", "lib/z/later"), "/here/lib/m/book")
+
+  library = scan("lib")
+  expect total(library) == bulk(4, 3220)
+  expect library.graph.nodes.map(node => node.own).sorted_by(own => own.bytes.to_u64() else 0)
+    == [bulk(0, 0), bulk(1, 10), bulk(1, 200), bulk(1, 3000)]
+}
+
 test "links are followed out of the library, and .. starts from the real folder" {
   add_book("lib/a", 1)
   add_book("depot/new/b", 20)
