@@ -6,6 +6,7 @@ import ./link_graph { has_distinct_links }
 import ./meaning { subfolders_nest }
 import ./plan { Plan, plan }
 import ./ranking { Ranked, are_exact, is_complete, is_in_order, rank }
+import ./reach { each_book_once, is_each_book_once }
 import ./tangles { Tangle, tangles }
 import ./totals { are_totals, totals }
 
@@ -15,6 +16,7 @@ pub data Analysis {
   tangles: List<Tangle>,
   plan: Plan,
   is_partial_after: List<Bool>,  // the same as `is_partial`, once the plan is followed
+  once: Bulk,                    // each book that the plan leaves in the export, once
   ranking: List<Ranked>,         // the links that the plan leaves
 }
 
@@ -24,6 +26,7 @@ pub fn analyze(library: Library) -> Analysis {
   claim marks_gaps(library.graph.nodes, library.uncounted, result.is_partial)
   claim result.plan.is_right_for(library.graph)
   claim marks_gaps(result.plan.remaining.nodes, library.uncounted, result.is_partial_after)
+  claim is_each_book_once(result.plan.remaining.nodes, result.once)
   claim are_exact(result.plan.remaining.nodes, result.ranking)
   claim is_complete(result.plan.remaining.nodes, result.ranking), is_in_order(result.ranking)
 
@@ -33,6 +36,7 @@ pub fn analyze(library: Library) -> Analysis {
     is_partial: partial_nodes(library.graph, library.uncounted),
     tangles: tangles(library.graph),
     is_partial_after: partial_nodes(suggested.remaining, library.uncounted),
+    once: each_book_once(suggested.remaining),
     ranking: rank(suggested.remaining),
     plan: suggested,
   }

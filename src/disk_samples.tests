@@ -84,3 +84,9 @@ fn DiskSample.walk_inside(self, at: Int, left_out: [Int], inside: [Int], edit wa
     }
   }
 }
+
+// The same walk, if it had copied each book only once.
+pub fn DiskSample.once(self, walk: Walk) -> Walk {
+  read = walk.entered.keys().filter(folder => @locked.all(locked => locked != folder))
+  Walk { ..walk, files: read.size, bytes: read.sum(folder => folder + 1) }
+}

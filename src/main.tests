@@ -30,6 +30,7 @@ test "a library that ends has a total for each shelf" with scenarios {
     stdout = """
       Library: /here/lib
       Export: 4 files, 2,230 bytes (2.2 KiB)
+      Each book once: 3 files, 1,230 bytes (1.2 KiB)
 
       Links by the bulk they add:
         files  bytes  followed  link
@@ -58,6 +59,7 @@ test "a shelf that reaches a cycle is endless" with scenarios {
       Library: /here/lib
       Export: endless
       Without 1 suggested link: 2 files, 1,200 bytes (1.2 KiB)
+      Each book once: 2 files, 1,200 bytes (1.2 KiB)
 
       Cycles:
         1 shelf leads to itself by:
@@ -123,6 +125,7 @@ test "the links that remain are ranked, as many as --top says" with scenarios {
       Library: /here/lib
       Export: endless
       Without 1 suggested link: 9 files, 5,800 bytes (5.7 KiB)
+      Each book once: 2 files, 1,200 bytes (1.2 KiB)
 
       Cycles:
         2 shelves lead to each other by:
@@ -159,6 +162,7 @@ test "a total that misses an unreadable folder is marked" with scenarios {
     stdout = """
       Library: /here/lib
       Export: at least 1 file, 1,000 bytes
+      Each book once: at least 1 file, 1,000 bytes
 
       Links by the bulk they add:
         files  bytes  followed  link
@@ -232,7 +236,23 @@ test "what only a suggested link leads to doesn't mark the export without it" wi
     result = run_command("lib")
     expect result.exit_code == 2
     expect result.stdout.contains("Without 1 suggested link: 3 files, 1,400 bytes")
+    expect result.stdout.contains("Each book once: 2 files, 1,200 bytes")
     expect result.stdout.contains("   1    200         1  old -> history\n")
+  })
+}
+
+test "a book counts once by its real path, even if only links lead to it" with scenarios {
+  with_library(() => {
+    write_file("depot/atlas", "x".repeat(30))
+    write_file("depot/index", "x".repeat(4))
+    add_link("lib/atlas", "../depot/atlas")
+    add_link("lib/maps", "atlas")
+    add_link("lib/novel", "fiction/emma")
+    expect run_command("lib").stdout.contains("Each book once: 3 files, 1,230 bytes")
+
+    add_link("lib/store", "../depot")
+    file_details.make_hard_link("lib/history/rome", "lib/roma")
+    expect run_command("lib").stdout.contains("Each book once: 5 files, 1,434 bytes")
   })
 }
 
@@ -297,6 +317,7 @@ fn check_report(sample: DiskSample) {
   without = "Without {suggested.size.with_noun("suggested link", "suggested links")}"
   expect result.stdout.contains("\n{without}: {total_words(after)}") == walk.is_endless
   expect after.is_partial or total_words(after) == total_words(unlocked.walk(0, suggested))
+  expect result.stdout.contains("\nEach book once: {total_words(sample.once(after))}\n\n")
 
   links = Set.of(after.followed)
   ranked = table_rows(result.stdout, "by the bulk they add")

@@ -65,6 +65,23 @@ pub spec fn follows(nodes: [Node], at: Int, levels: Int, link: Int) -> Int {
   )
 }
 
+// How many times a walk of every branch comes to `goal`, in its first few levels.
+pub spec fn arrivals(nodes: [Node], at: Int, levels: Int, goal: Int) -> Int {
+  claim result >= 0
+  decreases max(levels, 0)
+
+  if levels <= 0 or not 0 <= at < nodes.size { return 0 }
+  (if at == goal { 1 } else { 0 })
+    + nodes[at].edges.sum(edge => arrivals(nodes, edge.to, levels - 1, goal))
+}
+
+// Whether an export of the top, which has to end, ever comes to a node.
+pub spec fn is_reached(nodes: [Node], goal: Int) -> Bool {
+  any levels: Int {
+    not can_descend(nodes, top, levels) and arrivals(nodes, top, levels, goal) > 0
+  }
+}
+
 // Whether an export of the top follows a link this many times, and would copy this much less if it
 // skipped that link.
 pub spec fn is_exact_for_link(nodes: [Node], link: Int, times: Int, saved: Bulk) -> Bool {

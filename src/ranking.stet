@@ -6,7 +6,8 @@ import ./bulk { Bulk, Measure }
 import ./finite_order { finite_order, has_no_way_out, is_bottom_up }
 import ./link_graph { Edge, Link, LinkGraph, Node, has_distinct_links, has_link, top }
 import ./meaning {
-  all_end, can_descend, copied, copied_skipping, follows, is_endless, is_exact, is_exact_for_link,
+  all_end, arrivals, can_descend, copied, copied_skipping, follows, is_endless, is_exact,
+  is_exact_for_link,
 }
 import ./totals { ordered_nodes_end, other_nodes_never_end, totals }
 
@@ -100,7 +101,7 @@ fn measure_links(graph: LinkGraph) -> List<Ranked> {
 }
 
 // How many routes lead from the top to each node.
-fn visit_counts(graph: LinkGraph) -> List<Nat> {
+pub fn visit_counts(graph: LinkGraph) -> List<Nat> {
   proved require all_end(graph.nodes)
   claim result.size == graph.nodes.size
   claim every goal, count in result { is_visit_count(graph.nodes, goal, count.value()) }

@@ -26,6 +26,7 @@ pub fn report(library: Library, analysis: Analysis, max_ranked: Int) -> Text {
     out.add("Without {cuts.size.with_noun("suggested link", "suggested links")}: {remaining}\n")
   }
 
+  out.add("Each book once: {headline(analysis.once, analysis.is_partial_after[top])}\n")
   add_section(edit out, "Cycles", tangle_lines(library, analysis))
   add_section(edit out, "Suggested links to leave out", cut_lines(library, cuts))
   links = if cuts.is_empty() { "Links" } else { "Remaining links" }

@@ -1,17 +1,7 @@
 // Why a link's bulk is its target's total, times the number of routes to its folder.
 part of ranking
 
-// How many times a walk of every branch comes to `goal`, in its first few levels.
-spec fn arrivals(nodes: [Node], at: Int, levels: Int, goal: Int) -> Int {
-  claim result >= 0
-  decreases max(levels, 0)
-
-  if levels <= 0 or not 0 <= at < nodes.size { return 0 }
-  (if at == goal { 1 } else { 0 })
-    + nodes[at].edges.sum(edge => arrivals(nodes, edge.to, levels - 1, goal))
-}
-
-spec fn is_visit_count(nodes: [Node], goal: Int, count: Int) -> Bool {
+pub spec fn is_visit_count(nodes: [Node], goal: Int, count: Int) -> Bool {
   every levels: Int {
     if not can_descend(nodes, top, levels) { count == arrivals(nodes, top, levels, goal) }
   }
