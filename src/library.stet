@@ -16,4 +16,5 @@ pub data Library {
   places: List<Place>,
   link_paths: List<Text>,
   uncounted: List<Uncounted>,
+  skipped: Set<Text>,  // the links that the user chose to skip, whether or not the scan met them
 } where places.size == graph.nodes.size

@@ -1,23 +1,26 @@
-// shelves [--top N] [--print0] LIBRARY
+// shelves [--top N] [--skip LINK]... [--print0] LIBRARY
 import cli
 import io
 import ./analysis { Analysis, analyze }
 import ./library { Library }
 import ./link_graph { top }
 import ./meaning { is_endless }
-import ./report { cut_paths, report }
+import ./report { plan_paths, report }
 import ./scan { scan }
+import ./skips { find_links }
+import ./wording { escaped }
 
 // Works out how large a library becomes when an export follows its symbolic links.
 data Options {
   library: cli.File,
-  top: RankCount = 20,  // how many links to rank
-  print0: Bool,         // print only the full paths of the suggested links, each followed by a NUL
+  top: RankCount = 20,   // how many links to rank
+  skip: List<cli.File>,  // a link to leave out, wherever the export meets it
+  print0: Bool,          // print only the full paths of all the links to leave out, each with a NUL
 }
 
 type RankCount = Int where it >= 1
 
-Options is cli.Cli { library as "LIBRARY" }
+Options is cli.Cli { library as "LIBRARY", skip as "--skip LINK" }
 
 table Outcome | exit_code: u8 {
   finite      | 0
@@ -38,20 +41,28 @@ spec fn promised_exit_code(library: Library) -> Int {
 }
 
 fn main() -> u8 {
-  claim cli.read<Options> failed _ or scan failed _ or (scan returned _ and io.with_stdout called)
-  claim if scan failed _ { result == 2 }
-  claim every scan(_) returned library {
+  claim cli.read<Options> failed _
+    or find_links failed _
+    or scan failed _
+    or (scan returned _ and io.with_stdout called)
+  claim if find_links failed _ or scan failed _ { result == 2 and io.with_stdout never called }
+  claim every scan(_, _) returned library {
     result == if io.with_stdout failed _ { 3 } else { promised_exit_code(library) }
   }
 
   options = cli.read<Options>("shelves") catch e { return cli.report(e) }
-  library = scan(options.library.path()) catch e {
+  skipped = find_links(options.skip.map(link => "{link.text()}")) catch e {
+    io.print_error("shelves: can't skip \"{escaped(e.name)}\": {e.problem}")
+    return Outcome.unreadable.exit_code
+  }
+
+  library = scan(options.library.path(), skipped) catch e {
     return io.report(Outcome.unreadable.exit_code, "shelves: {e}")
   }
 
   analysis = analyze(library)
   output = if options.print0 {
-    cut_paths(library, analysis.plan.cuts)
+    plan_paths(library, analysis)
   } else {
     report(library, analysis, options.top).into_bytes()
   }

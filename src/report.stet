@@ -10,15 +10,20 @@ import ./outline { Outline }
 import ./ranking { Ranked }
 import ./wording { Row, aligned, escaped, in_words, short_name, with_commas }
 
-// The suggested links for `xargs -0`, with the exact bytes of their names.
-pub fn cut_paths(library: Library, cuts: [Cut]) -> List<u8> {
-  paths = cuts.map(cut => library.link_paths[cut.link.number]).sorted()
-  paths.flat_map(path => system.raw_name_bytes(path) + [0])
+// Every link to leave out, for `xargs -0`, with the exact bytes of their names.
+pub fn plan_paths(library: Library, analysis: Analysis) -> List<u8> {
+  paths =
+    library.skipped.keys() + analysis.plan.cuts.map(cut => library.link_paths[cut.link.number])
+  paths.sorted().flat_map(path => system.raw_name_bytes(path) + [0])
 }
 
 // The whole report, for a person to read.
 pub fn report(library: Library, analysis: Analysis, max_ranked: Int) -> Text {
   var out = "Library: {escaped(library.places[top].path)}\n"
+  if not library.skipped.is_empty() {
+    out.add("Skipped: {library.skipped.size.with_noun("link", "links")}\n")
+  }
+
   out.add("Export: {headline(analysis.totals[top], analysis.is_partial[top])}\n")
   cuts = analysis.plan.cuts
   if not cuts.is_empty() {

@@ -19,6 +19,7 @@ const changed = "it changed during the scan"
 data Book { folder: Size, name: Text, size: u64 }
 
 type Scan {
+  skipped: Set<Text>,
   nodes: List<Node> = [],
   places: List<Place> = [],
   node_at: Map<Text, Size> = Map(),
@@ -79,16 +80,21 @@ spec fn has_had_trouble() -> Bool {
 }
 
 // Fails if the library's own folder can't be listed. Any other trouble is noted in the result.
-pub fn scan(folder: Path) -> Library {
+// `skipped` has the paths of links that are treated as if they weren't there.
+pub fn scan(folder: Path, skipped: Set<Text> = Set()) -> Library {
   claim if succeeds {
     subfolders_nest(result.graph.nodes) and has_distinct_links(result.graph.nodes)
+  }
+
+  claim if succeeds {
+    every path in result.link_paths { not skipped.has(path) }
   }
 
   claim if succeeds and has_had_trouble() {
     any entry in result.uncounted { entry.reason is :unreadable(_) }
   }
 
-  var found = Scan {}
+  var found = Scan { skipped }
   path = io.real_path(folder)
   _ = found.node_for(Place { path, is_folder: true }, Bulk.zero())
   listing = list_folder(path) catch e { fail io.error(folder, e.reason) }
@@ -105,7 +111,7 @@ pub fn scan(folder: Path) -> Library {
 
   proof growing_paths_nest(found.nodes, found.places)
   Scan { nodes, places, link_paths, uncounted, .. } = take found
-  Library { graph: LinkGraph { nodes }, places, link_paths, uncounted }
+  Library { graph: LinkGraph { nodes }, places, link_paths, uncounted, skipped }
 }
 
 fn Scan.node_for(edit self, take place: Place, take own: Bulk) -> Size {
@@ -145,6 +151,7 @@ fn Scan.add_entries(edit self, folder: Size, listing: Listing) {
 
   for name in listing.names {
     path = path_inside(@places[folder].path, name)
+    if @skipped.has(path) { continue }
     stat = listing.look_up(name) catch reason {
       @uncounted.push(Uncounted { folder, path, reason })
       continue
@@ -179,7 +186,7 @@ fn Listing.look_up(self, name: Str) -> io.Stat {
   found else fail Reason.unreadable("it was listed, but then wasn't found")
 }
 
-fn path_inside(folder: Str, name: Str) -> Text {
+pub fn path_inside(folder: Str, name: Str) -> Text {
   require not name.is_empty()
   claim result.size > folder.size
 
@@ -230,9 +237,9 @@ fn reason_for(failure: io.Error) -> Reason {
   :unreadable(cause_of(failure))
 }
 
-fn cause_of(failure: io.Error) -> Text {
+pub fn cause_of(failure: io.Error) -> Text {
   if failure.reason is :invalid { "the path is too long" } else { "{failure.reason}" }
 }
 
 // An export follows a link wherever it leads, so the scan has to as well.
-fn on_disk(path: Str) -> Path { system.any_path(path) }
+pub fn on_disk(path: Str) -> Path { system.any_path(path) }

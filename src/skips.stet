@@ -1,0 +1,27 @@
+// Finds the links that the user chose to skip, however their names are spelled.
+import io
+import ./scan { cause_of, on_disk, path_inside }
+
+// A name that isn't a symbolic link, or that can't be shown to be one.
+pub data BadSkip { name: Text, problem: Text }
+
+// Returns the path by which the scan would meet each link. Fails with a BadSkip.
+pub fn find_links(names: [Text]) -> Set<Text> { Set.of(names.map(name => find_link(name))) }
+
+fn find_link(name: Str) -> Text {
+  not_a_link = BadSkip { name, problem: "it isn't a symbolic link" }
+
+  // With a final slash, the system would look through the link.
+  var path = name
+  while path.strip_suffix("/") is some(shorter) { path = shorter }
+  (folder, last) = match path.find_last('/') {
+    some(slash) => (path[..slash + 1], path[slash + 1..])
+    none => (".", path)
+  }
+
+  if last.is_empty() { fail not_a_link }
+  found = io.stat_no_follow(on_disk(path)) catch e { fail BadSkip { name, problem: cause_of(e) } }
+  if found?.kind != :link { fail not_a_link }
+  real = io.real_path(on_disk(folder)) catch e { fail BadSkip { name, problem: cause_of(e) } }
+  path_inside(real, last)
+}
