@@ -550,6 +550,47 @@ test "skipping links gives the report that deleting them would" (sample: DiskSam
   })
 }
 
+test "--skip-from reads what --print0 writes, from files or standard input" with scenarios {
+  with_linked_library(() => {
+    add_link("lib/two\nlines", ".")
+    plan = run_command("--print0 lib").stdout
+    write_file("plan", plan)
+    write_file("first", "lib/two\nlines")
+    write_file("second", "lib/history/see-also/\0")
+
+    command = each(
+      "--skip-from -",
+      "--skip-from plan",
+      "--skip-from first --skip-from second",
+      "--skip-from - --skip-from - --skip lib/history/see-also",
+    )
+
+    result = run_command("{command} lib", input: plan)
+    expect result.exit_code == 0
+    expect result.stdout.contains("\nSkipped: 2 links\nExport: 7 files, 4,600 bytes (4.5 KiB)\n")
+    expect run_command("{command} --print0 lib", input: plan) == CommandResult { stdout: plan }
+  })
+}
+
+test "an empty list skips nothing" with scenarios {
+  with_linked_library(() => {
+    expect run_command("--skip-from - lib", input: "") == run_command("lib")
+  })
+}
+
+test "a list that can't be read, or that names no link, is refused" with scenarios {
+  with_linked_library(() => {
+    (file, input, problem) = each(
+      ("plan", "", `"plan": no such file or folder`),
+      ("-", "lib/fiction/emma\0", `can't skip "lib/fiction/emma": it isn't a symbolic link`),
+      ("-", "lib/history/novel\0\0", `can't skip "": it isn't a symbolic link`),
+    )
+
+    expect run_command("--skip-from {file} lib", input: input)
+      == CommandResult { exit_code: 2, stderr: "shelves: {problem}\n" }
+  })
+}
+
 test "a wrong command line is refused" with scenarios {
   with_library(() => {
     expect run_command("x")

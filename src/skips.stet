@@ -1,9 +1,17 @@
 // Finds the links that the user chose to skip, however their names are spelled.
 import io
+import system
 import ./scan { cause_of, on_disk, path_inside }
 
 // A name that isn't a symbolic link, or that can't be shown to be one.
 pub data BadSkip { name: Text, problem: Text }
+
+// Reads names as `--print0` writes them, from a file or else from standard input.
+pub fn read_names(file: Path?) -> List<Text> {
+  var input = io.reader_or_stdin(file), names = List<Text>()
+  while input.read_until(0) is some(name) { names.push(system.decode_file_name(name)) }
+  names
+}
 
 // Returns the path by which the scan would meet each link. Fails with a BadSkip.
 pub fn find_links(names: [Text]) -> Set<Text> { Set.of(names.map(name => find_link(name))) }

@@ -28,6 +28,15 @@ ln -s .. lib/fiction/up
 expect_exit 1 "$PROGRAM" lib
 expect_text out 'Export: endless'
 
+expect_exit 0 sh -c '"$PROGRAM" --print0 lib | "$PROGRAM" --skip-from /dev/stdin lib'
+expect_text out 'Skipped: 1 link'
+expect_exit 0 sh -c 'cd lib/fiction && "$PROGRAM" --skip up/ ..'
+expect_exit 0 "$PROGRAM" --skip lib/history/novels/../fiction/up lib
+expect_exit 2 "$PROGRAM" --skip lib/fiction/up/. lib
+expect_text err 'skip "lib/fiction/up/."'
+expect_exit 2 "$PROGRAM" --skip-from lib/history lib
+expect_text err lib/history
+
 ln -s loop lib/loop
 expect_exit 1 "$PROGRAM" lib
 expect_text out 'loop: a link that goes through too many other links'
