@@ -1,6 +1,6 @@
 // What an export does, said as plainly as possible, for the claims. None of this is ever run.
 import ./bulk { Bulk, Measure }
-import ./link_graph { Node, top }
+import ./link_graph { Link, Node, top }
 
 // Whether an export that starts at a node ever gets this many steps below it.
 pub spec fn can_descend(nodes: [Node], at: Int, steps: Int) -> Bool {
@@ -92,6 +92,43 @@ pub spec fn is_exact_for_link(nodes: [Node], link: Int, times: Int, saved: Bulk)
           and saved.amount(measure)
             == copied(nodes, top, levels, measure)
               - copied_skipping(nodes, top, levels, measure, link)
+      }
+    }
+  }
+}
+
+// The same walk as `copied`, except that it also follows one more link wherever it meets it.
+pub spec fn copied_restoring(
+  nodes: [Node],
+  at: Int,
+  levels: Int,
+  measure: Measure,
+  link: Link,
+) -> Int {
+  decreases max(levels, 0)
+
+  if levels <= 0 or not 0 <= at < nodes.size { return 0 }
+  nodes[at].own.amount(measure)
+    + nodes[at].edges.sum(edge => copied_restoring(nodes, edge.to, levels - 1, measure, link))
+    + if at == link.from { copied_restoring(nodes, link.to, levels - 1, measure, link) } else { 0 }
+}
+
+// Whether an export of `left` comes this many times to the folder of a link that's only in `whole`,
+// and would copy this much more if that link were put back.
+pub spec fn is_exact_if_restored(
+  whole: [Node],
+  left: [Node],
+  link: Link,
+  times: Int,
+  added: Bulk,
+) -> Bool {
+  every levels: Int {
+    every measure: Measure {
+      if not can_descend(whole, top, levels) {
+        times == arrivals(left, top, levels, link.from)
+          and added.amount(measure)
+            == copied_restoring(left, top, levels, measure, link)
+              - copied(left, top, levels, measure)
       }
     }
   }

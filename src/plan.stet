@@ -6,7 +6,7 @@ import ./meaning {
   Trip, all_end, has_no_cycle, is_endless, is_exact, is_round_trip, is_route, subfolders_nest,
   without_a_cycle_all_end,
 }
-import ./totals { totals }
+import ./totals { total_of_top }
 
 // `total` is what an export of `remaining` copies.
 pub data Plan { cuts: List<Cut>, remaining: LinkGraph, total: Bulk }
@@ -40,15 +40,6 @@ pub fn plan(graph: LinkGraph) -> Plan {
   }
 
   Plan { cuts, remaining, total: total_of_top(remaining) }
-}
-
-fn total_of_top(graph: LinkGraph) -> Bulk {
-  proved require not is_endless(graph.nodes, top)
-  claim is_exact(graph.nodes, top, result)
-
-  total = totals(graph)[top]
-  prove total is not none  // So the next line can't stop the program.
-  total else never
 }
 
 fn cut_numbers(cuts: [Cut]) -> Set<Size> {

@@ -6,8 +6,8 @@ import ./bulk { Bulk, Measure }
 import ./finite_order { finite_order, has_no_way_out, is_bottom_up }
 import ./link_graph { Edge, Link, LinkGraph, Node, has_distinct_links, has_link, top }
 import ./meaning {
-  all_end, arrivals, can_descend, copied, copied_skipping, follows, is_endless, is_exact,
-  is_exact_for_link,
+  all_end, arrivals, can_descend, copied, copied_restoring, copied_skipping, follows, is_endless,
+  is_exact, is_exact_for_link, is_exact_if_restored,
 }
 import ./totals { ordered_nodes_end, other_nodes_never_end, totals }
 
@@ -38,6 +38,14 @@ spec fn is_followed(nodes: [Node], link: Link) -> Bool {
   }
 }
 
+// Each entry is a different link of `whole`, with the exact numbers for putting it back in `left`.
+pub spec fn are_exact_if_restored(whole: [Node], left: [Node], ranking: [Ranked]) -> Bool {
+  ranking.all_distinct(entry => entry.link.number) and every entry in ranking {
+    has_link(whole, entry.link)
+      and is_exact_if_restored(whole, left, entry.link, entry.times.value(), entry.added)
+  }
+}
+
 // The most bytes come first, then the most files, and then the link that the scan met first.
 pub spec fn is_in_order(ranking: [Ranked]) -> Bool {
   every later in 0..ranking.size {
@@ -58,6 +66,26 @@ pub fn rank(graph: LinkGraph) -> List<Ranked> {
   claim are_exact(graph.nodes, result), is_complete(graph.nodes, result), is_in_order(result)
 
   var ranked = measure_links(graph)
+  ranked.sort_with(comes_before)
+  ranked
+}
+
+// Ranks the links that are left out of `left`, by what each would add if only it were put back.
+pub fn rank_left_out(whole: LinkGraph, left: LinkGraph, numbers: Set<Size>) -> List<Ranked> {
+  proved require has_distinct_links(whole.nodes), all_end(whole.nodes)
+  proved require left.is_all_but(whole, numbers), all_end(left.nodes)
+  claim are_exact_if_restored(whole.nodes, left.nodes, result), is_in_order(result)
+
+  below = totals(left)
+  visits = visit_counts(left)
+  var ranked = List<Ranked>()
+  for link in whole.links() {
+    if not numbers.has(link.number) { continue }
+    times = visits[link.from]
+    target = below[link.to] else panic("no node is endless")
+    ranked.push(Ranked { link, times, added: target.times(times) })
+  }
+
   ranked.sort_with(comes_before)
   ranked
 }

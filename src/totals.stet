@@ -1,7 +1,7 @@
 // Works out what an export of each node would copy, following each edge only once.
 import ./bulk { Bulk, Measure }
 import ./finite_order { finite_order, has_no_way_out, is_bottom_up }
-import ./link_graph { LinkGraph, Node }
+import ./link_graph { LinkGraph, Node, top }
 import ./meaning { can_descend, copied, is_endless, is_exact }
 
 pub spec fn are_totals(nodes: [Node], found: [Bulk?]) -> Bool {
@@ -39,6 +39,15 @@ pub fn totals(graph: LinkGraph) -> List<Bulk?> {
   }
 
   known
+}
+
+pub fn total_of_top(graph: LinkGraph) -> Bulk {
+  proved require not is_endless(graph.nodes, top)
+  claim is_exact(graph.nodes, top, result)
+
+  total = totals(graph)[top]
+  prove total is not none  // So the next line can't stop the program.
+  total else never
 }
 
 fn total_of(nodes: [Node], at: Size, known: [Bulk?]) -> Bulk {

@@ -1,0 +1,76 @@
+// The links that are trimmed to fit a size, and the export that's left without them.
+//
+// Choosing them isn't proved. So the choice is measured afresh by code that is, and is checked.
+import big { Nat }
+import ./bulk { Bulk }
+import ./link_graph { LinkGraph, has_distinct_links, top }
+import ./meaning { all_end, is_exact, is_reached }
+import ./ranking { Ranked, are_exact_if_restored, is_in_order, rank_left_out }
+import ./reach { reached_nodes }
+import ./totals { total_of_top }
+import ./trim_choice { choose_trimmed }
+
+// Each of `links` has what putting only it back would add. `total` is what `remaining` copies.
+pub data Trim { links: List<Ranked>, remaining: LinkGraph, total: Bulk }
+
+pub spec fn Trim.is_right_for(self, graph: LinkGraph, size: Nat) -> Bool {
+  @is_measured_for(graph) and @loses_nothing_of(graph) and @just_fits(size)
+}
+
+spec fn Trim.is_measured_for(self, graph: LinkGraph) -> Bool {
+  @remaining.is_all_but(graph, numbers_of(@links))
+    and has_distinct_links(@remaining.nodes)
+    and all_end(@remaining.nodes)
+    and is_exact(@remaining.nodes, top, @total)
+    and are_exact_if_restored(graph.nodes, @remaining.nodes, @links)
+    and is_in_order(@links)
+}
+
+spec fn Trim.loses_nothing_of(self, graph: LinkGraph) -> Bool {
+  every at in 0..graph.nodes.size {
+    is_reached(@remaining.nodes, at) == is_reached(graph.nodes, at)
+  }
+}
+
+// It fits, and wouldn't with any one link back.
+spec fn Trim.just_fits(self, size: Nat) -> Bool {
+  @total.amount(:bytes) <= size.value() and every entry in @links {
+    @total.amount(:bytes) + entry.added.amount(:bytes) > size.value()
+  }
+}
+
+// Each book once has to fit in `size`.
+pub fn trim(graph: LinkGraph, size: Nat) -> Trim {
+  proved require has_distinct_links(graph.nodes), all_end(graph.nodes)
+  claim result.is_right_for(graph, size)
+
+  trimmed = measure(graph, choose_trimmed(graph, size))
+  if not is_sound(trimmed, graph, size) { panic("the wrong links were chosen for trimming") }
+  trimmed
+}
+
+fn measure(graph: LinkGraph, chosen: Set<Size>) -> Trim {
+  proved require has_distinct_links(graph.nodes), all_end(graph.nodes)
+  claim result.is_measured_for(graph)
+
+  remaining = graph.without(chosen)
+  links = rank_left_out(graph, remaining, chosen)
+  Trim { links, total: total_of_top(remaining), remaining }
+}
+
+fn is_sound(trimmed: Trim, graph: LinkGraph, size: Nat) -> Bool {
+  proved require all_end(graph.nodes), trimmed.is_measured_for(graph)
+  claim if result { trimmed.loses_nothing_of(graph) and trimmed.just_fits(size) }
+
+  room = size.checked_sub(trimmed.total.bytes) else return false
+  trimmed.links.all(entry => entry.added.bytes.compare(room) > 0)
+    and reached_nodes(trimmed.remaining) == reached_nodes(graph)
+}
+
+fn numbers_of(links: [Ranked]) -> Set<Size> {
+  claim every number: Size {
+    result.has(number) == links.any(entry => entry.link.number == number)
+  }
+
+  Set.of(links.map(entry => entry.link.number))
+}
