@@ -1,11 +1,13 @@
-// shelves [--top N] [--skip LINK]... [--skip-from FILE]... [--print0] LIBRARY
+// shelves [--top N] [--skip LINK]... [--skip-from FILE]... [--fit SIZE] [--print0] LIBRARY
+import big { Nat }
 import cli
 import io
 import ./analysis { Analysis, analyze }
+import ./fit_size { FitSize }
 import ./library { Library }
 import ./link_graph { top }
 import ./meaning { is_endless }
-import ./report { plan_paths, report }
+import ./report { cant_fit, plan_paths, report }
 import ./scan { scan }
 import ./skips { BadSkip, find_links, read_names }
 import ./wording { escaped }
@@ -16,31 +18,38 @@ data Options {
   top: RankCount = 20,  // how many links to rank
   skip: List<cli.File>,  // a link to leave out, wherever the export meets it
   skip_from: List<cli.FileOrDash>,  // more links to skip, as --print0 writes them
+  fit: FitSize?,  // trim links until the export has at most this many bytes (or K, M, G, T)
   print0: Bool,  // print only the full paths of all the links to leave out, each with a NUL
 }
 
 type RankCount = Int where it >= 1
 
 Options is cli.Cli {
-  library as "LIBRARY", skip as "--skip LINK", skip_from as "--skip-from FILE"
+  library as "LIBRARY", skip as "--skip LINK", skip_from as "--skip-from FILE", fit as "--fit SIZE"
 }
 
 table Outcome | exit_code: u8 {
-  finite      | 0
+  fine        | 0
   endless     | 1
+  trimmed     | 1
   unreadable  | 2
   output_lost | 3
+  too_large   | 4
 }
 
 fn outcome_of(library: Library, analysis: Analysis) -> Outcome {
   if library.uncounted.any(entry => entry.reason is :unreadable(_)) { return :unreadable }
-  if analysis.totals[top] is none { :endless } else { :finite }
+  if analysis.fit is :too_small(_) { return :too_large }
+  if analysis.totals[top] is none { return :endless }
+  if analysis.fit.trimmed_links().is_empty() { :fine } else { :trimmed }
 }
 
 // The table of exit codes in README.md.
-spec fn promised_exit_code(library: Library) -> Int {
+spec fn promised_exit_code(library: Library, size: Nat?, analysis: Analysis) -> Int {
   if any entry in library.uncounted { entry.reason is :unreadable(_) } { return 2 }
-  if is_endless(library.graph.nodes, top) { 1 } else { 0 }
+  if size is some(limit) and analysis.once.amount(:bytes) > limit.value() { return 4 }
+  if is_endless(library.graph.nodes, top) { return 1 }
+  if analysis.fit is :trimmed(_, trimmed) and trimmed.links.size > 0 { 1 } else { 0 }
 }
 
 fn links_to_skip(options: Options) -> Set<Text> {
@@ -53,10 +62,15 @@ fn main() -> u8 {
   claim cli.read<Options> failed _
     or links_to_skip failed _
     or scan failed _
-    or (scan returned _ and io.with_stdout called)
+    or (analyze returned _ and io.with_stdout called)
   claim if links_to_skip failed _ or scan failed _ { result == 2 and io.with_stdout never called }
-  claim every scan(_, _) returned library {
-    result == if io.with_stdout failed _ { 3 } else { promised_exit_code(library) }
+  claim before analyze(analyzed, _) { last scan returned library and identical(library, analyzed) }
+  claim before analyze(_, size) {
+    last cli.read<Options> returned options and size == options.fit?.bytes
+  }
+
+  claim every analyze(library, size) returned analysis {
+    result == if io.with_stdout failed _ { 3 } else { promised_exit_code(library, size, analysis) }
   }
 
   options = cli.read<Options>("shelves") catch e { return cli.report(e) }
@@ -73,7 +87,7 @@ fn main() -> u8 {
     return io.report(Outcome.unreadable.exit_code, "shelves: {e}")
   }
 
-  analysis = analyze(library)
+  analysis = analyze(library, options.fit?.bytes)
   output = if options.print0 {
     plan_paths(library, analysis)
   } else {
@@ -84,6 +98,7 @@ fn main() -> u8 {
     return io.report(Outcome.output_lost.exit_code, "shelves: the output is incomplete: {e}")
   }
 
+  if analysis.fit is :too_small(size) { io.print_error(cant_fit(size)) }
   outcome = outcome_of(library, analysis)
   if outcome is :unreadable {
     io.print_error(

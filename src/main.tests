@@ -591,6 +591,139 @@ test "a list that can't be read, or that names no link, is refused" with scenari
   })
 }
 
+test "one link is trimmed if that's enough" with scenarios {
+  with_linked_library(() => {
+    stdout = """
+      Library: /here/lib
+      Export: endless
+      Without 1 suggested link: 7 files, 4,600 bytes (4.5 KiB)
+      Trimmed to 2,000 bytes by 1 link: 4 files, 1,600 bytes (1.6 KiB)
+      Each book once: 2 files, 1,200 bytes (1.2 KiB)
+
+      Cycles:
+        2 shelves lead to each other by:
+          fiction/background -> history
+          fiction/sources -> history
+          history/see-also -> fiction
+
+      Suggested links to leave out:
+        history/see-also -> fiction
+          closes the cycle fiction > history > fiction
+
+      Links to trim:
+        files  bytes  followed  link
+            3  3,000         3  history/novel -> fiction/emma
+
+      Remaining links by the bulk they add:
+        files  bytes  followed  link
+            1    200         1  fiction/background -> history
+            1    200         1  fiction/sources -> history
+
+      Shelves:
+          files  bytes  shelf
+        endless      -  .
+        endless      -  fiction
+        endless      -  history
+
+      """
+    expect run_command("--fit 2000 lib") == CommandResult { exit_code: 1, stdout }
+  })
+}
+
+test "every trimmed link is listed, and the plan yields the promised total" with scenarios {
+  with_linked_library(() => {
+    stdout = run_command("--fit 1200 --top 1 lib").stdout
+    expect stdout.contains("\nTrimmed to 1,200 bytes by 3 links: 2 files, 1,200 bytes (1.2 KiB)\n")
+    expect stdout.contains("""
+      Links to trim:
+        files  bytes  followed  link
+            1  1,000         1  history/novel -> fiction/emma
+            1    200         1  fiction/background -> history
+            1    200         1  fiction/sources -> history
+
+      Shelves:
+      """)
+
+    plan = ["fiction/background", "fiction/sources", "history/novel", "history/see-also"]
+      .map(link => "/here/lib/{link}\0")
+      .join("")
+    skip = each("", "--skip lib/history/novel ")
+    expect run_command("{skip}--fit 1200 --print0 lib")
+      == CommandResult { exit_code: 1, stdout: plan }
+
+    again = run_command("--skip-from - lib", input: plan)
+    expect again.exit_code == 0
+    expect again.stdout.contains("\nSkipped: 4 links\nExport: 2 files, 1,200 bytes (1.2 KiB)\n")
+  })
+}
+
+test "nothing is trimmed if each book once is too large" with scenarios {
+  with_linked_library(() => {
+    stderr = "Can't fit 1,199 bytes\n"
+    stdout = run_command("lib").stdout.replace("Each book once", "{stderr}Each book once")
+    expect run_command("--fit 1199 lib") == CommandResult { exit_code: 4, stdout, stderr }
+    expect run_command("--fit 1199 --skip lib/history/novel --print0 lib")
+      == CommandResult { exit_code: 4, stderr }
+  })
+}
+
+test "a way to each outside book is kept" with scenarios {
+  scenarios.run(main, autostart: false, () => {
+    write_file("depot/atlas", "x".repeat(100))
+    write_file("depot/index", "x".repeat(10))
+    io.make_folders("two")
+    add_link("two/a", "../depot")
+    add_link("two/b", "../depot")
+    add_link("two/c", "../depot/atlas")
+    expect run_command("--fit 110 two").stdout.contains("""
+      Export: 5 files, 320 bytes
+      Trimmed to 110 bytes by 2 links: 2 files, 110 bytes
+      Each book once: 2 files, 110 bytes
+      """)
+    expect run_command("--fit 110 --print0 two")
+      == CommandResult { exit_code: 1, stdout: "/here/two/a\0/here/two/c\0" }
+    expect run_command("--fit 100 two").exit_code == 4
+  })
+}
+
+test "exactly SIZE fits, and a SIZE may be of any length" with scenarios {
+  scenarios.run(main, autostart: false, () => {
+    write_file("lib/fiction/emma", "e".repeat(1000))
+    write_file("lib/history/rome", "r".repeat(24))
+    expect run_command("--fit 1K --print0 lib") == CommandResult {}
+    expect run_command("--fit 123456789012345678901234567890T --print0 lib") == CommandResult {}
+    expect run_command("--fit 1023 --print0 lib")
+      == CommandResult { exit_code: 4, stderr: "Can't fit 1,023 bytes\n" }
+
+    line = "Trimmed to 1,024 bytes by 0 links: 2 files, 1,024 bytes (1.0 KiB)\n"
+    stdout = run_command("lib").stdout.replace("Each book once", "{line}Each book once")
+    expect run_command("--fit 1K lib") == CommandResult { stdout }
+
+    wrong = run_command("--fit 1.5G lib")
+    expect wrong.exit_code == 2 and wrong.stdout == "" and wrong.stderr.contains("--fit")
+  })
+}
+
+test "a trimmed export that reaches something unreadable may not fit" with scenarios {
+  with_library(() => {
+    add_link("lib/novels", "fiction")
+    file_details.chmod("lib/history", 0)
+    result = run_command("--fit 1000 lib")
+    expect result.exit_code == 2 and result.stderr == unreadable_warning
+    expect result.stdout.contains("""
+      Trimmed to 1,000 bytes by 1 link: at least 1 file, 1,000 bytes, so it may not fit
+      Each book once: at least 1 file, 1,000 bytes
+
+      Links to trim:
+        files   bytes  followed  link
+           1+  1,000+        1+  novels -> fiction
+
+      """)
+    expect run_command("--fit 999 --print0 lib")
+      == CommandResult { exit_code: 2, stderr: "Can't fit 999 bytes\n{unreadable_warning}" }
+  })
+}
+
 test "a wrong command line is refused" with scenarios {
   with_library(() => {
     expect run_command("x")

@@ -8,12 +8,14 @@ import ./library { Library, Reason }
 import ./link_graph { Link, top }
 import ./outline { Outline }
 import ./ranking { Ranked }
-import ./wording { Row, aligned, escaped, in_words, short_name, with_commas }
+import ./wording { Row, aligned, escaped, in_words, short_name, with_commas, with_noun }
 
 // Every link to leave out, for `xargs -0`, with the exact bytes of their names.
 pub fn plan_paths(library: Library, analysis: Analysis) -> List<u8> {
-  paths =
-    library.skipped.keys() + analysis.plan.cuts.map(cut => library.link_paths[cut.link.number])
+  if analysis.fit is :too_small(_) { return [] }
+  links =
+    analysis.plan.cuts.map(cut => cut.link) + analysis.fit.trimmed_links().map(entry => entry.link)
+  paths = library.skipped.keys() + links.map(link => library.link_paths[link.number])
   paths.sorted().flat_map(path => system.raw_name_bytes(path) + [0])
 }
 
@@ -31,10 +33,13 @@ pub fn report(library: Library, analysis: Analysis, max_ranked: Int) -> Text {
     out.add("Without {cuts.size.with_noun("suggested link", "suggested links")}: {remaining}\n")
   }
 
+  if fit_line(analysis) is some(line) { out.add("{line}\n") }
   out.add("Each book once: {headline(analysis.once, analysis.is_partial_after[top])}\n")
   add_section(edit out, "Cycles", tangle_lines(library, analysis))
   add_section(edit out, "Suggested links to leave out", cut_lines(library, cuts))
-  links = if cuts.is_empty() { "Links" } else { "Remaining links" }
+  trimmed = analysis.fit.trimmed_links()
+  add_section(edit out, "Links to trim", link_lines(library, analysis, trimmed))
+  links = if cuts.is_empty() and trimmed.is_empty() { "Links" } else { "Remaining links" }
   add_section(edit out, "{links} by the bulk they add", rank_lines(library, analysis, max_ranked))
   add_section(edit out, "Shelves", shelf_lines(library, analysis))
   add_section(edit out, "Not counted", uncounted_lines(library))
@@ -58,6 +63,22 @@ fn link_name(library: Library, link: Link) -> Text {
 fn headline(total: Bulk?, is_partial: Bool) -> Text {
   bulk = total else return "endless"
   if is_partial { "at least {in_words(bulk)}" } else { in_words(bulk) }
+}
+
+pub fn cant_fit(size: Nat) -> Text { "Can't fit {with_noun(size, "byte")}" }
+
+fn fit_line(analysis: Analysis) -> Text? {
+  match analysis.fit {
+    :not_asked => none
+    :too_small(size) => cant_fit(size)
+    :trimmed(size, trimmed) => {
+      // Trimming loses no shelf, so the export still reaches just the same unreadable parts.
+      is_partial = analysis.is_partial_after[top]
+      links = trimmed.links.size.with_noun("link", "links")
+      doubt = if is_partial { ", so it may not fit" } else { "" }
+      "Trimmed to {with_noun(size, "byte")} by {links}: {headline(trimmed.total, is_partial)}{doubt}"
+    }
+  }
 }
 
 fn tangle_lines(library: Library, analysis: Analysis) -> List<Text> {
@@ -97,6 +118,13 @@ fn cells(numbers: [Nat], is_partial: Bool) -> List<Text> {
 
 fn rank_lines(library: Library, analysis: Analysis, max_ranked: Int) -> List<Text> {
   shown = analysis.ranking[..min(max_ranked, analysis.ranking.size)]
+  var lines = link_lines(library, analysis, shown)
+  hidden = analysis.ranking.size - shown.size
+  if hidden > 0 { lines.push("and {hidden.with_commas()} more (see --top)") }
+  lines
+}
+
+fn link_lines(library: Library, analysis: Analysis, shown: [Ranked]) -> List<Text> {
   if shown.is_empty() { return [] }
   var rows: List<Row> = [Row { numbers: ["files", "bytes", "followed"], name: "link" }]
   for Ranked { link, times, added } in shown {
@@ -105,10 +133,7 @@ fn rank_lines(library: Library, analysis: Analysis, max_ranked: Int) -> List<Tex
     rows.push(Row { numbers, name: link_name(library, link) })
   }
 
-  var lines = aligned(rows)
-  hidden = analysis.ranking.size - shown.size
-  if hidden > 0 { lines.push("and {hidden.with_commas()} more (see --top)") }
-  lines
+  aligned(rows)
 }
 
 fn shelf_lines(library: Library, analysis: Analysis) -> List<Text> {

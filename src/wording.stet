@@ -50,7 +50,7 @@ pub fn in_words(bulk: Bulk) -> Text {
   exact
 }
 
-fn with_noun(number: Nat, noun: Str) -> Text {
+pub fn with_noun(number: Nat, noun: Str) -> Text {
   "{with_commas(number)} {noun}{if number.to_u64() == 1 { "" } else { "s" }}"
 }
 
