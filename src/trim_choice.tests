@@ -46,3 +46,12 @@ test "at any size, it fits, loses nothing, and trims no more than it has to" (sa
     if spare.any(link => bytes_without(graph, [link.number]) <= size) { expect trimmed.size <= 1 }
   }
 }
+
+test "a few heavy links are trimmed, and not thousands of light ones" {
+  // Shelf 1 has 2 bytes, and 3,000 links to it. The last 100 shelves have over 900 bytes each.
+  light = List.filled(3000, (0, 1))
+  heavy = List.filled_by(100, shelf => (0, 900 + shelf))
+  graph = graph_of(1000, List.filled_by(999, shelf => (0, shelf + 1)), light + heavy)
+  expect trimmed_links(graph, bytes_without(graph, []) - 5000)
+    == [3094, 3095, 3096, 3097, 3098, 3099]
+}

@@ -10,10 +10,6 @@ import ./meaning { all_end }
 import ./ranking { rank }
 import ./reach { reached_nodes }
 
-// The links are weighed again each time that the order has grown by one part in this many. So the
-// first few are chosen one at a time, and 65,000 take about 140 rounds.
-const growth_parts = 16
-
 // An edge that the export follows.
 data Step { from: Size, to: Size, link: Size? }
 
@@ -41,12 +37,7 @@ pub fn trim_order(graph: LinkGraph, size: Nat) -> List<Size> {
   loop {
     (log_total, spare) = trimming.weigh()
     if spare.is_empty() { return trimming.order.keys() }
-    count = if log_total <= log_of(size) {
-      spare.size
-    } else {
-      1 + trimming.order.size / growth_parts
-    }
-
+    count = if log_total <= log_of(size) { spare.size } else { trimming.batch_size() }
     for link in spare.first_items(count) {
       if trimming.has_spare_way(link.to) { trimming.trim(link.number, link.to) }
     }
@@ -67,6 +58,14 @@ fn Trimming.new(graph: LinkGraph) -> Trimming {
   }
 
   Trimming { log_own: graph.nodes.map(node => log_of(node.own.bytes)), ways_in, steps }
+}
+
+// How many links to trim before weighing again. One at a time gives the shortest lists, but takes
+// time by the square. So a batch is a share of the order so far: a sixteenth in a large library,
+// where 65,000 links take some 200 rounds, and less in a small one, where weighing is cheap.
+fn Trimming.batch_size(self) -> Size {
+  parts = max(16, 1_000_000 / @steps.size)
+  1 + @order.size / parts
 }
 
 // There's no cycle, so one way into a node never depends on another.
