@@ -308,10 +308,7 @@ fn check_report(sample: DiskSample) {
     expect row[0].ends_with("+") or row == shelf_row(unlocked, folder)
   }
 
-  paths = run_command("lib --print0").stdout
-  suggested = List
-    .filled_by(sample.links.size, link => link)
-    .filter(link => paths.contains("{sample.link_path(link)}\0"))
+  suggested = printed_links(sample, "lib")
   after = sample.walk(0, suggested)
   for folder in walk.entered { expect not sample.walk(folder, suggested).is_endless }
   without = "Without {suggested.size.with_noun("suggested link", "suggested links")}"
@@ -332,6 +329,43 @@ test "a report is right, and marks all that a lock may hide" (sample: DiskSample
   scenarios.run(main, autostart: false, () => {
     sample.create()
     check_report(sample)
+  })
+}
+
+// The drawn links that `--print0` names, with these options.
+fn printed_links(sample: DiskSample, options: Str) -> List<Int> {
+  paths = run_command("{options} --print0").stdout
+  List
+    .filled_by(sample.links.size, link => link)
+    .filter(link => paths.contains("{sample.link_path(link)}\0"))
+}
+
+fn trimmed_row(sample: DiskSample, link: Int, plan: [Int]) -> List<Text> {
+  link_row(sample, link, plan.filter(other => other != link))
+}
+
+test "a trimmed report is right, and marks all that a lock may hide" (sample: DiskSample, spare: u8)
+    with scenarios {
+  scenarios.run(main, autostart: false, () => {
+    sample.create()
+    suggested = printed_links(sample, "lib")
+    before = sample.walk(0, suggested)
+    size = sample.once(before).bytes + spare % 16
+    plan = printed_links(sample, "lib --fit {size}")
+    trimmed = plan.filter(link => not suggested.has(link))
+    after = sample.walk(0, plan)
+    expect after.bytes <= size and after.entered == before.entered
+
+    stdout = run_command("lib --fit {size}").stdout
+    doubt = if after.is_partial { ", so it may not fit" } else { "" }
+    expect stdout.contains(
+      " by {trimmed.size.with_noun("link", "links")}: {total_words(after)}{doubt}\n"
+    )
+    expect table_rows(stdout, "Links to trim").sorted()
+      == trimmed.map(link => trimmed_row(sample, link, plan)).sorted()
+    expect table_rows(stdout, "by the bulk they add").sorted()
+      == Set.of(after.followed).map(link => link_row(sample, link, plan)).sorted()
+    expect table_rows(stdout, "Shelves") == table_rows(run_command("lib").stdout, "Shelves")
   })
 }
 

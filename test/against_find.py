@@ -9,8 +9,8 @@ import subprocess
 PROGRAM = os.environ["PROGRAM"]
 
 
-def shelves(*arguments):
-    return subprocess.run([PROGRAM, *arguments], capture_output=True)
+def shelves(*arguments, stdin=b""):
+    return subprocess.run([PROGRAM, *arguments], input=stdin, capture_output=True)
 
 
 def export(folder):
@@ -24,14 +24,20 @@ def export(folder):
     return len(sizes), sum(sizes)
 
 
-def entered(folder):
-    """Returns the real paths of the folders that find reaches."""
-    found = subprocess.run(["find", "-L", folder, "-type", "d", "-print0"], capture_output=True)
+def entered(folder, kind="d"):
+    """Returns the real paths of the folders, or other kinds of file, that find reaches."""
+    found = subprocess.run(["find", "-L", folder, "-type", kind, "-print0"], capture_output=True)
     return {os.path.realpath(path) for path in found.stdout.split(b"\0")[:-1]}
 
 
 def number(text):
     return int(text.replace(",", ""))
+
+
+def total(report, opening):
+    """Returns the files and bytes on the last opening line that starts like this."""
+    files, size = re.findall(rf"^(?:{opening}).*: (\S+) files?, (\S+) bytes?", report, re.M)[-1]
+    return number(files), number(size)
 
 
 def rows(report, title):
@@ -82,8 +88,8 @@ def check_shelves(library):
     listed = rows(result.stdout.decode(), "Shelves")
     assert listed[0][2] == "."
     for files, size, name in listed:
-        total = None if files == "endless" else (number(files), number(size))
-        assert total == export(real_name(library, name)), (library, name)
+        shown = None if files == "endless" else (number(files), number(size))
+        assert shown == export(real_name(library, name)), (library, name)
 
 
 @contextlib.contextmanager
@@ -119,8 +125,7 @@ def check_plan(library):
             if os.path.dirname(link) in entered(library):
                 assert export(library) is None, link
 
-    promised = re.search(r"^(?:Export|Without .*): (\S+) files?, (\S+) bytes?", report, re.M)
-    files, size = number(promised[1]), number(promised[2])
+    files, size = total(report, "Export|Without")
     with without(suggested):
         assert export(library) == (files, size), library
         for added_files, added_size, _, arrow in rows(report, "by the bulk they add"):
@@ -129,9 +134,52 @@ def check_plan(library):
                 assert export(library) == left, (library, arrow)
 
 
+def check_fit(library, rng):
+    """The links have been straightened, so deleting one is the same as skipping it."""
+    base = os.path.dirname(library)
+    links = subprocess.check_output(["find", base, "-type", "l", "-print0"]).split(b"\0")[:-1]
+    skipped = {link for link in sorted(links) if rng.random() < 0.15}
+    skips = [argument for link in skipped for argument in ("--skip", link)]
+    with without(skipped):
+        is_endless = export(library) is None
+        suggested = set(shelves("--print0", library).stdout.split(b"\0")[:-1])
+    with without(skipped | suggested):
+        whole, books, folders = export(library), entered(library, "f"), entered(library)
+    once = len(books), sum(map(os.path.getsize, books))
+
+    if once[1] > 0:
+        assert shelves(*skips, "--fit", str(once[1] - 1), library).returncode == 4, library
+    size = rng.choice([once[1], rng.randint(once[1], whole[1])])
+    result = shelves(*skips, "--fit", str(size), library)
+    assert result.returncode == (1 if is_endless or whole[1] > size else 0), result
+    report = result.stdout.decode()
+    assert total(report, "Each book once") == once, library
+
+    trimmed = {
+        real_name(library, arrow.split(" -> ")[0]): (number(files), number(added))
+        for files, added, _, arrow in rows(report, "Links to trim")
+    }
+    printed = shelves(*skips, "--fit", str(size), "--print0", library).stdout
+    plan = printed.split(b"\0")[:-1]
+    assert sorted(plan) == sorted([*skipped, *suggested, *trimmed]), library
+    with without(plan):
+        left = export(library)
+        assert left == total(report, "Trimmed") and left[1] <= size, library
+        assert (entered(library, "f"), entered(library)) == (books, folders), library
+    for link, (files, added) in trimmed.items():
+        with without(set(plan) - {link}):
+            assert export(library) == (left[0] + files, left[1] + added), link
+            assert left[1] + added > size, link
+
+    again = shelves("--skip-from", "-", library, stdin=printed)
+    assert again.returncode == 0 and total(again.stdout.decode(), "Export") == left, again
+    assert b"Suggested" not in again.stdout, again
+
+
 for seed in range(200):
     base = b"%s/%d" % (os.getcwdb(), seed)
     # A link to the library's parent brings in folders that the export loses once it's left out.
     library = make_library(base, random.Random(seed), [base] * 6 if seed >= 150 else [])
     check_shelves(library)
     check_plan(library)
+    check_fit(library, random.Random(seed))
