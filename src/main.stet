@@ -64,6 +64,10 @@ fn main() -> u8 {
     or scan failed _
     or (analyze returned _ and io.with_stdout called)
   claim if links_to_skip failed _ or scan failed _ { result == 2 and io.with_stdout never called }
+  claim before scan(_, skipping) {
+    last links_to_skip returned links and identical(links, skipping)
+  }
+
   claim before analyze(analyzed, _) { last scan returned library and identical(library, analyzed) }
   claim before analyze(_, size) {
     last cli.read<Options> returned options and size == options.fit?.bytes

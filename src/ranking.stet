@@ -1,5 +1,5 @@
 // Ranks links by the bulk that they add, which is what the export would lose without each one.
-part proofs/ranking
+part proofs/ranking, proofs/restoring
 
 import big { Nat }
 import ./bulk { Bulk, Measure }
@@ -46,6 +46,15 @@ pub spec fn are_exact_if_restored(whole: [Node], left: [Node], ranking: [Ranked]
   }
 }
 
+// The entries are for just the links that have these numbers.
+pub spec fn has_just(nodes: [Node], numbers: Set<Size>, ranking: [Ranked]) -> Bool {
+  (every entry in ranking { numbers.has(entry.link.number) }) and every link: Link {
+    if has_link(nodes, link) and numbers.has(link.number) {
+      any entry in ranking { entry.link == link }
+    }
+  }
+}
+
 // The most bytes come first, then the most files, and then the link that the scan met first.
 pub spec fn is_in_order(ranking: [Ranked]) -> Bool {
   every later in 0..ranking.size {
@@ -74,18 +83,10 @@ pub fn rank(graph: LinkGraph) -> List<Ranked> {
 pub fn rank_left_out(whole: LinkGraph, left: LinkGraph, numbers: Set<Size>) -> List<Ranked> {
   proved require has_distinct_links(whole.nodes), all_end(whole.nodes)
   proved require left.is_all_but(whole, numbers), all_end(left.nodes)
-  claim are_exact_if_restored(whole.nodes, left.nodes, result), is_in_order(result)
+  claim are_exact_if_restored(whole.nodes, left.nodes, result)
+  claim has_just(whole.nodes, numbers, result), is_in_order(result)
 
-  below = totals(left)
-  visits = visit_counts(left)
-  var ranked = List<Ranked>()
-  for link in whole.links() {
-    if not numbers.has(link.number) { continue }
-    times = visits[link.from]
-    target = below[link.to] else panic("no node is endless")
-    ranked.push(Ranked { link, times, added: target.times(times) })
-  }
-
+  var ranked = measure_left_out(whole, left, numbers)
   ranked.sort_with(comes_before)
   ranked
 }
@@ -123,6 +124,47 @@ fn measure_links(graph: LinkGraph) -> List<Ranked> {
     added = target.times(times)
     proof visits_measure_a_link(graph.nodes, link, times.value(), target, added)
     if not times.is_zero() { ranked.push(Ranked { link, times, added }) }
+  }
+
+  ranked
+}
+
+fn measure_left_out(whole: LinkGraph, left: LinkGraph, numbers: Set<Size>) -> List<Ranked> {
+  proved require has_distinct_links(whole.nodes), all_end(whole.nodes)
+  proved require is_within(left.nodes, whole.nodes), all_end(left.nodes)
+  claim are_exact_if_restored(whole.nodes, left.nodes, result),
+    has_just(whole.nodes, numbers, result)
+
+  below = totals(left)
+  visits = visit_counts(left)
+  links = whole.links()
+  var ranked = List<Ranked>()
+  for done, link in links {
+    invariant are_exact_if_restored(whole.nodes, left.nodes, ranked)
+    invariant every entry in ranked {
+      numbers.has(entry.link.number) and any i in 0..done { links[i] == entry.link }
+    }
+
+    invariant every i in 0..done {
+      if numbers.has(links[i].number) {
+        any entry in ranked { entry.link == links[i] }
+      }
+    }
+
+    if not numbers.has(link.number) { continue }
+    times = visits[link.from]
+    prove below[link.to] is not none  // So the next line can't stop the program.
+    target = below[link.to] else never
+    added = target.times(times)
+    proof visits_measure_a_restored_link(
+      whole.nodes,
+      left.nodes,
+      link,
+      times.value(),
+      target,
+      added,
+    )
+    ranked.push(Ranked { link, times, added })
   }
 
   ranked

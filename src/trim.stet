@@ -5,20 +5,28 @@ import big { Nat }
 import ./bulk { Bulk }
 import ./link_graph { LinkGraph, has_distinct_links, top }
 import ./meaning { all_end, is_exact, is_reached }
-import ./ranking { Ranked, are_exact_if_restored, is_in_order, rank_left_out }
+import ./ranking {
+  Ranked, are_exact_if_restored, fewer_links_still_end, has_just, is_in_order, rank_left_out,
+}
 import ./reach { reached_nodes }
 import ./totals { total_of_top }
 import ./trim_choice { choose_trimmed }
 
 // Each of `links` has what putting only it back would add. `total` is what `remaining` copies.
-pub data Trim { links: List<Ranked>, remaining: LinkGraph, total: Bulk }
+pub data Trim {
+  numbers: ProofOnly<Set<Size>>,
+  links: List<Ranked>,
+  remaining: LinkGraph,
+  total: Bulk,
+}
 
 pub spec fn Trim.is_right_for(self, graph: LinkGraph, size: Nat) -> Bool {
   @is_measured_for(graph) and @loses_nothing_of(graph) and @just_fits(size)
 }
 
 spec fn Trim.is_measured_for(self, graph: LinkGraph) -> Bool {
-  @remaining.is_all_but(graph, numbers_of(@links))
+  @remaining.is_all_but(graph, @numbers)
+    and has_just(graph.nodes, @numbers, @links)
     and has_distinct_links(@remaining.nodes)
     and all_end(@remaining.nodes)
     and is_exact(@remaining.nodes, top, @total)
@@ -54,8 +62,9 @@ fn measure(graph: LinkGraph, chosen: Set<Size>) -> Trim {
   claim result.is_measured_for(graph)
 
   remaining = graph.without(chosen)
+  proof fewer_links_still_end(graph, remaining, chosen)
   links = rank_left_out(graph, remaining, chosen)
-  Trim { links, total: total_of_top(remaining), remaining }
+  Trim { numbers: proof_only(chosen), links, total: total_of_top(remaining), remaining }
 }
 
 fn is_sound(trimmed: Trim, graph: LinkGraph, size: Nat) -> Bool {
@@ -65,12 +74,4 @@ fn is_sound(trimmed: Trim, graph: LinkGraph, size: Nat) -> Bool {
   room = size.checked_sub(trimmed.total.bytes) else return false
   trimmed.links.all(entry => entry.added.bytes.compare(room) > 0)
     and reached_nodes(trimmed.remaining) == reached_nodes(graph)
-}
-
-fn numbers_of(links: [Ranked]) -> Set<Size> {
-  claim every number: Size {
-    result.has(number) == links.any(entry => entry.link.number == number)
-  }
-
-  Set.of(links.map(entry => entry.link.number))
 }
