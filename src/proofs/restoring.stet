@@ -18,8 +18,6 @@ pub proof fn fewer_links_still_end(whole: LinkGraph, left: LinkGraph, numbers: S
     } by {
       goes_no_deeper(whole.nodes, left.nodes, at, steps)
     }
-
-    prove not is_endless(whole.nodes, at)
   }
 }
 
@@ -43,7 +41,6 @@ proof fn arrives_nowhere_new(whole: [Node], left: [Node], at: Int, levels: Int, 
   decreases max(levels, 0)
 
   if levels > 0 and 0 <= at < left.size {
-    prove every edge in whole[at].edges { arrivals(whole, edge.to, levels - 1, goal) == 0 }
     prove every edge in left[at].edges { arrivals(left, edge.to, levels - 1, goal) == 0 } by {
       arrives_nowhere_new(whole, left, edge.to, levels - 1, goal)
     }
