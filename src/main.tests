@@ -720,6 +720,21 @@ test "a way to each outside book is kept" with scenarios {
   })
 }
 
+test "a link is kept if its book's own folder can't be listed, or isn't reached" with scenarios {
+  scenarios.run(main, autostart: false, () => {
+    write_file("lib/closed/diary", "x".repeat(10))
+    write_file("atlas", "x".repeat(200))
+    add_link("lib/up", "..")
+    for name in ["a", "b"] { add_link("lib/{name}", "closed/diary") }
+    for name in ["c", "d"] { add_link("lib/{name}", "../atlas") }
+    file_details.chmod("lib/closed", 0o100)
+
+    expect run_command("--fit 210 lib").stdout.contains("by 2 links: at least 2 files, 210 bytes")
+    expect run_command("--fit 210 --print0 lib").stdout
+      == "/here/lib/a\0/here/lib/c\0/here/lib/up\0"
+  })
+}
+
 test "exactly SIZE fits, and a SIZE may be of any length" with scenarios {
   scenarios.run(main, autostart: false, () => {
     write_file("lib/fiction/emma", "e".repeat(1000))
