@@ -3,7 +3,7 @@
 `shelves` works out how large a library becomes when an export follows its symbolic links. It lists
 each real folder once, and gives exact file counts and sizes, however large. It shows the cycles,
 suggests links to leave out to break them, and ranks the other links by the bulk that they add. It
-runs on Linux, and changes nothing on the disk.
+can also plan an export that fits a size. It runs on Linux, and changes nothing on the disk.
 
 ## Try it
 
@@ -22,6 +22,7 @@ After a line with the library's full path, that prints:
 
     Export: endless
     Without 1 suggested link: 7 files, 4,600 bytes (4.5 KiB)
+    Each book once: 2 files, 1,200 bytes (1.2 KiB)
 
     Cycles:
       2 shelves lead to each other by:
@@ -45,24 +46,52 @@ After a line with the library's full path, that prints:
       endless      -  fiction
       endless      -  history
 
+- `Each book once` counts each real file that the export reaches without the suggested links.
 - A link's bulk is what the export would lose if that link were left out too, and `followed` is how
   many times the export passes through it. Links share bulk, so the rows don't add up to the total.
 - `--top N` ranks N links, in place of 20.
-- `--print0` prints only the full paths of the suggested links, each followed by a NUL, as in
-  `./shelves --print0 lib | xargs -0r ls -ld`. An export may meet one link under many paths, and has
-  to skip it under all of them. Before you delete one, check that it's yours, since it may be
-  outside the library, and that no other link's target is spelled through it.
+- `--print0` prints only the plan: the full paths of the skipped, suggested and trimmed links, each
+  followed by a NUL, as in `./shelves --print0 lib | xargs -0r ls -ld`. An export may meet one link
+  under many paths, and has to skip it under all of them. Before you delete one, check that it's
+  yours, since it may be outside the library, and that no other link's target is spelled through it.
 - Broken links, pipes, sockets, devices and whatever couldn't be read are listed under "Not
   counted". A count of files, bytes, follows or shelves that may lack something unreadable has a `+`
   after it, or "at least" before it. That includes a folder or a link whose real path comes up
   against Linux's limit of 4,095 bytes. What's unreadable may also hide more links and cycles.
 
+## Plan an export that fits
+
+`--skip LINK` gives the whole report for an export that skips that link wherever it meets it. Name
+the link by any path that leads to it, and repeat the option for more. `--skip-from FILE` reads
+links as `--print0` writes them, and `-` is standard input.
+
+`--fit SIZE` takes bytes, or a whole number of K, M, G or T (powers of 1,024). After your skips and
+the suggestions, it trims further links until the export fits, and loses no book or shelf. So
+`./shelves --fit 2000 lib` adds these to the report, and ranks the links that then remain:
+
+    Trimmed to 2,000 bytes by 1 link: 4 files, 1,600 bytes (1.6 KiB)
+
+    Links to trim:
+      files  bytes  followed  link
+          3  3,000         3  history/novel -> fiction/emma
+
+- Each row is what putting only that link back would add, which would always go over SIZE.
+- Links with much bulk go first, and if one is enough, only one is trimmed. Beyond that, the list
+  isn't always the shortest possible.
+- If each book once is larger than SIZE, it says `Can't fit`, and `--print0` prints nothing.
+- `./shelves --fit 2000 --print0 lib | ./shelves --skip-from - lib` reports on the planned export.
+
+## Exit codes
+
+The first that applies is given.
+
 | Exit code | Meaning |
 |-|-|
-| 0 | The export ends |
-| 1 | The export is endless |
-| 2 | The command line was wrong, or something couldn't be read, so the answer may be incomplete |
 | 3 | The output couldn't be written |
+| 2 | The command line was wrong, or something couldn't be read, so the answer may be incomplete |
+| 4 | The export can't fit SIZE |
+| 1 | The export, with your skips, is endless or needs trimming |
+| 0 | The export ends, and fits any SIZE that was given |
 
 A reader that stops early, as `head` does, may end it with 141. A crash exits with 101, and running
 out of memory with 102.
@@ -75,21 +104,27 @@ export that they speak of.
 - Each shelf's total is exactly the files and bytes that a walk of every branch would copy.
 - A shelf has no total if it can reach a cycle, and has one otherwise.
 - Without the suggested links there's no cycle anywhere, even where the export no longer goes.
-- Only links are suggested, and none is needless: the cycle that's given for each is real, and uses
-  no other suggested link.
+- Only links are suggested, and none is needless before trimming: the cycle that's given for each is
+  real, and uses no other suggested link.
 - The total without the suggested links is exact too, and leaves out nothing but those links.
 - The ranking has each link that the export still follows, once. Its bulk is exactly what skipping
   it would save, and `followed` is exact. The most bytes come first, and then the most files.
+- `Each book once` adds up each folder and linked file that the export reaches, once. "Can't fit" is
+  the answer just if that's larger than SIZE.
+- Only links are trimmed. The trimmed total is exact, and leaves out nothing more than the listed
+  links. Each one's numbers are exactly what putting it back would add, in the ranking's order.
 - A shelf's total is flagged as partial just if the shelf reaches something unreadable, and so is
   the total without the suggested links. A total that isn't flagged is exact whatever the unreadable
-  parts hold, and so is every ranked number if the total without the suggested links isn't flagged.
+  parts hold, and so is every ranked number if nothing is trimmed and the total without the
+  suggested links isn't flagged.
 
 **Also proved:**
 - A folder that can't be listed, a listed name that can't be looked up, or a link whose real path
   can't be found, is noted as unreadable. A link is called a link to nothing only if the system says
   that its target is missing.
+- No link in the graph has the path of a skipped link, so none is suggested, trimmed or ranked.
 - Once the command line is accepted, a run that finishes has the exit code in the table, for what
-  the scan found. 3 comes before 2, and 2 before 1.
+  the scan found and the links that were trimmed.
 
 **Where the proofs stop.** They're about runs that finish, and they assume the standard library and
 its big numbers. The step that keeps or cuts each link is proved to finish without a crash, whatever
@@ -98,13 +133,22 @@ suggestion, but could make more suggestions, or crash, or be slow.
 
 **Checked when it's built:** package.stet allows the program only to read.
 
-**Checked as it runs:** it stops if the system lists a file with an empty name, which the proof that
-no folder is inside itself relies on.
+**Checked as it runs:**
+- The choice of links to trim isn't proved, so it's checked on every run: the export fits, it still
+  reaches every book and shelf, and it wouldn't fit with any one link back. The check is proved. A
+  choice that failed it would crash the program, and not be printed.
+- It stops if the system lists a file with an empty name, which the proof that no folder is inside
+  itself relies on.
 
 **Only tested,** against slow models, and most of it against `find -L` on a real disk too:
-- That the graph is what's on the disk, and that each folder is listed only once.
+- That the graph is what's on the disk, with each real file in one place, and that each folder is
+  listed only once.
+- Reading SIZE, finding the link that a name to skip means, and giving a plan back to `--skip-from`.
+- That trimming finds a choice whenever each book once fits, that it favors heavy links, and that it
+  trims none or one if that's enough.
 - Telling a loop of links, which adds nothing, from a link that can't be read.
-- Printing the results, which includes turning the flags into `+` and "at least".
+- Printing the results, which includes turning the flags into `+` and "at least", and using the flag
+  of the total without the suggested links for `Each book once` and all that follows trimming.
 - What's listed under "Cycles".
 - That few links are suggested, and that the ways into outside folders are kept. The suggestions
   aren't always the fewest possible.
@@ -118,6 +162,9 @@ Bind mounts aren't tested.
 A chain of 10,000 shelves that doubles at each step, whose totals have over 3,000 digits, takes
 about a second. 200,000 books with 400,000 links take about 5 seconds. Choosing links to leave out
 is the slowest part: 100,000 shelves tangled by 300,000 random links take about 30 seconds.
+
+With 200,000 books, 12,000 shelves and 65,000 links, `--fit` takes about 6 seconds. If the shelves
+are one chain, so that the totals have 9,000 digits, it takes 10 to 20 seconds and up to 1.5 GB.
 
 Two shapes cost by the square of their length:
 - A chain or a ring that doubles at each step, since its numbers grow as long as it does. A chain of
