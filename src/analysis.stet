@@ -44,6 +44,10 @@ pub data Analysis {
   ranking: List<Ranked>,  // the links that are neither suggested nor trimmed
 }
 
+spec fn is_ranking_of(graph: LinkGraph, ranking: [Ranked]) -> Bool {
+  are_exact(graph.nodes, ranking) and is_complete(graph.nodes, ranking) and is_in_order(ranking)
+}
+
 pub fn analyze(library: Library, size: Nat?) -> Analysis {
   proved require subfolders_nest(library.graph.nodes), has_distinct_links(library.graph.nodes)
   claim are_totals(library.graph.nodes, result.totals)
@@ -52,9 +56,10 @@ pub fn analyze(library: Library, size: Nat?) -> Analysis {
   claim marks_gaps(result.plan.remaining.nodes, library.uncounted, result.is_partial_after)
   claim is_each_book_once(result.plan.remaining.nodes, result.once)
   claim result.fit.is_right_for(result.plan.remaining, result.once, size)
-  claim are_exact(result.fit.remaining(result.plan.remaining).nodes, result.ranking)
-  claim is_complete(result.fit.remaining(result.plan.remaining).nodes, result.ranking)
-  claim is_in_order(result.ranking)
+  claim match result.fit {
+    :trimmed(_, trimmed) => is_ranking_of(trimmed.remaining, result.ranking)
+    :not_asked | :too_small(_) => is_ranking_of(result.plan.remaining, result.ranking)
+  }
 
   suggested = plan(library.graph)
   once = each_book_once(suggested.remaining)
