@@ -237,7 +237,7 @@ fn reason_for(failure: io.Error) -> Reason {
   :unreadable(cause_of(failure))
 }
 
-pub fn cause_of(failure: io.Error) -> Text {
+fn cause_of(failure: io.Error) -> Text {
   if failure.reason is :invalid { "the path is too long" } else { "{failure.reason}" }
 }
 

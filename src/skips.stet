@@ -1,7 +1,7 @@
 // Finds the links that the user chose to skip, however their names are spelled.
 import io
 import system
-import ./scan { cause_of, on_disk, path_inside }
+import ./scan { on_disk, path_inside }
 
 // A name that isn't a symbolic link, or that can't be shown to be one.
 pub data BadSkip { name: Text, problem: Text }
@@ -28,8 +28,13 @@ fn find_link(name: Str) -> Text {
   }
 
   if last.is_empty() { fail not_a_link }
-  found = io.stat_no_follow(on_disk(path)) catch e { fail BadSkip { name, problem: cause_of(e) } }
+  found = io.stat_no_follow(on_disk(path)) catch e { fail failed_lookup(name, e) }
   if found?.kind != :link { fail not_a_link }
-  real = io.real_path(on_disk(folder)) catch e { fail BadSkip { name, problem: cause_of(e) } }
+  real = io.real_path(on_disk(folder)) catch e { fail failed_lookup(name, e) }
   path_inside(real, last)
+}
+
+fn failed_lookup(name: Str, failure: io.Error) -> BadSkip {
+  too_long = "the path is too long, or goes through too many links"
+  BadSkip { name, problem: if failure.reason is :invalid { too_long } else { "{failure.reason}" } }
 }

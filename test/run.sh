@@ -40,6 +40,9 @@ expect_text err lib/history
 ln -s loop lib/loop
 expect_exit 1 "$PROGRAM" lib
 expect_text out 'loop: a link that goes through too many other links'
+expect_exit 0 "$PROGRAM" --skip lib/fiction/up --skip lib/loop/ lib
+expect_exit 2 "$PROGRAM" --skip lib/loop/inside lib
+expect_text err 'goes through too many links'
 
 expect_exit 3 sh -c '"$PROGRAM" lib > /dev/full'
 expect_text err 'the output is incomplete'
