@@ -1,7 +1,9 @@
 # Notes
 
 ## Open questions about the spec
-None.
+- What should happen if the kept links make a cycle by themselves, or with real folders, as in
+  `--keep lib/up lib` where `up -> .`? Any plan would break rule 3 or rule 12. For now there's no
+  plan and no report: the kept links on such cycles are named in an error, with exit code 2.
 
 ## Rules that must always hold
 1. A shelf's total is exactly what an export would copy, however large the numbers grow.
@@ -16,10 +18,14 @@ None.
 8. Trimming takes only links, and never loses a book or a shelf: each that the export reached before
    trimming is still reached.
 9. Whenever each book once fits, the trimmed export fits, its total is exact, and putting back any
-   one trimmed link would go over SIZE.
+   one trimmed link would go over SIZE. The one exception is an export that can't fit without
+   trimming a kept link or losing a book or a shelf. Then, and only then, I'm told that it can't fit
+   with the kept links.
 10. A skipped link adds nothing by any path, and is never suggested, trimmed or ranked.
 11. What `--print0` prints, given back through `--skip-from`, yields the promised total, with
     nothing left to suggest.
+12. A link that I keep is never in a plan that's printed.
+13. Keeping a link changes no shelf's total.
 
 ## Other rules
 - Links that leave the library are followed. The folders that they reach are counted and reported
@@ -42,8 +48,9 @@ None.
   is two shelves. Mounts are crossed.
 - The counts are for an export that has no limit of its own on depth, or on the number of linked
   shelves that one path goes through.
-- A link that first brings an outside folder into the export is kept, unless it closes a cycle with
-  real folders and other such links. A link to the library's parent is one that can't be kept.
+- A link that first brings an outside folder into the export stays, unless it closes a cycle with
+  real folders, kept links and other such links. A link to the library's parent can never stay. So
+  keeping a link that leads back from an outside folder can cost the way into that folder.
 - A suggested link's cycle is shown whole if it has up to 20 shelves. A longer one is shown by its
   first 10 and its last 10, with the number between them. All its links are still under "Cycles".
 - A link isn't ranked if the export no longer reaches it without the suggested links. The ranking is
@@ -67,10 +74,17 @@ None.
   lead to isn't read. Other links, and LIBRARY itself, may still be spelled through them.
 - `--skip-from` may be repeated too. The last name in FILE needs no NUL, and an empty name is an
   error, like any other that isn't a symbolic link.
+- A kept link is known as a skipped one is, and is counted once, met or not, even if it's broken. A
+  link that's both kept and skipped, by `--skip` or `--skip-from`, is an error.
+- A kept link is counted, listed and ranked like any other. Keeping it doesn't make the export reach
+  its folder, and may change the plan even if it wasn't in it.
 - SIZE is decimal digits, and at most one of the capitals K, M, G and T. Exactly SIZE fits.
 - Skips come first, then the suggestions, and then trimming, which changes neither "Cycles" nor
   "Shelves". It favors links with much bulk, and the fewest isn't promised. But if one link is
-  enough, just one is trimmed: the highest in the ranking that loses no book or shelf.
-- If each book once is larger than SIZE, nothing is trimmed, and `--print0` prints nothing at all.
+  enough, just one is trimmed: the highest in the ranking that isn't kept and loses no book or
+  shelf.
+- If the export can't fit, nothing is trimmed, and `--print0` prints nothing at all. The kept links
+  are blamed only if each book once fits. That's judged on the export without the suggested links,
+  and no other suggestions are tried.
 - The exit code is the first that applies of 3 (output lost), 2 (wrong or unreadable), 4 (can't fit)
   and 1 (endless, or needs trimming), and else 0.
