@@ -52,7 +52,7 @@ pub fn analyze(library: Library, size: Nat?) -> Analysis {
   proved require subfolders_nest(library.graph.nodes), has_distinct_links(library.graph.nodes)
   claim are_totals(library.graph.nodes, result.totals)
   claim marks_gaps(library.graph.nodes, library.uncounted, result.is_partial)
-  claim result.plan.is_right_for(library.graph)
+  claim result.plan.is_right_for(library.graph, Set())
   claim marks_gaps(result.plan.remaining.nodes, library.uncounted, result.is_partial_after)
   claim is_each_book_once(result.plan.remaining.nodes, result.once)
   claim result.fit.is_right_for(result.plan.remaining, result.once, size)
@@ -61,7 +61,7 @@ pub fn analyze(library: Library, size: Nat?) -> Analysis {
     :not_asked | :too_small(_) => is_ranking_of(result.plan.remaining, result.ranking)
   }
 
-  suggested = plan(library.graph)
+  suggested = plan(library.graph) catch _ { panic("no link is kept yet") }
   once = each_book_once(suggested.remaining)
   fit = fit_to(suggested.remaining, once, size)
   Analysis {

@@ -115,3 +115,26 @@ pub spec fn LinkGraph.is_all_but(self, whole: LinkGraph, links: Set<Size>) -> Bo
         == node.edges.filter(edge => not (edge.link is some(number) and links.has(number)))
   }
 }
+
+// The same graph, less all the links but those that have these numbers.
+pub fn LinkGraph.with_only(self, links: Set<Size>) -> LinkGraph {
+  LinkGraph {
+    nodes: @nodes.map(node => Node {
+      own: node.own,
+      edges: node.edges.filter(edge => edge.link is none or edge.is_among(links)),
+    }),
+  }
+}
+
+// The same graph, but these links count as subfolders, so they can't be chosen to be left out.
+pub fn LinkGraph.pinning(self, links: Set<Size>) -> LinkGraph {
+  LinkGraph {
+    nodes: @nodes.map(node => Node {
+      own: node.own,
+      edges: node.edges.map(edge => Edge {
+        to: edge.to,
+        link: if edge.is_among(links) { none } else { edge.link },
+      }),
+    }),
+  }
+}

@@ -167,6 +167,22 @@ pub spec fn has_subfolder(nodes: [Node], from: Int, to: Int) -> Bool {
   0 <= from < nodes.size and any edge in nodes[from].edges { edge.to == to and edge.link is none }
 }
 
+// Whether there's a cycle that has no link on it but those that are kept.
+pub spec fn keeps_a_cycle(nodes: [Node], kept: Set<Size>) -> Bool {
+  any trip: Trip {
+    is_round_trip(trip.stops) and every i in 0..trip.stops.size - 1 {
+      has_to_lead(nodes, kept, trip.stops[i], trip.stops[i + 1])
+    }
+  }
+}
+
+// Whether a real subfolder or a kept link leads straight from one node to the other.
+pub spec fn has_to_lead(nodes: [Node], kept: Set<Size>, from: Int, to: Int) -> Bool {
+  0 <= from < nodes.size and any edge in nodes[from].edges {
+    edge.to == to and if edge.link is some(number) { kept.has(number) }
+  }
+}
+
 // A round trip that never climbs can't descend either.
 pub proof fn stays_level(stops: [Int], height: fn(Int) -> Int) {
   require is_round_trip(stops)

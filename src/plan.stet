@@ -1,29 +1,39 @@
 // The suggested links, and the export that's left without them.
 import ./bulk { Bulk }
 import ./cuts { Cut, are_all_needed, choose_cuts, still_leads }
-import ./link_graph { LinkGraph, has_distinct_links, top }
+import ./link_graph { Link, LinkGraph, has_distinct_links, top }
 import ./meaning {
-  Trip, all_end, has_no_cycle, is_endless, is_exact, is_round_trip, is_route, subfolders_nest,
+  Trip, all_end, has_no_cycle, is_endless, is_exact, is_round_trip, is_route, keeps_a_cycle,
   without_a_cycle_all_end,
 }
-import ./totals { total_of_top }
+import ./tangles { tangles }
+import ./totals { total_of_top, totals }
 
 // `total` is what an export of `remaining` copies.
 pub data Plan { cuts: List<Cut>, remaining: LinkGraph, total: Bulk }
 
-pub spec fn Plan.is_right_for(self, graph: LinkGraph) -> Bool {
+// No plan can both keep these links and break the cycles that they're on.
+pub data KeptCycle { links: List<Link> }
+
+pub spec fn Plan.is_right_for(self, graph: LinkGraph, kept: Set<Size>) -> Bool {
   @remaining.is_all_but(graph, cut_numbers(@cuts))
+    and (every cut in @cuts { not kept.has(cut.link.number) })
     and has_no_cycle(@remaining.nodes)
     and all_end(@remaining.nodes)
     and are_all_needed(graph.nodes, @cuts)
     and is_exact(@remaining.nodes, top, @total)
 }
 
-pub fn plan(graph: LinkGraph) -> Plan {
-  proved require subfolders_nest(graph.nodes), has_distinct_links(graph.nodes)
-  claim result.is_right_for(graph), has_distinct_links(result.remaining.nodes)
+// `kept` has the numbers of the links that mustn't be suggested. Fails with a KeptCycle.
+pub fn plan(graph: LinkGraph, kept: Set<Size> = Set()) -> Plan {
+  proved require has_distinct_links(graph.nodes)
+  claim fails == keeps_a_cycle(graph.nodes, kept)
+  claim if succeeds {
+    result.is_right_for(graph, kept) and has_distinct_links(result.remaining.nodes)
+  }
 
-  cuts = choose_cuts(graph)
+  refuse_kept_cycles(graph, kept)
+  cuts = choose_cuts(graph.pinning(kept))
   remaining = graph.without(cut_numbers(cuts))
   prove every trip: Trip {
     not (is_round_trip(trip.stops) and is_route(remaining.nodes, trip.stops))
@@ -40,6 +50,15 @@ pub fn plan(graph: LinkGraph) -> Plan {
   }
 
   Plan { cuts, remaining, total: total_of_top(remaining) }
+}
+
+fn refuse_kept_cycles(graph: LinkGraph, kept: Set<Size>) {
+  claim fails == keeps_a_cycle(graph.nodes, kept)
+
+  staying = graph.with_only(kept)
+  if totals(staying).any(total => total is none) {
+    fail KeptCycle { links: tangles(staying).flat_map(tangle => tangle.links) }
+  }
 }
 
 fn cut_numbers(cuts: [Cut]) -> Set<Size> {

@@ -44,6 +44,11 @@ pub fn Sample.graph(self) -> LinkGraph {
   graph_of(sample_size, subfolders, @links.map(((from, to)) => (Int(from), Int(to))))
 }
 
+// The links whose numbers are the bits of `choice` that are set.
+pub fn chosen_links(graph: LinkGraph, choice: u16) -> List<Size> {
+  graph.links().map(link => link.number).filter(number => ((choice >> number) & 1) == 1)
+}
+
 // Walks every branch as an export would, but for the links that are left out. Returns the files and
 // bytes, or none if it comes to a folder that it's already inside.
 pub fn walk(graph: LinkGraph, start: Int, left_out: [Size] = []) -> (Int, Int)? {
