@@ -1,7 +1,7 @@
 // Small graphs for tests, and a slow model of an export that shares nothing with the program.
 import big { Nat }
 import ./bulk { Bulk }
-import ./link_graph { Edge, LinkGraph, Node }
+import ./link_graph { Edge, Link, LinkGraph, Node }
 
 pub fn bulk(files: Int, bytes: Int) -> Bulk {
   Bulk { files: Nat.from_u64(u64(files)), bytes: Nat.from_u64(u64(bytes)) }
@@ -49,6 +49,18 @@ pub fn chosen_links(graph: LinkGraph, choice: u16) -> List<Size> {
   graph.links().map(link => link.number).filter(number => ((choice >> number) & 1) == 1)
 }
 
+// The same library, but every link leads to a higher number and every subfolder is in the top. So
+// it has no cycle, and many more ways to each node than a plan would leave.
+pub fn Sample.graph_that_ends(self) -> LinkGraph {
+  subfolders = Set.of(@subfolders.first_items(3).map(pair => (0, Int(pair.1))))
+  links = @links.map(((a, b)) => (Int(min(a, b)), Int(max(a, b))))
+  graph_of(
+    sample_size,
+    subfolders.keys().filter(pair => pair.1 != 0),
+    links.filter(pair => pair.0 != pair.1).first_items(10),
+  )
+}
+
 // Walks every branch as an export would, but for the links that are left out. Returns the files and
 // bytes, or none if it comes to a folder that it's already inside.
 pub fn walk(graph: LinkGraph, start: Int, left_out: [Size] = []) -> (Int, Int)? {
@@ -66,6 +78,21 @@ fn walk_inside(graph: LinkGraph, at: Int, left_out: [Size], inside: [Int]) -> (I
   }
 
   (files, bytes)
+}
+
+// The fewest bytes that an export which ends can be trimmed to, found by trying every choice of
+// links that aren't kept and whose loss leaves every node in reach.
+pub fn least_bytes(graph: LinkGraph, kept: [Size], left_out: [Size] = []) -> Int {
+  var least = (walk(graph, 0, left_out) else panic("the export has to end")).1
+  for Link { number, from, to } in graph.links() {
+    if kept.has(number) or left_out.any(earlier => earlier >= number) { continue }
+    more = left_out + [number]
+    if reaches(graph, 0, from) and reaches(graph, 0, to, more) {
+      least = min(least, least_bytes(graph, kept, more))
+    }
+  }
+
+  least
 }
 
 pub fn reaches(graph: LinkGraph, start: Int, goal: Int, left_out: [Size] = []) -> Bool {

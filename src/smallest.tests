@@ -1,0 +1,28 @@
+import ./plan { plan }
+import ./samples { Sample, chosen_links, doubling_chain, graph_of, least_bytes }
+import ./reach { each_book_once }
+
+test "the way in that stays is from the folder that's copied least" {
+  // Both shelves link to node 3, which is outside. Links 0 and 1 each copy one shelf again.
+  graph = graph_of(4, subfolders: [(0, 1), (0, 2)], links: [(0, 1), (0, 2), (1, 3), (2, 3)])
+  expect cheapest_ways(graph.pinning(Set.of([0]))) == Set.of([3])
+  expect cheapest_ways(graph.pinning(Set.of([1]))) == Set.of([2])
+}
+
+test "a kept link is no way in if the export doesn't reach its folder" {
+  graph = graph_of(3, subfolders: [], links: [(0, 1), (2, 1)])
+  expect smallest_bytes(graph, Set.of([1])) == Nat.from_u64(3)
+}
+
+test "the smallest export stays exact beyond 128 bits" {
+  graph = doubling_chain(200)
+  expect smallest_bytes(graph, Set()) == each_book_once(graph).bytes
+  expect smallest_bytes(graph, Set.of(graph.links().map(link => link.number)))
+    == total_of_top(graph).bytes
+}
+
+test "it's the least that any choice of links leaves" (sample: Sample, choice: u16) {
+  graph = if each(false, true) { sample.graph_that_ends() } else { plan(sample.graph()).remaining }
+  kept = chosen_links(graph, choice)
+  expect smallest_bytes(graph, Set.of(kept)) == Nat.from_u64(u64(least_bytes(graph, kept)))
+}
