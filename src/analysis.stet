@@ -19,8 +19,9 @@ spec fn Fit.is_right_for(self, graph: LinkGraph, once: Bulk, asked: Nat?) -> Boo
   match self {
     :not_asked => asked is none
     :too_small(size) => asked == size and once.amount(:bytes) > size.value()
-    :trimmed(size, trimmed) =>
-      asked == size and once.amount(:bytes) <= size.value() and trimmed.is_right_for(graph, size)
+    :trimmed(size, trimmed) => asked == size
+      and once.amount(:bytes) <= size.value()
+      and trimmed.is_right_for(graph, Set(), size)
   }
 }
 

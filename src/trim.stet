@@ -20,8 +20,8 @@ pub data Trim {
   total: Bulk,
 }
 
-pub spec fn Trim.is_right_for(self, graph: LinkGraph, size: Nat) -> Bool {
-  @is_measured_for(graph) and @loses_nothing_of(graph) and @just_fits(size)
+pub spec fn Trim.is_right_for(self, graph: LinkGraph, kept: Set<Size>, size: Nat) -> Bool {
+  @is_measured_for(graph) and @loses_nothing_of(graph) and @spares(kept) and @just_fits(size)
 }
 
 spec fn Trim.is_measured_for(self, graph: LinkGraph) -> Bool {
@@ -40,6 +40,10 @@ spec fn Trim.loses_nothing_of(self, graph: LinkGraph) -> Bool {
   }
 }
 
+spec fn Trim.spares(self, kept: Set<Size>) -> Bool {
+  every entry in @links { not kept.has(entry.link.number) }
+}
+
 // It fits, and wouldn't with any one link back.
 spec fn Trim.just_fits(self, size: Nat) -> Bool {
   @total.amount(:bytes) <= size.value() and every entry in @links {
@@ -47,13 +51,13 @@ spec fn Trim.just_fits(self, size: Nat) -> Bool {
   }
 }
 
-// Each book once has to fit in `size`.
-pub fn trim(graph: LinkGraph, size: Nat) -> Trim {
+// The smallest export with the kept links has to fit in `size`.
+pub fn trim(graph: LinkGraph, size: Nat, kept: Set<Size> = Set()) -> Trim {
   proved require has_distinct_links(graph.nodes), all_end(graph.nodes)
-  claim result.is_right_for(graph, size)
+  claim result.is_right_for(graph, kept, size)
 
-  trimmed = measure(graph, choose_trimmed(graph, size))
-  if not is_sound(trimmed, graph, size) { panic("the wrong links were chosen for trimming") }
+  trimmed = measure(graph, choose_trimmed(graph.pinning(kept), size))
+  if not is_sound(trimmed, graph, size, kept) { panic("the wrong links were chosen for trimming") }
   trimmed
 }
 
@@ -67,11 +71,14 @@ fn measure(graph: LinkGraph, chosen: Set<Size>) -> Trim {
   Trim { numbers: proof_only(chosen), links, total: total_of_top(remaining), remaining }
 }
 
-fn is_sound(trimmed: Trim, graph: LinkGraph, size: Nat) -> Bool {
+fn is_sound(trimmed: Trim, graph: LinkGraph, size: Nat, kept: Set<Size> = Set()) -> Bool {
   proved require all_end(graph.nodes), trimmed.is_measured_for(graph)
-  claim if result { trimmed.loses_nothing_of(graph) and trimmed.just_fits(size) }
+  claim if result {
+    trimmed.loses_nothing_of(graph) and trimmed.spares(kept) and trimmed.just_fits(size)
+  }
 
   room = size.checked_sub(trimmed.total.bytes) else return false
-  trimmed.links.all(entry => entry.added.bytes.compare(room) > 0)
-    and reached_nodes(trimmed.remaining) == reached_nodes(graph)
+  trimmed.links.all(
+    entry => entry.added.bytes.compare(room) > 0 and not kept.has(entry.link.number)
+  ) and reached_nodes(trimmed.remaining) == reached_nodes(graph)
 }

@@ -10,6 +10,12 @@ test "the check refuses a choice that's too large, loses a shelf or has a needle
   expect not is_sound(measure(graph, Set.of([0, 1])), graph, size)
 }
 
+test "the check refuses a choice that has a kept link" {
+  graph = graph_of(2, subfolders: [(0, 1)], links: [(0, 1), (0, 1)])
+  expect is_sound(measure(graph, Set.of([0])), graph, Nat.from_u64(5), Set.of([1]))
+  expect not is_sound(measure(graph, Set.of([0])), graph, Nat.from_u64(5), Set.of([0]))
+}
+
 test "one byte decides, beyond 128 bits" {
   graph = doubling_chain(200)
   whole = total_of_top(graph).bytes

@@ -4,6 +4,7 @@ import big { Nat }
 import ./finite_order { finite_order }
 import ./link_graph { LinkGraph, has_distinct_links, top }
 import ./meaning { all_end }
+import ./smallest { cheapest_ways }
 import ./totals { totals }
 import ./trim_order { trim_order }
 
@@ -11,21 +12,34 @@ import ./trim_order { trim_order }
 // left divided by one of these. The last has to be 1, or a needless link could stay trimmed.
 const room_divisors: List<u64> = [4096, 256, 16, 4, 1]
 
-// Returns link numbers. The export only fits without them if each book once does.
+// Returns link numbers. The export only fits without them if the smallest export does.
 pub fn choose_trimmed(graph: LinkGraph, size: Nat) -> Set<Size> {
   proved require has_distinct_links(graph.nodes), all_end(graph.nodes)
 
   if room_left(bytes_below(graph), size) is not none { return Set() }
-  order = trim_order(graph, size)
+  order = order_that_fits(graph, size)
   needed = List
     .filled_by(order.size, count => count)
-    .partition_point(
-      count => room_left(bytes_below(graph.without(Set.of(order[..count]))), size) is none
-    )
+    .partition_point(count => not fits_without(graph, order[..count], size))
 
   var trimmed = Set.of(order[..needed])
   for divisor in room_divisors { put_back(graph, size, Nat.from_u64(divisor), edit trimmed) }
   trimmed
+}
+
+// Taking the heaviest links first may leave a node no way in but from a folder that kept links copy
+// many times. If that's too much, the cheapest ways stay. They don't from the start, since one of
+// them may be the one link that's enough.
+fn order_that_fits(graph: LinkGraph, size: Nat) -> List<Size> {
+  proved require has_distinct_links(graph.nodes), all_end(graph.nodes)
+
+  order = trim_order(graph, size)
+  if fits_without(graph, order, size) { return order }
+  trim_order(graph.pinning(cheapest_ways(graph)), size)
+}
+
+fn fits_without(graph: LinkGraph, links: [Size], size: Nat) -> Bool {
+  room_left(bytes_below(graph.without(Set.of(links))), size) is not none
 }
 
 fn bytes_below(graph: LinkGraph) -> List<Nat> {

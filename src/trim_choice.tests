@@ -1,9 +1,9 @@
 import ./bulk { Bulk }
 import ./plan { plan }
-import ./samples { Sample, graph_of, reaches, walk }
+import ./samples { Sample, chosen_links, graph_of, least_bytes, reaches, walk }
 
-fn trimmed_links(graph: LinkGraph, size: Int) -> List<Size> {
-  choose_trimmed(graph, Nat.from_u64(u64(size))).keys().sorted()
+fn trimmed_links(graph: LinkGraph, size: Int, kept: [Size] = []) -> List<Size> {
+  choose_trimmed(graph.pinning(Set.of(kept)), Nat.from_u64(u64(size))).keys().sorted()
 }
 
 fn bytes_without(graph: LinkGraph, links: [Size]) -> Int {
@@ -28,16 +28,21 @@ test "a link is put back if the later ones are enough without it" {
   expect trimmed_links(graph, 20) == [1, 2] and trimmed_links(graph, 19) == [0, 1, 2]
 }
 
-test "at any size, it fits, loses nothing, and trims no more than it has to" (sample: Sample) {
-  graph = plan(sample.graph()).remaining
-  reached = List.filled_by(graph.nodes.size, node => node).filter(node => reaches(graph, top, node))
-  spare =
-    graph.links().filter(link => reached.all(node => reaches(graph, top, node, [link.number])))
-  once = reached.sum(node => node + 1)
+fn reached_in(graph: LinkGraph) -> List<Int> {
+  List.filled_by(graph.nodes.size, node => node).filter(node => reaches(graph, top, node))
+}
+
+// Tries sizes from `least` up to the whole export.
+fn check_choices(graph: LinkGraph, kept: [Size], least: Int) {
+  reached = reached_in(graph)
+  spare = graph.links().filter(link => {
+    not kept.has(link.number) and reached.all(node => reaches(graph, top, node, [link.number]))
+  })
+
   whole = bytes_without(graph, [])
-  for size in once..=whole by 1 + (whole - once) / 40 {
-    trimmed = trimmed_links(graph, size)
-    expect bytes_without(graph, trimmed) <= size
+  for size in least..=whole by 1 + (whole - least) / 40 {
+    trimmed = trimmed_links(graph, size, kept)
+    expect bytes_without(graph, trimmed) <= size and trimmed.all(link => not kept.has(link))
     expect reached.all(node => reaches(graph, top, node, trimmed))
     for link in trimmed {
       expect bytes_without(graph, trimmed.filter(other => other != link)) > size
@@ -45,6 +50,27 @@ test "at any size, it fits, loses nothing, and trims no more than it has to" (sa
 
     if spare.any(link => bytes_without(graph, [link.number]) <= size) { expect trimmed.size <= 1 }
   }
+}
+
+test "at any size, it fits, loses nothing, and trims no more than it has to" (sample: Sample) {
+  graph = plan(sample.graph()).remaining
+  check_choices(graph, [], reached_in(graph).sum(node => node + 1))
+}
+
+test "so it does with kept links, at any size that some choice fits" (sample: Sample, choice: u16) {
+  graph = sample.graph_that_ends()
+  kept = chosen_links(graph, choice)
+  check_choices(graph, kept, least_bytes(graph, kept))
+}
+
+test "the cheapest way into a shelf is trimmed if that's enough, and stays if it has to" {
+  // Link 3 is the heaviest way into node 99, since links 0 and 1 make three copies of its shelf.
+  // But they can go, while link 4's shelf is copied twice for good.
+  links = [(0, 1), (0, 1), (0, 2), (1, 99), (2, 99)]
+  graph = graph_of(100, subfolders: [(0, 1), (0, 2)], links)
+  expect trimmed_links(graph, 213, kept: [2]) == [3]
+  expect trimmed_links(graph, 109, kept: [2]) == [0, 1, 4]
+  check_choices(graph, [2], 109)
 }
 
 test "a few heavy links are trimmed, and not thousands of light ones" {

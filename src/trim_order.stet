@@ -1,5 +1,5 @@
-// Decides in which order to trim links. Trimming them all loses no node, and leaves just one way to
-// each.
+// Decides in which order to trim links. Trimming them all loses no node, and leaves a link only
+// where it's the one way into a node.
 //
 // Each link that's trimmed changes the bulk of others, so they're weighed again and again. Exact
 // numbers may have thousands of digits, so that's done with their logarithms.
