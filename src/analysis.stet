@@ -4,26 +4,35 @@ import ./bulk { Bulk }
 import ./gaps { marks_gaps, partial_nodes }
 import ./library { Library }
 import ./link_graph { LinkGraph, has_distinct_links }
-import ./meaning { all_end, subfolders_nest }
+import ./meaning { all_end, keeps_a_cycle }
 import ./plan { Plan, plan }
 import ./ranking { Ranked, are_exact, is_complete, is_in_order, rank }
 import ./reach { each_book_once, is_each_book_once }
+import ./smallest { smallest_bytes }
 import ./tangles { Tangle, tangles }
 import ./totals { are_totals, totals }
 import ./trim { Trim, trim }
 
 // What came of `--fit`.
-pub type Fit = not_asked | too_small(size: Nat) | trimmed(size: Nat, trim: Trim)
+pub type Fit =
+  | not_asked
+  | too_small(size: Nat)           // even for each book once
+  | too_small_for_kept(size: Nat)  // only because of the kept links
+  | trimmed(size: Nat, trim: Trim)
 
-spec fn Fit.is_right_for(self, graph: LinkGraph, once: Bulk, asked: Nat?) -> Bool {
+spec fn Fit.is_right_for(self, graph: LinkGraph, kept: Set<Size>, once: Bulk, asked: Nat?) -> Bool {
   match self {
     :not_asked => asked is none
     :too_small(size) => asked == size and once.amount(:bytes) > size.value()
+    :too_small_for_kept(size) =>
+      asked == size and once.amount(:bytes) <= size.value() and not kept.is_empty()
     :trimmed(size, trimmed) => asked == size
       and once.amount(:bytes) <= size.value()
-      and trimmed.is_right_for(graph, Set(), size)
+      and trimmed.is_right_for(graph, kept, size)
   }
 }
+
+pub fn Fit.is_impossible(self) -> Bool { self is :too_small(_) | :too_small_for_kept(_) }
 
 pub fn Fit.trimmed_links(self) -> [Ranked] {
   if self is :trimmed(_, trimmed) { trimmed.links } else { [] }
@@ -49,22 +58,29 @@ spec fn is_ranking_of(graph: LinkGraph, ranking: [Ranked]) -> Bool {
   are_exact(graph.nodes, ranking) and is_complete(graph.nodes, ranking) and is_in_order(ranking)
 }
 
-pub fn analyze(library: Library, size: Nat?) -> Analysis {
-  proved require subfolders_nest(library.graph.nodes), has_distinct_links(library.graph.nodes)
-  claim are_totals(library.graph.nodes, result.totals)
-  claim marks_gaps(library.graph.nodes, library.uncounted, result.is_partial)
-  claim result.plan.is_right_for(library.graph, Set())
-  claim marks_gaps(result.plan.remaining.nodes, library.uncounted, result.is_partial_after)
-  claim is_each_book_once(result.plan.remaining.nodes, result.once)
-  claim result.fit.is_right_for(result.plan.remaining, result.once, size)
-  claim match result.fit {
-    :trimmed(_, trimmed) => is_ranking_of(trimmed.remaining, result.ranking)
-    :not_asked | :too_small(_) => is_ranking_of(result.plan.remaining, result.ranking)
-  }
+spec fn Analysis.is_right_for(self, library: Library, kept: Set<Size>, size: Nat?) -> Bool {
+  are_totals(library.graph.nodes, @totals)
+    and marks_gaps(library.graph.nodes, library.uncounted, @is_partial)
+    and @plan.is_right_for(library.graph, kept)
+    and marks_gaps(@plan.remaining.nodes, library.uncounted, @is_partial_after)
+    and is_each_book_once(@plan.remaining.nodes, @once)
+    and @fit.is_right_for(@plan.remaining, kept, @once, size)
+    and match @fit {
+      :trimmed(_, trimmed) => is_ranking_of(trimmed.remaining, @ranking)
+      :not_asked | :too_small(_) | :too_small_for_kept(_) =>
+        is_ranking_of(@plan.remaining, @ranking)
+    }
+}
 
-  suggested = plan(library.graph) catch _ { panic("no link is kept yet") }
+// `kept` has the numbers of the links that have to stay. Fails with a KeptCycle.
+pub fn analyze(library: Library, kept: Set<Size>, size: Nat?) -> Analysis {
+  proved require has_distinct_links(library.graph.nodes)
+  claim fails == keeps_a_cycle(library.graph.nodes, kept)
+  claim if succeeds { result.is_right_for(library, kept, size) }
+
+  suggested = plan(library.graph, kept)
   once = each_book_once(suggested.remaining)
-  fit = fit_to(suggested.remaining, once, size)
+  fit = fit_to(suggested.remaining, kept, once, size)
   Analysis {
     totals: totals(library.graph),
     is_partial: partial_nodes(library.graph, library.uncounted),
@@ -77,10 +93,15 @@ pub fn analyze(library: Library, size: Nat?) -> Analysis {
   }
 }
 
-fn fit_to(graph: LinkGraph, once: Bulk, asked: Nat?) -> Fit {
+fn fit_to(graph: LinkGraph, kept: Set<Size>, once: Bulk, asked: Nat?) -> Fit {
   proved require has_distinct_links(graph.nodes), all_end(graph.nodes)
-  claim result.is_right_for(graph, once, asked)
+  claim result.is_right_for(graph, kept, once, asked)
 
   size = asked else return :not_asked
-  if once.bytes.compare(size) > 0 { :too_small(size) } else { :trimmed(size, trim(graph, size)) }
+  if once.bytes.compare(size) > 0 { return :too_small(size) }
+  if not kept.is_empty() and smallest_bytes(graph, kept).compare(size) > 0 {
+    return :too_small_for_kept(size)
+  }
+
+  :trimmed(size, trim(graph, size, kept))
 }

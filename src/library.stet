@@ -18,3 +18,17 @@ pub data Library {
   uncounted: List<Uncounted>,
   skipped: Set<Text>,  // the links that the user chose to skip, whether or not the scan met them
 } where places.size == graph.nodes.size
+
+// The numbers of the links that have these paths. A link that the scan didn't meet has none.
+pub fn Library.link_numbers(self, paths: Set<Text>) -> Set<Size> {
+  claim every number: Size {
+    result.has(number) == (number < @link_paths.size and paths.has(@link_paths[number]))
+  }
+
+  var numbers = Set<Size>()
+  for number, path in @link_paths {
+    if paths.has(path) { numbers.add(number) }
+  }
+
+  numbers
+}

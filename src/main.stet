@@ -1,4 +1,5 @@
-// shelves [--top N] [--skip LINK]... [--skip-from FILE]... [--fit SIZE] [--print0] LIBRARY
+// shelves [--top N] [--skip LINK]... [--skip-from FILE]... [--keep LINK]... [--fit SIZE] [--print0]
+//   LIBRARY
 import big { Nat }
 import cli
 import io
@@ -6,10 +7,10 @@ import ./analysis { Analysis, analyze }
 import ./fit_size { FitSize }
 import ./library { Library }
 import ./link_graph { top }
+import ./link_names { BadLink, find_kept_links, find_links, read_names }
 import ./meaning { is_endless }
-import ./report { cant_fit, plan_paths, report }
+import ./report { cant_fit, cant_keep, plan_paths, report }
 import ./scan { scan }
-import ./skips { BadSkip, find_links, read_names }
 import ./wording { escaped }
 
 // Works out how large a library becomes when an export follows its symbolic links.
@@ -18,6 +19,7 @@ data Options {
   top: RankCount = 20,  // how many links to rank
   skip: List<cli.File>,  // a link to leave out, wherever the export meets it
   skip_from: List<cli.FileOrDash>,  // more links to skip, as --print0 writes them
+  keep: List<cli.File>,  // a link that mustn't be suggested or trimmed
   fit: FitSize?,  // trim links until the export has at most this many bytes (or K, M, G, T)
   print0: Bool,  // print only the full paths of all the links to leave out, each with a NUL
 }
@@ -25,7 +27,11 @@ data Options {
 type RankCount = Int where it >= 1
 
 Options is cli.Cli {
-  library as "LIBRARY", skip as "--skip LINK", skip_from as "--skip-from FILE", fit as "--fit SIZE"
+  library as "LIBRARY",
+  skip as "--skip LINK",
+  skip_from as "--skip-from FILE",
+  keep as "--keep LINK",
+  fit as "--fit SIZE"
 }
 
 table Outcome | exit_code: u8 {
@@ -37,9 +43,13 @@ table Outcome | exit_code: u8 {
   too_large   | 4
 }
 
+fn is_partly_unreadable(library: Library) -> Bool {
+  library.uncounted.any(entry => entry.reason is :unreadable(_))
+}
+
 fn outcome_of(library: Library, analysis: Analysis) -> Outcome {
-  if library.uncounted.any(entry => entry.reason is :unreadable(_)) { return :unreadable }
-  if analysis.fit is :too_small(_) { return :too_large }
+  if is_partly_unreadable(library) { return :unreadable }
+  if analysis.fit.is_impossible() { return :too_large }
   if analysis.totals[top] is none { return :endless }
   if analysis.fit.trimmed_links().is_empty() { :fine } else { :trimmed }
 }
@@ -48,6 +58,7 @@ fn outcome_of(library: Library, analysis: Analysis) -> Outcome {
 spec fn promised_exit_code(library: Library, size: Nat?, analysis: Analysis) -> Int {
   if any entry in library.uncounted { entry.reason is :unreadable(_) } { return 2 }
   if size is some(limit) and analysis.once.amount(:bytes) > limit.value() { return 4 }
+  if analysis.fit is :too_small_for_kept(_) { return 4 }
   if is_endless(library.graph.nodes, top) { return 1 }
   if analysis.fit is :trimmed(_, trimmed) and trimmed.links.size > 0 { 1 } else { 0 }
 }
@@ -58,32 +69,61 @@ fn links_to_skip(options: Options) -> Set<Text> {
   find_links(names)
 }
 
+fn links_to_keep(options: Options, skipped: Set<Text>) -> Set<Text> {
+  find_kept_links(options.keep.map(link => "{link.text()}"), skipped)
+}
+
+fn warn_if_unreadable(library: Library) {
+  if is_partly_unreadable(library) {
+    io.print_error(
+      "shelves: part of the library couldn't be read, and may hold more books or cycles"
+    )
+  }
+}
+
 fn main() -> u8 {
   claim cli.read<Options> failed _
     or links_to_skip failed _
+    or links_to_keep failed _
     or scan failed _
+    or analyze failed _
     or (analyze returned _ and io.with_stdout called)
-  claim if links_to_skip failed _ or scan failed _ { result == 2 and io.with_stdout never called }
+  claim if links_to_skip failed _ or links_to_keep failed _ or scan failed _ or analyze failed _ {
+    result == 2 and io.with_stdout never called
+  }
+
   claim before scan(_, skipping) {
     last links_to_skip returned links and identical(links, skipping)
   }
 
-  claim before analyze(analyzed, _) { last scan returned library and identical(library, analyzed) }
-  claim before analyze(_, size) {
+  claim before analyze(analyzed, _, _) {
+    last scan returned library and identical(library, analyzed)
+  }
+
+  claim before analyze(analyzed, keeping, _) {
+    last links_to_keep returned links and keeping == analyzed.link_numbers(links)
+  }
+
+  claim before analyze(_, _, size) {
     last cli.read<Options> returned options and size == options.fit?.bytes
   }
 
-  claim every analyze(library, size) returned analysis {
+  claim every analyze(library, _, size) returned analysis {
     result == if io.with_stdout failed _ { 3 } else { promised_exit_code(library, size, analysis) }
   }
 
   options = cli.read<Options>("shelves") catch e { return cli.report(e) }
   skipped = links_to_skip(options) catch e {
     io.print_error(match e {
-      BadSkip(bad) => "shelves: can't skip \"{escaped(bad.name)}\": {bad.problem}"
+      BadLink(bad) => "shelves: can't skip \"{escaped(bad.name)}\": {bad.problem}"
       io.Error(failure) => "shelves: {failure}"
     })
 
+    return Outcome.unreadable.exit_code
+  }
+
+  kept = links_to_keep(options, skipped) catch bad {
+    io.print_error("shelves: can't keep \"{escaped(bad.name)}\": {bad.problem}")
     return Outcome.unreadable.exit_code
   }
 
@@ -91,24 +131,23 @@ fn main() -> u8 {
     return io.report(Outcome.unreadable.exit_code, "shelves: {e}")
   }
 
-  analysis = analyze(library, options.fit?.bytes)
+  analysis = analyze(library, library.link_numbers(kept), options.fit?.bytes) catch cycle {
+    io.print_error(cant_keep(library, cycle))
+    warn_if_unreadable(library)
+    return Outcome.unreadable.exit_code
+  }
+
   output = if options.print0 {
     plan_paths(library, analysis)
   } else {
-    report(library, analysis, options.top).into_bytes()
+    report(library, kept.size, analysis, options.top).into_bytes()
   }
 
   io.with_stdout(add => add(output)) catch e {
     return io.report(Outcome.output_lost.exit_code, "shelves: the output is incomplete: {e}")
   }
 
-  if analysis.fit is :too_small(size) { io.print_error(cant_fit(size)) }
-  outcome = outcome_of(library, analysis)
-  if outcome is :unreadable {
-    io.print_error(
-      "shelves: part of the library couldn't be read, and may hold more books or cycles"
-    )
-  }
-
-  outcome.exit_code
+  if cant_fit(analysis.fit) is some(message) { io.print_error(message) }
+  warn_if_unreadable(library)
+  outcome_of(library, analysis).exit_code
 }

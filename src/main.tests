@@ -701,7 +701,8 @@ test "nothing is trimmed if each book once is too large" with scenarios {
   })
 }
 
-test "a way to each outside book is kept" with scenarios {
+// Runs a test's commands beside a library that holds only three links to a depot.
+fn with_depot(scene: fn()) {
   scenarios.run(main, autostart: false, () => {
     write_file("depot/atlas", "x".repeat(100))
     write_file("depot/index", "x".repeat(10))
@@ -709,6 +710,12 @@ test "a way to each outside book is kept" with scenarios {
     add_link("two/a", "../depot")
     add_link("two/b", "../depot")
     add_link("two/c", "../depot/atlas")
+    scene()
+  })
+}
+
+test "a way to each outside book is kept" with scenarios {
+  with_depot(() => {
     expect run_command("--fit 110 two").stdout.contains("""
       Export: 5 files, 320 bytes
       Trimmed to 110 bytes by 2 links: 2 files, 110 bytes
@@ -770,6 +777,140 @@ test "a trimmed export that reaches something unreadable may not fit" with scena
       """)
     expect run_command("--fit 999 --print0 lib")
       == CommandResult { exit_code: 2, stderr: "Can't fit 999 bytes\n{unreadable_warning}" }
+  })
+}
+
+test "other links are suggested in place of a kept one, which is still ranked" with scenarios {
+  with_linked_library(() => {
+    stdout = """
+      Library: /here/lib
+      Kept: 1 link
+      Export: endless
+      Without 2 suggested links: 4 files, 3,200 bytes (3.1 KiB)
+      Each book once: 2 files, 1,200 bytes (1.2 KiB)
+
+      Cycles:
+        2 shelves lead to each other by:
+          fiction/background -> history
+          fiction/sources -> history
+          history/see-also -> fiction
+
+      Suggested links to leave out:
+        fiction/background -> history
+          closes the cycle history > fiction > history
+        fiction/sources -> history
+          closes the cycle history > fiction > history
+
+      Remaining links by the bulk they add:
+        files  bytes  followed  link
+            1  1,000         1  history/novel -> fiction/emma
+            1  1,000         1  history/see-also -> fiction
+
+      Shelves:
+          files  bytes  shelf
+        endless      -  .
+        endless      -  fiction
+        endless      -  history
+
+      """
+    twice = "--keep lib/history/see-also --keep lib/fiction/sources/see-also/"
+    expect run_command("{twice} lib") == CommandResult { exit_code: 1, stdout }
+  })
+}
+
+test "a kept link is counted even if it's broken or isn't met" with scenarios {
+  with_library(() => {
+    add_link("view", "lib")
+    add_link("lib/lost", "nowhere")
+    stdout = run_command("lib").stdout.replace("Export:", "Kept: 2 links\nExport:")
+    expect run_command("--keep view --keep lib/lost lib") == CommandResult { stdout }
+  })
+}
+
+const keep_novel = "--skip lib/history/see-also --keep lib/history/novel"
+
+test "other links are trimmed in place of a kept one" with scenarios {
+  with_linked_library(() => {
+    result = run_command("{keep_novel} --fit 2200 lib")
+    expect result.exit_code == 1 and result.stdout.starts_with("""
+      Library: /here/lib
+      Skipped: 1 link
+      Kept: 1 link
+      Export: 7 files, 4,600 bytes (4.5 KiB)
+      Trimmed to 2,200 bytes by 2 links: 3 files, 2,200 bytes (2.1 KiB)
+      Each book once: 2 files, 1,200 bytes (1.2 KiB)
+
+      """)
+    expect run_command("{keep_novel} --fit 2200 --print0 lib").stdout
+      == "/here/lib/fiction/background\0/here/lib/fiction/sources\0/here/lib/history/see-also\0"
+  })
+}
+
+test "the kept links are blamed only if each book once would fit" with scenarios {
+  with_linked_library(() => {
+    (size, stderr) = each(
+      (2199, "Can't fit 2,199 bytes with the kept links\n"),
+      (1200, "Can't fit 1,200 bytes with the kept links\n"),
+      (1199, "Can't fit 1,199 bytes\n"),
+    )
+
+    stdout = run_command("{keep_novel} lib").stdout.replace("Each book", "{stderr}Each book")
+    command = "{keep_novel} --fit {size} lib"
+    expect run_command(command) == CommandResult { exit_code: 4, stdout, stderr }
+    expect run_command("{command} --print0") == CommandResult { exit_code: 4, stderr }
+  })
+}
+
+test "a kept link is the way to an outside book that stays" with scenarios {
+  with_depot(() => {
+    (options, exit_code, stdout, stderr) = each(
+      ("--keep two/a --fit 110", 1, "/here/two/b\0/here/two/c\0", ""),
+      ("--keep two/b --fit 110", 1, "/here/two/a\0/here/two/c\0", ""),
+      ("--keep two/a --keep two/b --fit 220", 1, "/here/two/c\0", ""),
+      ("--keep two/a --keep two/b --fit 219", 4, "", "Can't fit 219 bytes with the kept links\n"),
+    )
+
+    expect run_command("{options} --print0 two") == CommandResult { exit_code, stdout, stderr }
+  })
+}
+
+test "a name that isn't a link can't be kept" with scenarios {
+  with_library(() => {
+    name = each("lib/fiction", "lib/fiction/emma", "lib/fiction/persuasion")
+    stderr = "shelves: can't keep \"{name}\": it isn't a symbolic link\n"
+    expect run_command("--keep {name} {each("", "--print0 ", "--fit 4 ")}lib")
+      == CommandResult { exit_code: 2, stderr }
+
+    result = run_command("lib --keep")
+    expect result.exit_code == 2 and result.stdout == "" and result.stderr.contains("--keep")
+  })
+}
+
+test "a link can't be both kept and skipped, however it's spelled" with scenarios {
+  with_linked_library(() => {
+    skip = each("--skip lib/history/see-also/sources", "--skip-from -")
+    stderr = "shelves: can't keep \"lib/fiction/sources\": it's also skipped\n"
+    expect run_command("--keep lib/fiction/sources {skip} lib", input: "/here/lib/fiction/sources/")
+      == CommandResult { exit_code: 2, stderr }
+  })
+}
+
+test "kept links that make a cycle are named, and there's no plan" with scenarios {
+  with_linked_library(() => {
+    keep = "--keep lib/history/see-also --keep lib/history/novel --keep lib/fiction/sources"
+    command = "{keep} {each("", "--print0 ", "--fit 1 ", "--fit 1G ")}lib"
+    stderr = """
+      shelves: the kept links make a cycle that no other link can break:
+        fiction/sources -> history
+        history/see-also -> fiction
+
+      """
+    expect run_command(command) == CommandResult { exit_code: 2, stderr }
+
+    io.make_folders("lib/locked")
+    file_details.chmod("lib/locked", 0)
+    expect run_command(command)
+      == CommandResult { exit_code: 2, stderr: stderr + unreadable_warning }
   })
 }
 

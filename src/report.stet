@@ -1,18 +1,19 @@
 // Writes what was worked out about a library.
 import big { Nat }
 import system
-import ./analysis { Analysis }
+import ./analysis { Analysis, Fit }
 import ./bulk { Bulk }
 import ./cuts { Cut }
 import ./library { Library, Reason }
 import ./link_graph { Link, top }
 import ./outline { Outline }
+import ./plan { KeptCycle }
 import ./ranking { Ranked }
 import ./wording { Row, aligned, escaped, in_words, short_name, with_commas, with_noun }
 
 // Every link to leave out, for `xargs -0`, with the exact bytes of their names.
 pub fn plan_paths(library: Library, analysis: Analysis) -> List<u8> {
-  if analysis.fit is :too_small(_) { return [] }
+  if analysis.fit.is_impossible() { return [] }
   links =
     analysis.plan.cuts.map(cut => cut.link) + analysis.fit.trimmed_links().map(entry => entry.link)
   paths = library.skipped.keys() + links.map(link => library.link_paths[link.number])
@@ -20,12 +21,13 @@ pub fn plan_paths(library: Library, analysis: Analysis) -> List<u8> {
 }
 
 // The whole report, for a person to read.
-pub fn report(library: Library, analysis: Analysis, max_ranked: Int) -> Text {
+pub fn report(library: Library, kept_count: Size, analysis: Analysis, max_ranked: Int) -> Text {
   var out = "Library: {escaped(library.places[top].path)}\n"
   if not library.skipped.is_empty() {
     out.add("Skipped: {library.skipped.size.with_noun("link", "links")}\n")
   }
 
+  if kept_count > 0 { out.add("Kept: {kept_count.with_noun("link", "links")}\n") }
   out.add("Export: {headline(analysis.totals[top], analysis.is_partial[top])}\n")
   cuts = analysis.plan.cuts
   if not cuts.is_empty() {
@@ -65,12 +67,23 @@ fn headline(total: Bulk?, is_partial: Bool) -> Text {
   if is_partial { "at least {in_words(bulk)}" } else { in_words(bulk) }
 }
 
-pub fn cant_fit(size: Nat) -> Text { "Can't fit {with_noun(size, "byte")}" }
+pub fn cant_keep(library: Library, cycle: KeptCycle) -> Text {
+  links = cycle.links.map(link => "\n  {link_name(library, link)}").sorted().join("")
+  "shelves: the kept links make a cycle that no other link can break:{links}"
+}
+
+pub fn cant_fit(fit: Fit) -> Text? {
+  match fit {
+    :too_small(size) => "Can't fit {with_noun(size, "byte")}"
+    :too_small_for_kept(size) => "Can't fit {with_noun(size, "byte")} with the kept links"
+    :not_asked | :trimmed(_, _) => none
+  }
+}
 
 fn fit_line(analysis: Analysis) -> Text? {
   match analysis.fit {
     :not_asked => none
-    :too_small(size) => cant_fit(size)
+    :too_small(_) | :too_small_for_kept(_) => cant_fit(analysis.fit)
     :trimmed(size, trimmed) => {
       // Trimming loses no shelf, so the export still reaches just the same unreadable parts.
       is_partial = analysis.is_partial_after[top]

@@ -1,10 +1,10 @@
-// Finds the links that the user chose to skip, however their names are spelled.
+// Finds the links that the user chose to skip or to keep, however their names are spelled.
 import io
 import system
 import ./scan { on_disk, path_inside }
 
-// A name that isn't a symbolic link, or that can't be shown to be one.
-pub data BadSkip { name: Text, problem: Text }
+// A name that isn't a symbolic link, can't be shown to be one, or is both kept and skipped.
+pub data BadLink { name: Text, problem: Text }
 
 // Reads names as `--print0` writes them, from a file or else from standard input.
 pub fn read_names(file: Path?) -> List<Text> {
@@ -13,11 +13,27 @@ pub fn read_names(file: Path?) -> List<Text> {
   names
 }
 
-// Returns the path by which the scan would meet each link. Fails with a BadSkip.
+// Returns the path by which the scan would meet each link. Fails with a BadLink.
 pub fn find_links(names: [Text]) -> Set<Text> { Set.of(names.map(name => find_link(name))) }
 
+// The same, for links that mustn't be among the skipped ones.
+pub fn find_kept_links(names: [Text], skipped: Set<Text>) -> Set<Text> {
+  claim if succeeds {
+    every path in result { not skipped.has(path) }
+  }
+
+  var kept = Set<Text>()
+  for name in names {
+    path = find_link(name)
+    if skipped.has(path) { fail BadLink { name, problem: "it's also skipped" } }
+    kept.add(path)
+  }
+
+  kept
+}
+
 fn find_link(name: Str) -> Text {
-  not_a_link = BadSkip { name, problem: "it isn't a symbolic link" }
+  not_a_link = BadLink { name, problem: "it isn't a symbolic link" }
 
   // With a final slash, the system would look through the link.
   var path = name
@@ -34,7 +50,7 @@ fn find_link(name: Str) -> Text {
   path_inside(real, last)
 }
 
-fn failed_lookup(name: Str, failure: io.Error) -> BadSkip {
+fn failed_lookup(name: Str, failure: io.Error) -> BadLink {
   too_long = "the path is too long, or goes through too many links"
-  BadSkip { name, problem: if failure.reason is :invalid { too_long } else { "{failure.reason}" } }
+  BadLink { name, problem: if failure.reason is :invalid { too_long } else { "{failure.reason}" } }
 }
