@@ -1,6 +1,7 @@
 #!/usr/bin/env python3
 """Compares the built program with `find -L`, on random libraries on the real disk."""
 import contextlib
+import itertools
 import os
 import random
 import re
@@ -176,6 +177,49 @@ def check_fit(library, rng):
     assert b"Suggested" not in again.stdout, again
 
 
+def check_keep(library, rng):
+    """Tries every choice of links to trim, to find the least size that the kept ones allow."""
+    base = os.path.dirname(library)
+    links = set(subprocess.check_output(["find", base, "-type", "l", "-print0"]).split(b"\0")[:-1])
+    kept = {link for link in sorted(links) if rng.random() < 0.4}
+    keeps = [argument for link in kept for argument in ("--keep", link)]
+    folders = entered(library)
+    with without(links - kept):
+        is_kept_cycle = any(export(folder) is None for folder in folders)
+    result = shelves(*keeps, library)
+    if is_kept_cycle:
+        assert result.returncode == 2 and result.stdout == b"", result
+        return
+
+    report = result.stdout.decode()
+    assert rows(report, "Shelves") == rows(shelves(library).stdout.decode(), "Shelves"), library
+    suggested = set(shelves(*keeps, "--print0", library).stdout.split(b"\0")[:-1])
+    assert not suggested & kept, library
+    with without(suggested):
+        assert all(export(folder) is not None for folder in folders), library
+        reached = entered(library, "f,d")
+        others = [link for link in links - kept - suggested if os.path.dirname(link) in reached]
+        choices = {}
+        for count in range(len(others) + 1):
+            for choice in itertools.combinations(others, count):
+                with without(choice):
+                    if entered(library, "f,d") == reached:
+                        choices[frozenset(choice)] = export(library)[1]
+
+    least = min(choices.values())
+    if least > 0:
+        result = shelves(*keeps, "--fit", str(least - 1), "--print0", library)
+        assert result.returncode == 4 and result.stdout == b"", result
+        assert (b"kept links" in result.stderr) == (least > total(report, "Each book once")[1])
+    for size in (least, rng.choice(sorted(choices.values()))):
+        printed = shelves(*keeps, "--fit", str(size), "--print0", library).stdout
+        trimmed = frozenset(printed.split(b"\0")[:-1]) - suggested
+        assert choices[trimmed] <= size, library
+        assert all(choices[trimmed - {link}] > size for link in trimmed), library
+        if any(len(choice) == 1 and left <= size for choice, left in choices.items()):
+            assert len(trimmed) <= 1, library
+
+
 for seed in range(200):
     base = b"%s/%d" % (os.getcwdb(), seed)
     # A link to the library's parent brings in folders that the export loses once it's left out.
@@ -183,3 +227,4 @@ for seed in range(200):
     check_shelves(library)
     check_plan(library)
     check_fit(library, random.Random(seed))
+    check_keep(library, random.Random(seed))

@@ -26,12 +26,27 @@ def check_doubling_chain(depth):
     assert f"Export: {files:,} files, {7 * files:,} bytes\n".encode() in shelves(0, "chain")
 
 
+def shelf_of(link):
+    return int(os.path.basename(os.path.dirname(link)))
+
+
 def check_random_tangle(count):
     rng = random.Random(1)
     links = [(rng.randrange(count), rng.randrange(count)) for _ in range(3 * count)]
     make_shelves("tangle", count, links)
     assert b"Export: endless\n" in shelves(1, "tangle")
-    for link in shelves(1, "--print0", "tangle").split(b"\0")[:-1]:
+    suggested = shelves(1, "--print0", "tangle").split(b"\0")[:-1]
+
+    # Links that lead to a higher number make no cycle by themselves.
+    rising = [link for link in suggested if shelf_of(link) < int(os.readlink(link)[3:])]
+    keeps = [argument for link in rising for argument in ("--keep", link)]
+    plan = shelves(1, *keeps, "--print0", "tangle")
+    assert rising and not set(rising) & set(plan.split(b"\0"))
+    with open("plan", "wb") as file:
+        file.write(plan)
+    assert b"endless" not in shelves(0, "--skip-from", "plan", "tangle")
+
+    for link in suggested:
         os.unlink(link)
     assert b"endless" not in shelves(0, "tangle")
 

@@ -32,6 +32,21 @@ def make_library(rng):
         os.symlink(f"../{book % SHELVES}/book{book}", f"lib/{rng.randrange(SHELVES)}/copy{book}")
 
 
+def check_kept_links(rng, once):
+    """With every other link trimmed, the kept ones would leave the smallest export."""
+    links = subprocess.check_output(["find", os.path.realpath("lib"), "-type", "l"]).splitlines()
+    kept = set(rng.sample(sorted(links), 5_000))
+    keeps = [argument for link in kept for argument in ("--keep", link)]
+    with open("others", "wb") as others:
+        others.write(b"\0".join(set(links) - kept))
+    least = bytes_on_line(shelves(0, "--skip-from", "others", "lib"), b"Export")
+    assert least > once
+
+    assert b" with the kept links\n" in shelves(4, *keeps, "--fit", str(least - 1), "lib")
+    plan = shelves(1, *keeps, "--fit", str(least), "--print0", "lib")
+    assert set(plan.split(b"\0")[:-1]) == set(links) - kept
+
+
 make_library(random.Random(1))
 report = shelves(0, "lib")
 once, whole = bytes_on_line(report, b"Each book once"), bytes_on_line(report, b"Export")
@@ -43,3 +58,5 @@ for size in (2 * once, whole // 10**20):
     report = shelves(0, "--skip-from", "plan", "lib")
     assert bytes_on_line(report, b"Export") <= size
     assert bytes_on_line(report, b"Each book once") == once
+
+check_kept_links(random.Random(2), once)
