@@ -4,7 +4,7 @@ import ./bulk { Bulk }
 import ./gaps { marks_gaps, partial_nodes }
 import ./library { Library }
 import ./link_graph { LinkGraph, has_distinct_links }
-import ./meaning { all_end, keeps_a_cycle }
+import ./meaning { all_end, keeps_a_cycle, subfolders_nest }
 import ./plan { Plan, plan }
 import ./ranking { Ranked, are_exact, is_complete, is_in_order, rank }
 import ./reach { each_book_once, is_each_book_once }
@@ -74,8 +74,9 @@ spec fn Analysis.is_right_for(self, library: Library, kept: Set<Size>, size: Nat
 
 // `kept` has the numbers of the links that have to stay. Fails with a KeptCycle.
 pub fn analyze(library: Library, kept: Set<Size>, size: Nat?) -> Analysis {
-  proved require has_distinct_links(library.graph.nodes)
+  proved require subfolders_nest(library.graph.nodes), has_distinct_links(library.graph.nodes)
   claim fails == keeps_a_cycle(library.graph.nodes, kept)
+  claim if kept.is_empty() { succeeds }
   claim if succeeds { result.is_right_for(library, kept, size) }
 
   suggested = plan(library.graph, kept)

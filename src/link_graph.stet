@@ -118,6 +118,8 @@ pub spec fn LinkGraph.is_all_but(self, whole: LinkGraph, links: Set<Size>) -> Bo
 
 // The same graph, less all the links but those that have these numbers.
 pub fn LinkGraph.with_only(self, links: Set<Size>) -> LinkGraph {
+  claim result.has_only(self, links)
+
   LinkGraph {
     nodes: @nodes.map(node => Node {
       own: node.own,
@@ -126,8 +128,18 @@ pub fn LinkGraph.with_only(self, links: Set<Size>) -> LinkGraph {
   }
 }
 
+pub spec fn LinkGraph.has_only(self, whole: LinkGraph, links: Set<Size>) -> Bool {
+  @nodes.size == whole.nodes.size and every at, node in whole.nodes {
+    @nodes[at].own == node.own
+      and @nodes[at].edges == node.edges.filter(edge => edge.link is none or edge.is_among(links))
+  }
+}
+
 // The same graph, but these links count as subfolders, so they can't be chosen to be left out.
 pub fn LinkGraph.pinning(self, links: Set<Size>) -> LinkGraph {
+  claim result.pins(self, links)
+  claim if has_distinct_links(@nodes) { has_distinct_links(result.nodes) }
+
   LinkGraph {
     nodes: @nodes.map(node => Node {
       own: node.own,
@@ -136,5 +148,14 @@ pub fn LinkGraph.pinning(self, links: Set<Size>) -> LinkGraph {
         link: if edge.is_among(links) { none } else { edge.link },
       }),
     }),
+  }
+}
+
+pub spec fn LinkGraph.pins(self, whole: LinkGraph, links: Set<Size>) -> Bool {
+  @nodes.size == whole.nodes.size and every at, node in whole.nodes {
+    @nodes[at].edges.size == node.edges.size and every i, edge in node.edges {
+      @nodes[at].edges[i].to == edge.to
+        and @nodes[at].edges[i].link == if edge.is_among(links) { none } else { edge.link }
+    }
   }
 }

@@ -1,10 +1,12 @@
 // The suggested links, and the export that's left without them.
+part proofs/keeping
+
 import ./bulk { Bulk }
-import ./cuts { Cut, are_all_needed, choose_cuts, still_leads }
-import ./link_graph { Link, LinkGraph, has_distinct_links, top }
+import ./cuts { Cut, are_all_needed, choose_cuts, leave_no_cycle, still_leads }
+import ./link_graph { Link, LinkGraph, has_distinct_links, has_link, top }
 import ./meaning {
-  Trip, all_end, has_no_cycle, is_endless, is_exact, is_round_trip, is_route, keeps_a_cycle,
-  without_a_cycle_all_end,
+  Trip, a_cycle_is_endless, all_end, has_no_cycle, has_subfolder, has_to_lead, is_endless, is_exact,
+  is_round_trip, is_route, keeps_a_cycle, subfolders_nest, without_a_cycle_all_end,
 }
 import ./tangles { tangles }
 import ./totals { total_of_top, totals }
@@ -33,7 +35,7 @@ pub fn plan(graph: LinkGraph, kept: Set<Size> = Set()) -> Plan {
   }
 
   refuse_kept_cycles(graph, kept)
-  cuts = choose_cuts(graph.pinning(kept))
+  cuts = cut_other_links(graph, kept)
   remaining = graph.without(cut_numbers(cuts))
   prove every trip: Trip {
     not (is_round_trip(trip.stops) and is_route(remaining.nodes, trip.stops))
@@ -56,9 +58,22 @@ fn refuse_kept_cycles(graph: LinkGraph, kept: Set<Size>) {
   claim fails == keeps_a_cycle(graph.nodes, kept)
 
   staying = graph.with_only(kept)
+  proof only_a_kept_cycle_is_endless(graph, kept, staying)
   if totals(staying).any(total => total is none) {
     fail KeptCycle { links: tangles(staying).flat_map(tangle => tangle.links) }
   }
+}
+
+fn cut_other_links(graph: LinkGraph, kept: Set<Size>) -> List<Cut> {
+  proved require has_distinct_links(graph.nodes), not keeps_a_cycle(graph.nodes, kept)
+  claim leave_no_cycle(graph.nodes, result), are_all_needed(graph.nodes, result)
+  claim every cut in result { not kept.has(cut.link.number) }
+
+  pinned = graph.pinning(kept)
+  proof pinned_links_nest(graph, kept, pinned)
+  cuts = choose_cuts(pinned)
+  proof cuts_suit_the_whole(graph, kept, pinned, cuts)
+  cuts
 }
 
 fn cut_numbers(cuts: [Cut]) -> Set<Size> {

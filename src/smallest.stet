@@ -6,12 +6,15 @@ import big { Nat }
 import ./finite_order { finite_order }
 import ./link_graph { Link, LinkGraph, top }
 import ./meaning { all_end }
+import ./ranking { fewer_links_still_end }
 import ./totals { total_of_top }
 
 pub fn smallest_bytes(graph: LinkGraph, kept: Set<Size>) -> Nat {
   proved require all_end(graph.nodes)
 
-  total_of_top(graph.with_only(kept.union(cheapest_ways(graph.pinning(kept))))).bytes
+  smallest = graph.with_only(kept.union(cheapest_ways(graph.pinning(kept))))
+  proof fewer_links_still_end(graph, smallest)
+  total_of_top(smallest).bytes
 }
 
 // Returns the links that the smallest export needs, if any link may be trimmed. Each node that it

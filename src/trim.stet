@@ -56,7 +56,9 @@ pub fn trim(graph: LinkGraph, size: Nat, kept: Set<Size> = Set()) -> Trim {
   proved require has_distinct_links(graph.nodes), all_end(graph.nodes)
   claim result.is_right_for(graph, kept, size)
 
-  trimmed = measure(graph, choose_trimmed(graph.pinning(kept), size))
+  pinned = graph.pinning(kept)
+  proof fewer_links_still_end(graph, pinned)
+  trimmed = measure(graph, choose_trimmed(pinned, size))
   if not is_sound(trimmed, graph, size, kept) { panic("the wrong links were chosen for trimming") }
   trimmed
 }
@@ -66,7 +68,7 @@ fn measure(graph: LinkGraph, chosen: Set<Size>) -> Trim {
   claim result.is_measured_for(graph)
 
   remaining = graph.without(chosen)
-  proof fewer_links_still_end(graph, remaining, chosen)
+  proof fewer_links_still_end(graph, remaining)
   links = rank_left_out(graph, remaining, chosen)
   Trim { numbers: proof_only(chosen), links, total: total_of_top(remaining), remaining }
 }

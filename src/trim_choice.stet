@@ -4,6 +4,7 @@ import big { Nat }
 import ./finite_order { finite_order }
 import ./link_graph { LinkGraph, has_distinct_links, top }
 import ./meaning { all_end }
+import ./ranking { fewer_links_still_end }
 import ./smallest { cheapest_ways }
 import ./totals { totals }
 import ./trim_order { trim_order }
@@ -35,7 +36,9 @@ fn order_that_fits(graph: LinkGraph, size: Nat) -> List<Size> {
 
   order = trim_order(graph, size)
   if fits_without(graph, order, size) { return order }
-  trim_order(graph.pinning(cheapest_ways(graph)), size)
+  pinned = graph.pinning(cheapest_ways(graph))
+  proof fewer_links_still_end(graph, pinned)
+  trim_order(pinned, size)
 }
 
 fn fits_without(graph: LinkGraph, links: [Size], size: Nat) -> Bool {

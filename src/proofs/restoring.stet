@@ -1,15 +1,17 @@
 // Why a link that's put back adds its target's total, times the number of routes to its folder.
 part of ranking
 
-// Whether `whole` has every edge of `left`.
-spec fn is_within(left: [Node], whole: [Node]) -> Bool {
+// Whether `whole` leads everywhere that `left` does.
+pub spec fn is_within(left: [Node], whole: [Node]) -> Bool {
   left.size == whole.size and every at, node in left {
-    every edge in node.edges { whole[at].edges.has(edge) }
+    every edge in node.edges {
+      any other in whole[at].edges { other.to == edge.to }
+    }
   }
 }
 
-pub proof fn fewer_links_still_end(whole: LinkGraph, left: LinkGraph, numbers: Set<Size>) {
-  require left.is_all_but(whole, numbers), all_end(whole.nodes)
+pub proof fn fewer_links_still_end(whole: LinkGraph, left: LinkGraph) {
+  require is_within(left.nodes, whole.nodes), all_end(whole.nodes)
   claim all_end(left.nodes)
 
   prove every at in 0..left.nodes.size { not is_endless(left.nodes, at) } by {

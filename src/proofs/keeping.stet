@@ -1,0 +1,57 @@
+// Why a kept link can be treated as a subfolder, unless that would put a folder inside itself.
+part of plan
+
+proof fn only_a_kept_cycle_is_endless(graph: LinkGraph, kept: Set<Size>, staying: LinkGraph) {
+  require staying.has_only(graph, kept)
+  claim all_end(staying.nodes) == not keeps_a_cycle(graph.nodes, kept)
+
+  prove every trip: Trip {
+    if is_round_trip(trip.stops) {
+      is_route(staying.nodes, trip.stops) == every i in 0..trip.stops.size - 1 {
+        has_to_lead(graph.nodes, kept, trip.stops[i], trip.stops[i + 1])
+      }
+    }
+  }
+
+  if has_no_cycle(staying.nodes) {
+    prove every at in 0..staying.nodes.size { not is_endless(staying.nodes, at) } by {
+      without_a_cycle_all_end(staying.nodes, at)
+    }
+  } else {
+    prove every trip: Trip {
+      if is_round_trip(trip.stops) and is_route(staying.nodes, trip.stops) {
+        not all_end(staying.nodes)
+      }
+    } by {
+      a_cycle_is_endless(staying.nodes, trip.stops, 0)
+    }
+  }
+}
+
+proof fn pinned_links_nest(graph: LinkGraph, kept: Set<Size>, pinned: LinkGraph) {
+  require pinned.pins(graph, kept), not keeps_a_cycle(graph.nodes, kept)
+  claim subfolders_nest(pinned.nodes)
+
+  prove every from: Int {
+    every to: Int {
+      if has_subfolder(pinned.nodes, from, to) { has_to_lead(graph.nodes, kept, from, to) }
+    }
+  }
+}
+
+proof fn cuts_suit_the_whole(graph: LinkGraph, kept: Set<Size>, pinned: LinkGraph, cuts: [Cut]) {
+  require pinned.pins(graph, kept)
+  require leave_no_cycle(pinned.nodes, cuts), are_all_needed(pinned.nodes, cuts)
+  claim leave_no_cycle(graph.nodes, cuts), are_all_needed(graph.nodes, cuts)
+  claim every cut in cuts { not kept.has(cut.link.number) }
+
+  prove every cut in cuts {
+    has_link(graph.nodes, cut.link) and not kept.has(cut.link.number)
+  }
+
+  prove every from: Int {
+    every to: Int {
+      still_leads(pinned.nodes, cuts, from, to) == still_leads(graph.nodes, cuts, from, to)
+    }
+  }
+}
