@@ -8,7 +8,7 @@ import ./meaning { all_end, keeps_a_cycle, subfolders_nest }
 import ./plan { Plan, plan }
 import ./ranking { Ranked, are_exact, is_complete, is_in_order, rank }
 import ./reach { each_book_once, is_each_book_once }
-import ./smallest { smallest_bytes }
+import ./smallest { always_copies, smallest_bytes }
 import ./tangles { Tangle, tangles }
 import ./totals { are_totals, totals }
 import ./trim { Trim, trim }
@@ -24,8 +24,10 @@ spec fn Fit.is_right_for(self, graph: LinkGraph, kept: Set<Size>, once: Bulk, as
   match self {
     :not_asked => asked is none
     :too_small(size) => asked == size and once.amount(:bytes) > size.value()
-    :too_small_for_kept(size) =>
-      asked == size and once.amount(:bytes) <= size.value() and not kept.is_empty()
+    :too_small_for_kept(size) => asked == size
+      and once.amount(:bytes) <= size.value()
+      and not kept.is_empty()
+      and always_copies(graph, kept, size.value() + 1)
     :trimmed(size, trimmed) => asked == size
       and once.amount(:bytes) <= size.value()
       and trimmed.is_right_for(graph, kept, size)

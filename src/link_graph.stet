@@ -105,7 +105,7 @@ pub fn LinkGraph.without(self, links: Set<Size>) -> LinkGraph {
   }
 }
 
-fn Edge.is_among(self, links: Set<Size>) -> Bool { @link is some(number) and links.has(number) }
+pub fn Edge.is_among(self, links: Set<Size>) -> Bool { @link is some(number) and links.has(number) }
 
 // Whether this has every file, every real folder and every link of `whole`, apart from these links.
 pub spec fn LinkGraph.is_all_but(self, whole: LinkGraph, links: Set<Size>) -> Bool {

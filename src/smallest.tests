@@ -9,6 +9,17 @@ test "the way in that stays is from the folder that's copied least" {
   expect cheapest_ways(graph.pinning(Set.of([1]))) == Set.of([2])
 }
 
+test "the check refuses a dearer way in, a second way in, and a lost node" {
+  graph = graph_of(4, subfolders: [(0, 1), (0, 2)], links: [(0, 1), (1, 3), (2, 3)])
+  kept: Set<Size> = Set.of([0])
+  choices: List<List<Size>> = [[2], [1], [1, 2], []]
+  verdicts = choices.map(ways => {
+    is_cheapest(graph, graph.with_only(kept.union(Set.of(ways))), Set.of(ways))
+  })
+
+  expect verdicts == [true, false, false, false]
+}
+
 test "a kept link is no way in if the export doesn't reach its folder" {
   graph = graph_of(3, subfolders: [], links: [(0, 1), (2, 1)])
   expect smallest_bytes(graph, Set.of([1])) == Nat.from_u64(3)

@@ -7,7 +7,7 @@ pub spec fn is_visit_count(nodes: [Node], goal: Int, count: Int) -> Bool {
   }
 }
 
-proof fn arrivals_settle(nodes: [Node], at: Int, levels: Int, other_levels: Int, goal: Int) {
+pub proof fn arrivals_settle(nodes: [Node], at: Int, levels: Int, other_levels: Int, goal: Int) {
   require not can_descend(nodes, at, levels), not can_descend(nodes, at, other_levels)
   claim arrivals(nodes, at, levels, goal) == arrivals(nodes, at, other_levels, goal)
   decreases max(levels, 0)
