@@ -5,14 +5,6 @@ proof fn only_a_kept_cycle_is_endless(graph: LinkGraph, kept: Set<Size>, staying
   require staying.has_only(graph, kept)
   claim all_end(staying.nodes) == not keeps_a_cycle(graph.nodes, kept)
 
-  prove every trip: Trip {
-    if is_round_trip(trip.stops) {
-      is_route(staying.nodes, trip.stops) == every i in 0..trip.stops.size - 1 {
-        has_to_lead(graph.nodes, kept, trip.stops[i], trip.stops[i + 1])
-      }
-    }
-  }
-
   if has_no_cycle(staying.nodes) {
     prove every at in 0..staying.nodes.size { not is_endless(staying.nodes, at) } by {
       without_a_cycle_all_end(staying.nodes, at)
@@ -44,10 +36,6 @@ proof fn cuts_suit_the_whole(graph: LinkGraph, kept: Set<Size>, pinned: LinkGrap
   require leave_no_cycle(pinned.nodes, cuts), are_all_needed(pinned.nodes, cuts)
   claim leave_no_cycle(graph.nodes, cuts), are_all_needed(graph.nodes, cuts)
   claim every cut in cuts { not kept.has(cut.link.number) }
-
-  prove every cut in cuts {
-    has_link(graph.nodes, cut.link) and not kept.has(cut.link.number)
-  }
 
   prove every from: Int {
     every to: Int {

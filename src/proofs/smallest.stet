@@ -179,7 +179,6 @@ proof fn visits_come_by_edges(graph: LinkGraph, to: Size) {
 
   spec size = graph.nodes.size
   ends_within_its_size(graph.nodes, top)
-  stays_out_of_reach(graph.nodes, top, size)
   arrivals_settle(graph.nodes, top, size, size + 1, to)
   arrivals_come_by_edges(graph, top, size, to)
 }
@@ -305,19 +304,6 @@ proof fn reached_if_visited(graph: LinkGraph, goal: Int) {
     }
   } by {
     arrivals_settle(graph.nodes, top, levels, graph.nodes.size, goal)
-  }
-}
-
-proof fn stays_out_of_reach(nodes: [Node], at: Int, steps: Int) {
-  claim if can_descend(nodes, at, steps + 1) { can_descend(nodes, at, steps) }
-  decreases max(steps, 0)
-
-  if steps > 0 and 0 <= at < nodes.size {
-    prove every edge in nodes[at].edges {
-      if can_descend(nodes, edge.to, steps) { can_descend(nodes, edge.to, steps - 1) }
-    } by {
-      stays_out_of_reach(nodes, edge.to, steps - 1)
-    }
   }
 }
 
