@@ -96,6 +96,10 @@ fn main() -> u8 {
     last links_to_skip returned links and identical(links, skipping)
   }
 
+  claim before links_to_keep(_, skipping) {
+    last links_to_skip returned links and identical(links, skipping)
+  }
+
   claim before analyze(analyzed, _, _) {
     last scan returned library and identical(library, analyzed)
   }

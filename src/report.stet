@@ -89,7 +89,8 @@ fn fit_line(analysis: Analysis) -> Text? {
       is_partial = analysis.is_partial_after[top]
       links = trimmed.links.size.with_noun("link", "links")
       doubt = if is_partial { ", so it may not fit" } else { "" }
-      "Trimmed to {with_noun(size, "byte")} by {links}: {headline(trimmed.total, is_partial)}{doubt}"
+      total = headline(trimmed.total, is_partial)
+      "Trimmed to {with_noun(size, "byte")} by {links}: {total}{doubt}"
     }
   }
 }
