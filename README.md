@@ -81,6 +81,24 @@ the suggestions, it trims further links until the export fits, and loses no book
 - If each book once is larger than SIZE, it says `Can't fit`, and `--print0` prints nothing.
 - `./shelves --fit 2000 --print0 lib | ./shelves --skip-from - lib` reports on the planned export.
 
+## Keep a link
+
+`--keep LINK` makes sure that a link is neither suggested nor trimmed, and other links go in its
+place. Name it as for `--skip`, and repeat the option for more. It's still counted, listed and
+ranked, and no shelf's total changes. So `./shelves --keep lib/history/see-also lib` suggests
+`background` and `sources`, and begins, after the library's path:
+
+    Kept: 1 link
+    Export: endless
+    Without 2 suggested links: 4 files, 3,200 bytes (3.1 KiB)
+    Each book once: 2 files, 1,200 bytes (1.2 KiB)
+
+- If each book once fits SIZE, but the export can't without trimming a kept link or losing a book or
+  a shelf, it says `Can't fit 2,199 bytes with the kept links`, and `--print0` prints nothing.
+- A link can't be both kept and skipped. That's an error, with no report and exit code 2.
+- So is a cycle that has only kept links and real folders on it, since no plan could break it. The
+  error names those links.
+
 ## Exit codes
 
 The first that applies is given.
@@ -89,7 +107,8 @@ The first that applies is given.
 |-|-|
 | 3 | The output couldn't be written |
 | 2 | The command line was wrong, or something couldn't be read, so the answer may be incomplete |
-| 4 | The export can't fit SIZE |
+| 2 | The kept links make a cycle, so there's no plan |
+| 4 | The export can't fit SIZE, or can't with the kept links |
 | 1 | The export, with your skips, is endless or needs trimming |
 | 0 | The export ends, and fits any SIZE that was given |
 
@@ -102,15 +121,18 @@ out of memory with 102.
 src/analysis.stet and the lemmas in src/gaps.stet have the claims, and src/meaning.stet defines the
 export that they speak of.
 - Each shelf's total is exactly the files and bytes that a walk of every branch would copy.
-- A shelf has no total if it can reach a cycle, and has one otherwise.
+- A shelf has no total if it can reach a cycle, and has one otherwise. Neither this nor its total
+  depends on which links are kept.
+- No kept link is suggested. There's no plan just if a cycle has only kept links and real folders on
+  it, so there's always one if no link is kept.
 - Without the suggested links there's no cycle anywhere, even where the export no longer goes.
 - Only links are suggested, and none is needless before trimming: the cycle that's given for each is
   real, and uses no other suggested link.
 - The total without the suggested links is exact too, and leaves out nothing but those links.
 - The ranking has each link that the export still follows, once. Its bulk is exactly what skipping
   it would save, and `followed` is exact. The most bytes come first, and then the most files.
-- `Each book once` adds up each folder and linked file that the export reaches, once. "Can't fit" is
-  the answer just if that's larger than SIZE.
+- `Each book once` adds up each folder and linked file that the export reaches, once. A plain
+  "Can't fit" is the answer just if that's larger than SIZE.
 - Only links are trimmed. The trimmed total is exact, and leaves out nothing more than the listed
   links. Each one's numbers are exactly what putting it back would add, in the ranking's order.
 - A shelf's total is flagged as partial just if the shelf reaches something unreadable, and so is
@@ -123,8 +145,9 @@ export that they speak of.
   can't be found, is noted as unreadable. A link is called a link to nothing only if the system says
   that its target is missing.
 - No link in the graph has the path of a skipped link, so none is suggested, trimmed or ranked.
+- No path is both kept and skipped, and the links that count as kept are those with a kept path.
 - Once the command line is accepted, a run that finishes has the exit code in the table, for what
-  the scan found and the links that were trimmed.
+  the scan found and what came of trimming.
 
 **Where the proofs stop.** They're about runs that finish, and they assume the standard library and
 its big numbers. The step that keeps or cuts each link is proved to finish without a crash, whatever
@@ -135,21 +158,26 @@ suggestion, but could make more suggestions, or crash, or be slow.
 
 **Checked as it runs:**
 - The choice of links to trim isn't proved, so it's checked on every run: the export fits, it still
-  reaches every book and shelf, and it wouldn't fit with any one link back. The check is proved. A
-  choice that failed it would crash the program, and not be printed.
+  reaches every book and shelf, it has all the kept links that it had, and it wouldn't fit with any
+  one link back. The check is proved. A choice that failed it would crash the program, and not be
+  printed.
+- The search for the smallest export with the kept links is checked in the same way. That check is
+  proved to mean that "Can't fit … with the kept links" is only said if, after the suggestions,
+  every trimming that spares them and loses no book or shelf is larger than SIZE.
 - It stops if the system lists a file with an empty name, which the proof that no folder is inside
   itself relies on.
 
 **Only tested,** against slow models, and most of it against `find -L` on a real disk too:
 - That the graph is what's on the disk, with each real file in one place, and that each folder is
   listed only once.
-- Reading SIZE, finding the link that a name to skip means, and giving a plan back to `--skip-from`.
-- That trimming finds a choice whenever each book once fits, that it favors heavy links, and that it
-  trims none or one if that's enough.
+- Reading SIZE, finding the link that a name to skip or keep means, and giving a plan back to
+  `--skip-from`.
+- That trimming finds a choice whenever there is one, that it favors heavy links, and that it trims
+  none or one if that's enough.
 - Telling a loop of links, which adds nothing, from a link that can't be read.
 - Printing the results, which includes turning the flags into `+` and "at least", and using the flag
   of the total without the suggested links for `Each book once` and all that follows trimming.
-- What's listed under "Cycles".
+- What's listed under "Cycles", and which kept links are named as making a cycle.
 - That few links are suggested, and that the ways into outside folders are kept. The suggestions
   aren't always the fewest possible.
 
@@ -165,6 +193,7 @@ is the slowest part: 100,000 shelves tangled by 300,000 random links take about 
 
 With 200,000 books, 12,000 shelves and 65,000 links, `--fit` takes about 6 seconds. If the shelves
 are one chain, so that the totals have 9,000 digits, it takes 10 to 20 seconds and up to 1.5 GB.
+Keeping thousands of those links takes about as long.
 
 Two shapes cost by the square of their length:
 - A chain or a ring that doubles at each step, since its numbers grow as long as it does. A chain of
