@@ -66,8 +66,9 @@ the link by any path that leads to it, and repeat the option for more. `--skip-f
 links as `--print0` writes them, and `-` is standard input.
 
 `--fit SIZE` takes bytes, or a whole number of K, M, G or T (powers of 1,024). After your skips and
-the suggestions, it trims further links until the export fits, and loses no book or shelf. So
-`./shelves --fit 2000 lib` adds these to the report, and ranks the links that then remain:
+the suggestions, it trims further links until the export fits. Trimming loses no book or shelf,
+though a suggestion can (see "How sure the answers are"). So `./shelves --fit 2000 lib` adds these
+to the report, and ranks the links that then remain:
 
     Trimmed to 2,000 bytes by 1 link: 4 files, 1,600 bytes (1.6 KiB)
 
@@ -95,6 +96,7 @@ ranked, and no shelf's total changes. So `./shelves --keep lib/history/see-also 
 
 - If each book once fits SIZE, but the export can't without trimming a kept link or losing a book or
   a shelf, it says `Can't fit 2,199 bytes with the kept links`, and `--print0` prints nothing.
+  That's judged once the suggested links are left out. With other suggestions, it might fit.
 - A link can't be both kept and skipped. That's an error, with no report and exit code 2.
 - So is a cycle that has only kept links and real folders on it, since no plan could break it. The
   error names those links.
@@ -121,38 +123,45 @@ out of memory with 102.
 src/analysis.stet and the lemmas in src/gaps.stet have the claims, and src/meaning.stet defines the
 export that they speak of.
 - Each shelf's total is exactly the files and bytes that a walk of every branch would copy.
-- A shelf has no total if it can reach a cycle, and has one otherwise. Neither this nor its total
-  depends on which links are kept.
-- No kept link is suggested. There's no plan just if a cycle has only kept links and real folders on
-  it, so there's always one if no link is kept.
+- A shelf has no total if it can reach a cycle, and has one otherwise. Keeping a link changes no
+  shelf's total.
+- No kept link is suggested.
+- There's always a plan, unless some cycle has only kept links and real folders on it. Then there's
+  none.
 - Without the suggested links there's no cycle anywhere, even where the export no longer goes.
 - Only links are suggested, and none is needless before trimming: the cycle that's given for each is
   real, and uses no other suggested link.
 - The total without the suggested links is exact too, and leaves out nothing but those links.
 - The ranking has each link that the export still follows, once. Its bulk is exactly what skipping
   it would save, and `followed` is exact. The most bytes come first, and then the most files.
-- `Each book once` adds up each folder and linked file that the export reaches, once. A plain
-  "Can't fit" is the answer just if that's larger than SIZE.
+- `Each book once` counts each file that the export reaches without the suggested links, once. A
+  plain "Can't fit" is the answer if that's larger than SIZE, and only then.
 - Only links are trimmed. The trimmed total is exact, and leaves out nothing more than the listed
   links. Each one's numbers are exactly what putting it back would add, in the ranking's order.
-- A shelf's total is flagged as partial just if the shelf reaches something unreadable, and so is
-  the total without the suggested links. A total that isn't flagged is exact whatever the unreadable
-  parts hold, and so is every ranked number if nothing is trimmed and the total without the
-  suggested links isn't flagged.
+- A shelf's total is flagged as partial if the shelf reaches something unreadable, and only then.
+  The same goes for the total without the suggested links.
+- A total that isn't flagged is exact, whatever the unreadable parts hold. So are the ranked
+  numbers, if nothing is trimmed and the total without the suggested links isn't flagged.
 
 **Also proved:**
-- A folder that can't be listed, a listed name that can't be looked up, or a link whose real path
-  can't be found, is noted as unreadable. A link is called a link to nothing only if the system says
-  that its target is missing.
+- If a folder can't be listed, a listed name can't be looked up, or a link's real path can't be
+  found, the scan says that something was unreadable. That the report has every one of them is only
+  tested.
+- A link is called a link to nothing only if the system says that its target is missing.
 - No link in the graph has the path of a skipped link, so none is suggested, trimmed or ranked.
-- No path is both kept and skipped, and the links that count as kept are those with a kept path.
+- No path is both kept and skipped. A link counts as kept if it has a kept path, and only then.
 - Once the command line is accepted, a run that finishes has the exit code in the table, for what
   the scan found and what came of trimming.
 
+**The suggestions can lose books.** A suggested link may be the export's last way into a folder
+outside the library. The export then loses that folder's books and links, even kept ones, and the
+report doesn't point that out. This can happen even when another suggestion would lose nothing. All
+that's said here of `Each book once` and of trimming is about what the suggestions leave.
+
 **Where the proofs stop.** They're about runs that finish, and they assume the standard library and
 its big numbers. The step that keeps or cuts each link is proved to finish without a crash, whatever
-order the links come in. The guesswork that picks that order isn't: a slip there can't make a wrong
-suggestion, but could make more suggestions, or crash, or be slow.
+order the links come in. The guesswork that picks that order isn't: a slip there can't leave a cycle
+or suggest a needless link, but could suggest more links, lose more books, crash, or be slow.
 
 **Checked when it's built:** package.stet allows the program only to read.
 
@@ -161,25 +170,25 @@ suggestion, but could make more suggestions, or crash, or be slow.
   reaches every book and shelf, it has all the kept links that it had, and it wouldn't fit with any
   one link back. The check is proved. A choice that failed it would crash the program, and not be
   printed.
-- The search for the smallest export with the kept links is checked in the same way. That check is
-  proved to mean that "Can't fit … with the kept links" is only said if, after the suggestions,
-  every trimming that spares them and loses no book or shelf is larger than SIZE.
+- "Can't fit … with the kept links" is checked in the same way, by a proved check. It's only said
+  if no trimming fits SIZE without taking a kept link or losing a book or a shelf. That covers only
+  what could be read, and other suggestions aren't tried.
 - It stops if the system lists a file with an empty name, which the proof that no folder is inside
   itself relies on.
 
 **Only tested,** against slow models, and most of it against `find -L` on a real disk too:
 - That the graph is what's on the disk, with each real file in one place, and that each folder is
   listed only once.
-- Reading SIZE, finding the link that a name to skip or keep means, and giving a plan back to
-  `--skip-from`.
+- Reading SIZE, finding the link that each name to skip or keep means, the error for a link that's
+  both, and giving a plan back to `--skip-from`.
 - That trimming finds a choice whenever there is one, that it favors heavy links, and that it trims
   none or one if that's enough.
 - Telling a loop of links, which adds nothing, from a link that can't be read.
 - Printing the results, which includes turning the flags into `+` and "at least", and using the flag
   of the total without the suggested links for `Each book once` and all that follows trimming.
 - What's listed under "Cycles", and which kept links are named as making a cycle.
-- That few links are suggested, and that the ways into outside folders are kept. The suggestions
-  aren't always the fewest possible.
+- That few links are suggested, though not always the fewest possible.
+- That the suggestions lose no folder, if no link is kept and no outside folder has subfolders.
 
 Folders that the user may not read, and a library that changes during the scan, are tested only on a
 simulated disk. Failed lookups are also tested on a real one, if strace is there to make them fail.
