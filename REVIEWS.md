@@ -53,3 +53,65 @@ examples, `lib` and the other folders are side by side.
 
 I also tried a book behind a chain of 41 links, which NOTES.md says is left uncounted with exit code
 0. It is, and `cp -rL` can't copy it either, so that seems harmless.
+
+## 2027-01-07, a second review of the same program
+
+**No bug found.** There are six more cases for the owner to decide, below.
+
+### What I tried
+I looked where the first review didn't.
+- 928 random libraries of up to 1,500 shelves, with kept links, books of 0 to 2^63 - 1 bytes, and
+  names that resemble escapes, `a -> b` or `x (deleted)`. I checked 6,302 `--fit` runs against a
+  model of my own, most of them at an edge, and gave a plan back for each library.
+- The same libraries without `--keep`, against the build from before that ticket. Every output and
+  exit code was the same. The small ones also gave the same report with `openat2` refused.
+- 1,426 runs in which one system call failed: each lookup, listing, read and write of a run, with
+  each of 23 errors. None gave a wrong answer, given what the system had said.
+- Pipes that stall for two minutes, non-blocking pipes, a named pipe, closed streams, a full disk,
+  a limit on the output's size, and too few file descriptors.
+- Ten shapes with up to 122,000 shelves, 490,000 links and 40,000 kept links, such as a catalog
+  linked both ways, a grid, and hubs. The slowest run took 24 seconds. Also one folder of 1,200,000
+  books, which took 2.
+- 1,645 libraries with stray links planted among links that make no cycle. One or two strays never
+  got more suggestions than that. At worst, 3 got 11, and 12 got 42.
+- Not tried: bind mounts, a disk that ignores case, and a system without /proc. A library that's
+  mounted twice is the one to try, since a kept link then has a second path that isn't kept.
+
+### For the owner to decide
+NOTES.md or README.md allows each of these, but each could hurt a user. The worst is first. They're
+numbered on from the first review's.
+
+6. **Trimming can put books out of reach of `cp -rL`.** `depot/1` to `depot/50` each hold a book of
+   1,000 bytes, and all but the last have a link `next` to the following one. `lib/first` leads to
+   `depot/1`, and `lib/later` to `depot/26`. `cp -rL lib` complains of one path, but copies all 50
+   books. `shelves --fit 50000 lib` trims `later`, and promises 50 files. Without that link,
+   `cp -rL` and `find -L` fail after 40 books, since Linux follows only 40 links in one path.
+   `tar -h` gets all 50. NOTES.md assumes an export with no such limit, but README.md just says that
+   trimming loses no book. *Should the report warn of a book that's only reached through more than
+   40 links? Should trimming avoid that?*
+7. **An export that would never finish can be said to fit.** `lib/book` has 1,000 bytes. `lib/1` to
+   `lib/35` hold no books, and all but the last have two links to the following one.
+   `shelves --fit 1K lib` says `Trimmed to 1,024 bytes by 0 links: 1 file, 1,000 bytes`, ranks every
+   link at 0 bytes, and exits with 0. The export would make about 69 billion folders, which count
+   for nothing. *Should the report give the number of folders too?*
+8. **Books on a disk that isn't mounted are left out of an answer that looks exact.** `lib/book` has
+   100 bytes, and `lib/maps` leads to `disk/maps`, where `disk` is empty, as a mount point would be.
+   `shelves --fit 1K lib` says that it fits, with no "at least", and exits with 0. The only sign is
+   under "Not counted", after all the shelves. With `--print0` there's no sign at all.
+   *Should the top of the report, or standard error, say how many links are broken?*
+9. **A shelf that's moved during the scan can be missed without a warning.** `lib/a` is empty, and
+   `lib/z/shelf/book` has 1,000 bytes. I paused `shelves --fit 10 lib` just before it opened `z`,
+   and ran `mv lib/z/shelf lib/a`. It said `Export: 0 files, 0 bytes`, and exited with 0, though the
+   book was in the library throughout. NOTES.md says that the scan isn't a snapshot, and README.md
+   doesn't. *Should it warn if a folder has changed since it was read?*
+10. **A plan that's missing or cut short can pass for a good one.** `lib/f/emma` has 1,000 bytes,
+    and `lib/part1` and `lib/part10` lead to `f`. README.md's pipeline, with `--fit 999`, says
+    `Can't fit` on standard error. But it then reports on the whole 3,000 bytes and exits with 0,
+    since no plan looks like an empty plan. And if a saved plan of `lib/part10` loses its last two
+    bytes, `--skip-from` skips `lib/part1` in its place, without a word. *Should README.md mention
+    `set -o pipefail`? Should a last name with no NUL get a warning?*
+11. **Skipping a link that's only spelled through does nothing, but looks as if it did.**
+    `depot/v2/book` has 1,000 bytes, `depot/current` leads to `v2`, and `lib/atlas` is spelled
+    `../depot/current`. `shelves --skip depot/current lib` says `Skipped: 1 link`, and still counts
+    the book. A link in the wrong library is accepted in the same way, by `--keep` too.
+    *Should the report name the skipped and kept links that it never met?*
