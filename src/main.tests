@@ -914,6 +914,72 @@ test "kept links that make a cycle are named, and there's no plan" with scenario
   })
 }
 
+// Runs a test's commands beside these books, which have sizes, and links, which have targets. Every
+// path starts from the folder that holds `lib`.
+fn with_layout(books: [(Str, Int)], links: [(Str, Str)], scene: fn()) {
+  scenarios.run(main, autostart: false, () => {
+    for (path, size) in books { write_file(path, "x".repeat(size)) }
+    for (path, target) in links {
+      for folder in [path.cut_last('/').0, target] { io.make_folders(system.any_path(folder)) }
+      add_link(path, "/here/{target}")
+    }
+
+    scene()
+  })
+}
+
+test "the suggestions cut off nothing if some choice doesn't" with scenarios {
+  links = [("lib/a", "z/x"), ("lib/b", "w"), ("w/c", "y"), ("z/x/d", "y"), ("y/e", "z")]
+  with_layout([("z/book", 1000)], links, () => {
+    keep = each("", "--keep lib/a ", "--keep y/e ")
+    expect run_command("{keep}lib").stdout.contains(
+      "\nWithout 1 suggested link: 1 file, 1,000 bytes\nEach book once: 1 file, 1,000 bytes\n"
+    )
+    expect run_command("{keep}--print0 lib")
+      == CommandResult { exit_code: 1, stdout: "/here/z/x/d\0" }
+  })
+}
+
+test "what the suggestions have to cut off is counted and listed" with scenarios {
+  with_layout([("depot/atlas", 100)], [("lib/in", "depot"), ("depot/back", "lib")], () => {
+    expect run_command("--print0 lib")
+      == CommandResult { exit_code: 1, stdout: "/here/depot/back\0" }
+
+    stdout = """
+      Library: /here/lib
+      Kept: 1 link
+      Export: endless
+      Without 1 suggested link: 0 files, 0 bytes
+      Cut off by the suggestions: 1 shelf, 1 file, 100 bytes
+      Trimmed to 10 bytes by 0 links: 0 files, 0 bytes
+      Each book once: 0 files, 0 bytes
+
+      Cycles:
+        2 shelves lead to each other by:
+          /here/depot/back -> .
+          in -> /here/depot
+
+      Suggested links to leave out:
+        in -> /here/depot
+          closes the cycle /here/depot > . > /here/depot
+
+      Cut off:
+        /here/depot
+
+      Shelves:
+          files  bytes  shelf
+        endless      -  .
+        endless      -  /here/depot
+
+      """
+    stderr = "Cut off by the suggestions: 1 shelf, 1 file, 100 bytes\n"
+    command = "--keep depot/back --fit 10 lib"
+    expect run_command(command) == CommandResult { exit_code: 1, stdout, stderr }
+    expect run_command("{command} --print0")
+      == CommandResult { exit_code: 1, stdout: "/here/lib/in\0", stderr }
+  })
+}
+
 test "a wrong command line is refused" with scenarios {
   with_library(() => {
     expect run_command("x")
