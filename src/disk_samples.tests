@@ -85,6 +85,14 @@ fn DiskSample.walk_inside(self, at: Int, left_out: [Int], inside: [Int], edit wa
   }
 }
 
+// Whether the folder is locked, or holds a link into one that is.
+pub fn DiskSample.has_gap(self, at: Int) -> Bool {
+  @locked.any(locked => {
+    locked == at
+      or @links.any(((from, to)) => from == at and folders[to].starts_with("{folders[locked]}/"))
+  })
+}
+
 // The same walk, if it had copied each book only once.
 pub fn DiskSample.once(self, walk: Walk) -> Walk {
   read = walk.entered.keys().filter(folder => @locked.all(locked => locked != folder))

@@ -290,14 +290,32 @@ fn link_row(sample: DiskSample, link: Int, left_out: [Int]) -> List<Text> {
     + [shown_name(sample.link_path(link)), "->", shown_name(folders[sample.links[link].1])]
 }
 
+// The line for what only `before` enters, or nothing if `after` enters it all.
+fn cut_off_line(sample: DiskSample, before: Walk, after: Walk) -> Text {
+  entered = before.entered.difference(after.entered)
+  if entered.is_empty() { return "" }
+  mark = if entered.any(folder => sample.has_gap(folder)) { "at least " } else { "" }
+  books = total_words(sample.once(Walk { entered }))
+  "Cut off by the suggestions: {mark}{entered.size.with_noun("shelf", "shelves")}, {books}\n"
+}
+
+// The lines of a section of the report that has no heading.
+fn listed(stdout: Str, title: Str) -> List<Text> {
+  (_, some(rest)) = stdout.cut_text("\n{title}:\n") else return []
+  rest.cut_text("\n\n").0.lines().map(line => "{line.trim()}")
+}
+
 // Each row has to be what this user can see. And if it has no mark, it has to be just what a user
 // who can read everything would see.
 fn check_report(sample: DiskSample) {
   unlocked = DiskSample { ..sample, locked: [] }
   result = run_command("lib")
   walk = sample.walk(0)
+  suggested = printed_links(sample, "lib")
+  after = sample.walk(0, suggested)
+  cut_off = cut_off_line(sample, walk, after)
   expect result.exit_code == if walk.is_partial { 2 } else if walk.is_endless { 1 } else { 0 }
-  expect result.stderr == if walk.is_partial { unreadable_warning } else { "" }
+  expect result.stderr == cut_off + if walk.is_partial { unreadable_warning } else { "" }
   expect result.stdout.contains("couldn't be read") == walk.is_partial
   expect result.stdout.contains("\nExport: {total_words(walk)}")
 
@@ -308,13 +326,11 @@ fn check_report(sample: DiskSample) {
     expect row[0].ends_with("+") or row == shelf_row(unlocked, folder)
   }
 
-  suggested = printed_links(sample, "lib")
-  after = sample.walk(0, suggested)
   for folder in walk.entered { expect not sample.walk(folder, suggested).is_endless }
   without = "Without {suggested.size.with_noun("suggested link", "suggested links")}"
   expect result.stdout.contains("\n{without}: {total_words(after)}") == walk.is_endless
   expect after.is_partial or total_words(after) == total_words(unlocked.walk(0, suggested))
-  expect result.stdout.contains("\nEach book once: {total_words(sample.once(after))}\n\n")
+  expect result.stdout.contains("\n{cut_off}Each book once: {total_words(sample.once(after))}\n\n")
 
   links = Set.of(after.followed)
   ranked = table_rows(result.stdout, "by the bulk they add")
@@ -977,6 +993,30 @@ test "what the suggestions have to cut off is counted and listed" with scenarios
     expect run_command(command) == CommandResult { exit_code: 1, stdout, stderr }
     expect run_command("{command} --print0")
       == CommandResult { exit_code: 1, stdout: "/here/lib/in\0", stderr }
+  })
+}
+
+test "all that's cut off is told, and marked if a lock may hide more" (sample: DiskSample)
+    with scenarios {
+  scenarios.run(main, autostart: false, () => {
+    // Keeping a link from the depot to the library costs the way into the depot.
+    library = DiskSample {
+      links: [(4, 0), (0, 4)] + sample.links.first_items(5),
+      locked: sample.locked.filter(folder => folder != 4),
+    }
+
+    library.create()
+    command = "--keep {library.link_path(0)} lib"
+    before = library.walk(0)
+    after = library.walk(0, printed_links(library, command))
+
+    result = run_command(command)
+    line = cut_off_line(library, before, after)
+    expect line != "" and result.stdout.contains("\n{line}Each book once")
+    expect result.stderr == line + if before.is_partial { unreadable_warning } else { "" }
+    lost = before.entered.difference(after.entered).map(folder => shown_name(folders[folder]))
+    expect listed(result.stdout, "Cut off")
+      == table_rows(result.stdout, "Shelves").map(row => row[2]).filter(name => lost.has(name))
   })
 }
 

@@ -1,4 +1,4 @@
-import ./samples { Sample, bulk, chosen_links, graph_of, reaches, walk }
+import ./samples { Sample, bulk, chosen_links, graph_of, planted, reaches, walk }
 
 test "the total is what a walk finds that skips the cut links" (sample: Sample) {
   graph = sample.graph()
@@ -47,4 +47,10 @@ test "a plan keeps the kept links, or else names those that make a cycle" (
   for link in graph.links().filter(link => cuts.has(link.number)) {
     expect walk(graph, link.from, cuts.filter(other => other != link.number)) is none
   }
+}
+
+test "every node stays in reach if any plan leaves it so" (seed: u32) {
+  library = planted(seed)
+  cuts = suggested(library.graph, library.kept)
+  for node in 0..library.graph.nodes.size { expect reaches(library.graph, top, node, cuts) }
 }

@@ -1,5 +1,6 @@
 // Small graphs for tests, and a slow model of an export that shares nothing with the program.
 import big { Nat }
+import random
 import ./bulk { Bulk }
 import ./link_graph { Edge, Link, LinkGraph, Node }
 
@@ -59,6 +60,41 @@ pub fn Sample.graph_that_ends(self) -> LinkGraph {
     subfolders.keys().filter(pair => pair.1 != 0),
     links.filter(pair => pair.0 != pair.1).first_items(10),
   )
+}
+
+// A library that's known to have a plan which loses nothing: leave out `strays`, and none of
+// `kept`.
+pub data Planted { graph: LinkGraph, kept: List<Size>, strays: List<Size> }
+
+type Role = way_in | kept | stray
+
+// Each node is a subfolder of one just before it, or has a link from one, and kept links lead
+// onward too. Strays lead a little way back, or are short cuts, which tempt a plan to take the
+// wrong way in.
+pub fn planted(seed: u32) -> Planted {
+  var rng = random.new(seed), subfolders = List<(Int, Int)>(), links = List<(Int, Int, Role)>()
+  size = 20
+  keeps_links = rng.below(3) > 0
+  for node in 1..size {
+    from = max(node - 1 - rng.below(2), 0)
+    if rng.below(4) == 0 {
+      subfolders.push((from, node))
+    } else {
+      links.push((from, node, :way_in))
+    }
+
+    if keeps_links and rng.below(4) == 0 { links.push((rng.below(node), node, :kept)) }
+    links.push((node, max(node - rng.below(6), 0), :stray))
+  }
+
+  for _ in 0..3 { links.push((0, rng.below(size), :stray)) }
+  rng.shuffle(edit links)
+  numbers = List<Size>.filled_by(links.size, number => number)
+  Planted {
+    graph: graph_of(size, subfolders, links.map(link => (link.0, link.1))),
+    kept: numbers.filter(number => links[number].2 is :kept),
+    strays: numbers.filter(number => links[number].2 is :stray),
+  }
 }
 
 // Walks every branch as an export would, but for the links that are left out. Returns the files and
