@@ -1,9 +1,9 @@
 # Notes
 
 ## Open questions about the spec
-- What should happen if the kept links make a cycle by themselves, or with real folders, as in
-  `--keep lib/up lib` where `up -> .`? Any plan would break rule 3 or rule 12. For now there's no
-  plan and no report: the kept links on such cycles are named in an error, with exit code 2.
+- If something has to be cut off, does it matter what? Rule 14 can't hold for each shelf by itself.
+  With `lib/a -> x/in`, `lib/b -> y/in`, `x/in/c -> y` and `y/in/d -> x`, a plan can reach `x` or
+  `y`, but not both. For now the suggestions try to cut off little, and the least isn't promised.
 
 ## Rules that must always hold
 1. A shelf's total is exactly what an export would copy, however large the numbers grow.
@@ -26,6 +26,7 @@
     nothing left to suggest.
 12. A link that I keep is never in a plan that's printed.
 13. Keeping a link changes no shelf's total.
+14. The suggestions cut off a shelf only if every choice would cut one off.
 
 ## Other rules
 - Links that leave the library are followed. The folders that they reach are counted and reported
@@ -48,9 +49,8 @@
   is two shelves. Mounts are crossed.
 - The counts are for an export that has no limit of its own on depth, or on the number of linked
   shelves that one path goes through.
-- A link that first brings an outside folder into the export stays, unless it closes a cycle with
-  real folders, kept links and other such links. A link to the library's parent can never stay. So
-  keeping a link that leads back from an outside folder can cost the way into that folder.
+- A link to the library's parent can never stay. Likewise, keeping a link that leads back from an
+  outside folder can cost the way into that folder.
 - A suggested link's cycle is shown whole if it has up to 20 shelves. A longer one is shown by its
   first 10 and its last 10, with the number between them. All its links are still under "Cycles".
 - A link isn't ranked if the export no longer reaches it without the suggested links. The ranking is
@@ -76,6 +76,7 @@
   error, like any other that isn't a symbolic link.
 - A kept link is known as a skipped one is, and is counted once, met or not, even if it's broken. A
   link that's both kept and skipped, by `--skip` or `--skip-from`, is an error.
+- A cycle of only kept links and real folders is an error, even where the export needn't go.
 - A kept link is counted, listed and ranked like any other. Keeping it doesn't make the export reach
   its folder, and may change the plan even if it wasn't in it.
 - SIZE is decimal digits, and at most one of the capitals K, M, G and T. Exactly SIZE fits.

@@ -3,6 +3,7 @@ import ./kept { Kept }
 import ./link_graph { Link, LinkGraph, are_all_links, has_distinct_links, top }
 import ./meaning { subfolders_nest }
 import ./suspects { find_suspects }
+import ./ways_in { ways_in }
 
 // Returns all the links, with those that are best left out last.
 pub fn best_order(graph: LinkGraph, components: [u32]) -> List<Link> {
@@ -37,11 +38,20 @@ fn choose_turns(graph: LinkGraph, components: [u32]) -> Map<Size, Int> {
 data WaysIn { blocked: List<Link> = [], undecided: List<Link> = [] }
 
 // Favors the links that bring a new folder into the export, since cutting one could lose its books.
+// Those that were chosen with the whole graph in view come before those that are just met first.
 fn keep_ways_in(graph: LinkGraph, edit kept: Kept) -> WaysIn {
+  var chosen = Set<Size>()
+  for link in ways_in(graph) {
+    if kept.add_unless_cycle(link) is not none { panic("the ways in make a cycle") }
+    chosen.add(link.number)
+  }
+
   var is_reached = List.filled(graph.nodes.size, false), waiting = Deque<Link>(), ways = WaysIn {}
   reach(graph, top, edit is_reached, edit waiting)
   while waiting.pop_front() is some(link) {
-    if is_reached[link.to] {
+    if chosen.has(link.number) {
+      reach(graph, link.to, edit is_reached, edit waiting)
+    } else if is_reached[link.to] {
       ways.undecided.push(link)
     } else if kept.add_unless_cycle(link) is none {
       reach(graph, link.to, edit is_reached, edit waiting)

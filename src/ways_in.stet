@@ -1,0 +1,109 @@
+// Chooses the link by which the export enters each node that it can't reach as a subfolder.
+//
+// A node is entered only after all the folders that hold it, so these links never close a cycle.
+// Entering one node never stops another from being entered. So if this comes to a standstill before
+// it has entered them all, then so would any other choice.
+import graph { Graph }
+import ./link_graph { Link, LinkGraph, top }
+
+// A node is settled once it has been entered or given up.
+type Entering {
+  is_settled: List<Bool>,
+  is_reached: List<Bool>,         // by a folder that holds it, or as the top
+  holders_left: List<Int>,        // by node: how many folders that hold it aren't settled
+  first_offer: List<Link?>,       // by node
+  offers: Deque<Link> = Deque(),  // the links in the entered folders that haven't had their turn
+  stalled: List<Size> = [],       // nodes that could be entered, but for their holders
+  ways: List<Link> = [],
+}
+
+// Returns links from the top down. With the subfolders, they make no cycle, and reach every node if
+// any links can. Otherwise it gives up one node at each standstill, and goes on.
+pub fn ways_in(graph: LinkGraph) -> List<Link> {
+  holders = graph.with_only(Set()).shape().reversed()
+  priorities = priorities_to_give_up(graph, holders)
+  var entering = Entering(graph), blockers = Heap<Size>()
+  var is_blocker = List.filled(graph.nodes.size, false)
+  loop {
+    entering.advance(graph)
+    while entering.stalled.pop() is some(node) {
+      if entering.is_settled[node] or replace(edit is_blocker[node], true) { continue }
+      blockers.push(node, (a, b) => priorities[a] > priorities[b])
+      for holder in holders.successors(node) { entering.stalled.push(holder) }
+    }
+
+    blocker = blockers.pop((a, b) => priorities[a] > priorities[b]) else return entering.ways
+    if not entering.is_settled[blocker] { entering.settle(graph, blocker) }
+  }
+}
+
+// Finding the fewest nodes to give up is NP-hard, so this is a guess. Those that others wait for
+// come first, since the others may then be entered after all. A node that has holders waits for
+// them, and any other waits for a link. Each holder has to come before what it holds.
+fn priorities_to_give_up(graph: LinkGraph, holders: Graph) -> List<(u32, u32)> {
+  needless =
+    graph.links().filter(link => link.to == top or not holders.successors(link.to).is_empty())
+  waits = graph.without(Set.of(needless.map(link => link.number))).shape()
+  by_waiting = waits.strongly_connected_components().labels
+  by_holding = holders.reversed().strongly_connected_components().labels
+  List.filled_by(graph.nodes.size, node => (by_waiting[node], by_holding[node]))
+}
+
+fn Entering.new(graph: LinkGraph) -> Entering {
+  size = graph.nodes.size
+  var entering = Entering {
+    is_settled: List.filled(size, false),
+    is_reached: List.filled(size, false),
+    holders_left: List.filled(size, 0),
+    first_offer: List.filled(size, none),
+  }
+
+  for node in graph.nodes {
+    for edge in node.edges {
+      if edge.link is none { entering.holders_left[edge.to] += 1 }
+    }
+  }
+
+  entering.is_reached[top] = true
+  if entering.is_ready(top) { entering.settle(graph, top) }
+  entering
+}
+
+// Enters all that it can.
+fn Entering.advance(edit self, graph: LinkGraph) {
+  while @offers.pop_front() is some(link) {
+    if @is_settled[link.to] or @first_offer[link.to] is not none { continue }
+    @first_offer[link.to] = link
+    if @is_ready(link.to) { @settle(graph, link.to) }
+  }
+}
+
+// Whether a node can be entered now. One that only its holders stop is noted as stalled.
+fn Entering.is_ready(edit self, node: Size) -> Bool {
+  if not @is_reached[node] and @first_offer[node] is none { return false }
+  if @holders_left[node] > 0 { @stalled.push(node) }
+  @holders_left[node] == 0
+}
+
+// Enters a node, or gives it up if nothing has led there. Then enters the subfolders that this
+// frees.
+fn Entering.settle(edit self, graph: LinkGraph, start: Size) {
+  var ready: List<Size> = [start]
+  while ready.pop() is some(from) {
+    @is_settled[from] = true
+    if not @is_reached[from] and @first_offer[from] is some(way) {
+      @ways.push(way)
+      @is_reached[from] = true
+    }
+
+    for edge in graph.nodes[from].edges {
+      if edge.link is some(number) {
+        if @is_reached[from] { @offers.push_back(Link { number, from, to: edge.to }) }
+      } else {
+        if @is_reached[from] { @is_reached[edge.to] = true }
+        @holders_left[edge.to] -= 1
+        if @is_ready(edge.to) { ready.push(edge.to) }
+      }
+    }
+  }
+}
