@@ -26,7 +26,8 @@
     nothing left to suggest.
 12. A link that I keep is never in a plan that's printed.
 13. Keeping a link changes no shelf's total.
-14. The suggestions cut off a shelf only if every choice would cut one off.
+14. The suggestions cut off a shelf only if every choice would cut one off, and I'm told of all that
+    they cut off.
 
 ## Other rules
 - Links that leave the library are followed. The folders that they reach are counted and reported
@@ -51,6 +52,8 @@
   shelves that one path goes through.
 - A link to the library's parent can never stay. Likewise, keeping a link that leads back from an
   outside folder can cost the way into that folder.
+- `Cut off by the suggestions` counts the folders above the library too, if a link led to them. A
+  book in a shelf that's cut off isn't counted if a link that stays still leads to it.
 - A suggested link's cycle is shown whole if it has up to 20 shelves. A longer one is shown by its
   first 10 and its last 10, with the number between them. All its links are still under "Cycles".
 - A link isn't ranked if the export no longer reaches it without the suggested links. The ranking is

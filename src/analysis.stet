@@ -1,6 +1,7 @@
 // Everything that's worked out about a library, once it has been scanned.
 import big { Nat }
 import ./bulk { Bulk }
+import ./cut_off { CutOff, cut_off }
 import ./gaps { marks_gaps, partial_nodes }
 import ./library { Library }
 import ./link_graph { LinkGraph, has_distinct_links }
@@ -52,6 +53,7 @@ pub data Analysis {
   plan: Plan,
   is_partial_after: List<Bool>,  // the same as `is_partial`, once the plan is followed
   once: Bulk,                    // each book that the plan leaves in the export, once
+  cut_off: CutOff,
   fit: Fit,
   ranking: List<Ranked>,  // the links that are neither suggested nor trimmed
 }
@@ -66,6 +68,7 @@ spec fn Analysis.is_right_for(self, library: Library, kept: Set<Size>, size: Nat
     and @plan.is_right_for(library.graph, kept)
     and marks_gaps(@plan.remaining.nodes, library.uncounted, @is_partial_after)
     and is_each_book_once(@plan.remaining.nodes, @once)
+    and @cut_off.is_right_for(library, @plan.remaining.nodes)
     and @fit.is_right_for(@plan.remaining, kept, @once, size)
     and match @fit {
       :trimmed(_, trimmed) => is_ranking_of(trimmed.remaining, @ranking)
@@ -82,7 +85,7 @@ pub fn analyze(library: Library, kept: Set<Size>, size: Nat?) -> Analysis {
   claim if succeeds { result.is_right_for(library, kept, size) }
 
   suggested = plan(library.graph, kept)
-  once = each_book_once(suggested.remaining)
+  once = each_book_once(suggested.remaining, suggested.reached)
   fit = fit_to(suggested.remaining, kept, once, size)
   Analysis {
     totals: totals(library.graph),
@@ -90,6 +93,7 @@ pub fn analyze(library: Library, kept: Set<Size>, size: Nat?) -> Analysis {
     tangles: tangles(library.graph),
     is_partial_after: partial_nodes(suggested.remaining, library.uncounted),
     ranking: rank(fit.remaining(suggested.remaining)),
+    cut_off: cut_off(library, suggested.remaining.nodes, suggested.reached),
     plan: suggested,
     once,
     fit,

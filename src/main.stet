@@ -9,7 +9,7 @@ import ./library { Library }
 import ./link_graph { top }
 import ./link_names { BadLink, find_kept_links, find_links, read_names }
 import ./meaning { is_endless }
-import ./report { cant_fit, cant_keep, plan_paths, report }
+import ./report { cant_keep, plan_paths, report, warnings }
 import ./scan { scan }
 import ./wording { escaped }
 
@@ -151,7 +151,7 @@ fn main() -> u8 {
     return io.report(Outcome.output_lost.exit_code, "shelves: the output is incomplete: {e}")
   }
 
-  if cant_fit(analysis.fit) is some(message) { io.print_error(message) }
+  for line in warnings(analysis) { io.print_error(line) }
   warn_if_unreadable(library)
   outcome_of(library, analysis).exit_code
 }

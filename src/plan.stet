@@ -8,11 +8,12 @@ import ./meaning {
   Trip, a_cycle_is_endless, all_end, has_no_cycle, has_subfolder, has_to_lead, is_endless, is_exact,
   is_round_trip, is_route, keeps_a_cycle, subfolders_nest, without_a_cycle_all_end,
 }
+import ./reach { marks_reached, reached_nodes }
 import ./tangles { tangles }
 import ./totals { total_of_top, totals }
 
-// `total` is what an export of `remaining` copies.
-pub data Plan { cuts: List<Cut>, remaining: LinkGraph, total: Bulk }
+// `total` is what an export of `remaining` copies, and `reached` marks the nodes that it comes to.
+pub data Plan { cuts: List<Cut>, remaining: LinkGraph, total: Bulk, reached: List<Bool> }
 
 // No plan can both keep these links and break the cycles that they're on.
 pub data KeptCycle { links: List<Link> }
@@ -24,6 +25,7 @@ pub spec fn Plan.is_right_for(self, graph: LinkGraph, kept: Set<Size>) -> Bool {
     and all_end(@remaining.nodes)
     and are_all_needed(graph.nodes, @cuts)
     and is_exact(@remaining.nodes, top, @total)
+    and marks_reached(@remaining.nodes, @reached)
 }
 
 // `kept` has the numbers of the links that mustn't be suggested. Fails with a KeptCycle.
@@ -51,7 +53,7 @@ pub fn plan(graph: LinkGraph, kept: Set<Size> = Set()) -> Plan {
     without_a_cycle_all_end(remaining.nodes, at)
   }
 
-  Plan { cuts, remaining, total: total_of_top(remaining) }
+  Plan { cuts, remaining, total: total_of_top(remaining), reached: reached_nodes(remaining) }
 }
 
 fn refuse_kept_cycles(graph: LinkGraph, kept: Set<Size>) {

@@ -15,20 +15,24 @@ spec fn amount_if_reached(nodes: [Node], at: Int, measure: Measure) -> Int {
   if 0 <= at < nodes.size and is_reached(nodes, at) { nodes[at].own.amount(measure) } else { 0 }
 }
 
+pub spec fn marks_reached(nodes: [Node], reached: [Bool]) -> Bool {
+  reached.size == nodes.size
+    and every at, is_marked in reached { is_marked == is_reached(nodes, at) }
+}
+
 pub fn reached_nodes(graph: LinkGraph) -> List<Bool> {
   proved require all_end(graph.nodes)
-  claim result.size == graph.nodes.size
-  claim every at, is_marked in result { is_marked == is_reached(graph.nodes, at) }
+  claim marks_reached(graph.nodes, result)
 
   visit_counts(graph).map(count => not count.is_zero())
 }
 
-pub fn each_book_once(graph: LinkGraph) -> Bulk {
-  proved require all_end(graph.nodes)
+pub fn each_book_once(graph: LinkGraph, reached: [Bool]) -> Bulk {
+  proved require marks_reached(graph.nodes, reached)
   claim is_each_book_once(graph.nodes, result)
 
   var once = Bulk.zero()
-  for at, is_marked in reached_nodes(graph) {
+  for at, is_marked in reached {
     if is_marked { once = once.plus(graph.nodes[at].own) }
   }
 

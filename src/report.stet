@@ -3,6 +3,7 @@ import big { Nat }
 import system
 import ./analysis { Analysis, Fit }
 import ./bulk { Bulk }
+import ./cut_off { CutOff }
 import ./cuts { Cut }
 import ./library { Library, Reason }
 import ./link_graph { Link, top }
@@ -35,10 +36,12 @@ pub fn report(library: Library, kept_count: Size, analysis: Analysis, max_ranked
     out.add("Without {cuts.size.with_noun("suggested link", "suggested links")}: {remaining}\n")
   }
 
+  if cut_off_line(analysis.cut_off) is some(line) { out.add("{line}\n") }
   if fit_line(analysis) is some(line) { out.add("{line}\n") }
   out.add("Each book once: {headline(analysis.once, analysis.is_partial_after[top])}\n")
   add_section(edit out, "Cycles", tangle_lines(library, analysis))
   add_section(edit out, "Suggested links to leave out", cut_lines(library, cuts))
+  add_section(edit out, "Cut off", cut_off_names(library, analysis.cut_off))
   trimmed = analysis.fit.trimmed_links()
   add_section(edit out, "Links to trim", link_lines(library, analysis, trimmed))
   links = if cuts.is_empty() and trimmed.is_empty() { "Links" } else { "Remaining links" }
@@ -46,6 +49,11 @@ pub fn report(library: Library, kept_count: Size, analysis: Analysis, max_ranked
   add_section(edit out, "Shelves", shelf_lines(library, analysis))
   add_section(edit out, "Not counted", uncounted_lines(library))
   out
+}
+
+// The opening lines that go to standard error too, so that `--print0` doesn't hide them.
+pub fn warnings(analysis: Analysis) -> List<Text> {
+  [cut_off_line(analysis.cut_off), cant_fit(analysis.fit)].filter_map(line => line)
 }
 
 fn add_section(edit out: Text, title: Str, lines: [Text]) {
@@ -72,7 +80,14 @@ pub fn cant_keep(library: Library, cycle: KeptCycle) -> Text {
   "shelves: the kept links make a cycle that no other link can break:{links}"
 }
 
-pub fn cant_fit(fit: Fit) -> Text? {
+fn cut_off_line(cut_off: CutOff) -> Text? {
+  if cut_off.shelves.is_empty() { return none }
+  mark = if cut_off.is_partial { "at least " } else { "" }
+  shelves = cut_off.shelves.size.with_noun("shelf", "shelves")
+  "Cut off by the suggestions: {mark}{shelves}, {in_words(cut_off.books)}"
+}
+
+fn cant_fit(fit: Fit) -> Text? {
   match fit {
     :too_small(size) => "Can't fit {with_noun(size, "byte")}"
     :too_small_for_kept(size) => "Can't fit {with_noun(size, "byte")} with the kept links"
@@ -125,6 +140,13 @@ fn cut_lines(library: Library, cuts: [Cut]) -> List<Text> {
   lines
 }
 
+fn cut_off_names(library: Library, cut_off: CutOff) -> List<Text> {
+  cut_off.shelves.map(node => place_name(library, node)).sorted_by(name => shelf_order(name))
+}
+
+// The folders outside the library go last.
+fn shelf_order(name: Str) -> (Bool, Str) { (name.starts_with("/"), name) }
+
 // A plus sign marks a number that might be larger if everything could be read.
 fn cells(numbers: [Nat], is_partial: Bool) -> List<Text> {
   numbers.map(number => with_commas(number) + if is_partial { "+" } else { "" })
@@ -162,8 +184,7 @@ fn shelf_lines(library: Library, analysis: Analysis) -> List<Text> {
     rows.push(Row { numbers, name: name_of(library, place.path) })
   }
 
-  // The top stays first, and the folders outside the library go last.
-  rows[1..].sort_by(row => (row.name.starts_with("/"), row.name[..]))
+  rows[1..].sort_by(row => shelf_order(row.name))  // The top stays first.
   rows.insert(0, Row { numbers: ["files", "bytes"], name: "shelf" })
   aligned(rows)
 }

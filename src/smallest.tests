@@ -27,7 +27,7 @@ test "a kept link is no way in if the export doesn't reach its folder" {
 
 test "the smallest export stays exact beyond 128 bits" {
   graph = doubling_chain(200)
-  expect smallest_bytes(graph, Set()) == each_book_once(graph).bytes
+  expect smallest_bytes(graph, Set()) == each_book_once(graph, reached_nodes(graph)).bytes
   expect smallest_bytes(graph, Set.of(graph.links().map(link => link.number)))
     == total_of_top(graph).bytes
 }
