@@ -1020,6 +1020,59 @@ test "all that's cut off is told, and marked if a lock may hide more" (sample: D
   })
 }
 
+// Runs a test's commands beside a library in which `b` is spelled through `a`.
+fn with_alias(scene: fn()) {
+  with_layout([("depot/atlas", 100)], [("lib/a", "depot")], () => {
+    add_link("lib/b", "a")
+    scene()
+  })
+}
+
+const one_unsafe = "Unsafe to delete: 1 link\n"
+
+test "a planned link is unsafe to delete if one that stays is spelled through it" with scenarios {
+  with_alias(() => {
+    stdout = """
+      Library: /here/lib
+      Kept: 1 link
+      Export: 2 files, 200 bytes
+      Trimmed to 100 bytes by 1 link: 1 file, 100 bytes
+      Each book once: 1 file, 100 bytes
+      Unsafe to delete: 1 link
+
+      Links to trim:
+        files  bytes  followed  link
+            1    100         1  a -> /here/depot
+
+      Skip these, but don't delete them:
+        a
+
+      Remaining links by the bulk they add:
+        files  bytes  followed  link
+            1    100         1  b -> /here/depot
+
+      Shelves:
+        files  bytes  shelf
+            2    200  .
+            1    100  /here/depot
+
+      """
+    expect run_command("--keep lib/b --fit 100 lib")
+      == CommandResult { exit_code: 1, stdout, stderr: one_unsafe }
+    expect run_command("--keep lib/b --fit 100 --print0 lib")
+      == CommandResult { exit_code: 1, stdout: "/here/lib/a\0", stderr: one_unsafe }
+
+    skipping = run_command("--skip lib/a lib")
+    expect skipping.exit_code == 0 and skipping.stderr == one_unsafe
+    expect listed(skipping.stdout, "Skip these, but don't delete them") == ["a"]
+
+    expect run_command("--keep lib/a --fit 100 --print0 lib")
+      == CommandResult { exit_code: 1, stdout: "/here/lib/b\0" }
+    expect run_command("--skip lib/a --skip lib/b --print0 lib")
+      == CommandResult { stdout: "/here/lib/a\0/here/lib/b\0" }
+  })
+}
+
 test "a wrong command line is refused" with scenarios {
   with_library(() => {
     expect run_command("x")
