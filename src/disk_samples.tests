@@ -98,3 +98,23 @@ pub fn DiskSample.once(self, walk: Walk) -> Walk {
   read = walk.entered.keys().filter(folder => @locked.all(locked => locked != folder))
   Walk { ..walk, files: read.size, bytes: read.sum(folder => folder + 1) }
 }
+
+// Spells some links anew by way of an earlier one, so that they still lead where they did. Returns
+// the links that each one is then spelled through.
+pub fn DiskSample.respell(self, choices: [u8]) -> List<List<Int>> {
+  var through = List<List<Int>>.filled(@links.size, [])
+  for link, choice in choices.first_items(@links.size) {
+    if link == 0 { continue }
+    (from, to) = @links[link]
+    via = Int(choice / 2) % link
+    start = if choice % 2 == 0 { "" } else { way_to_root(from) }
+    target = "{start}{@link_path(via)}/./{way_to_root(@links[via].1)}/{folders[to]}/"
+    io.remove(system.any_path(@link_path(link)))
+    file_details.make_symlink(system.any_path(target), system.any_path(@link_path(link)))
+    through[link] = through[via] + [via]
+  }
+
+  through
+}
+
+fn way_to_root(folder: Int) -> Text { "../".repeat(folders[folder].count("/")) }

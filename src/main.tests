@@ -1073,6 +1073,39 @@ test "a planned link is unsafe to delete if one that stays is spelled through it
   })
 }
 
+test "just the planned links that the export needs are unsafe, and the others may be deleted" (
+  sample: DiskSample,
+  spellings: [u8; 7],
+  spare: u8,
+) with scenarios {
+  scenarios.run(main, autostart: false, () => {
+    library = DiskSample { ..sample, locked: [] }
+    library.create()
+    through = library.respell(spellings)
+    skip = if library.links.size > 0 and spare >= 4 { "--skip {library.link_path(0)} " } else { "" }
+    before = library.walk(0, printed_links(library, "{skip}lib"))
+    command = "{skip}--fit {library.once(before).bytes + spare % 16} lib"
+    plan = printed_links(library, command)
+    after = library.walk(0, plan)
+    needed = plan.filter(link => after.followed.any(staying => through[staying].has(link)))
+
+    result = run_command(command)
+    paths = needed.map(link => library.link_path(link)).sorted()
+    line = "Unsafe to delete: {needed.size.with_noun("link", "links")}\n"
+    expect listed(result.stdout, "Skip these, but don't delete them")
+      == paths.map(path => shown_name(path))
+    expect result.stdout.contains("\n{line}\n") == (needed.size > 0)
+    expect result.stderr.ends_with(line) == (needed.size > 0)
+
+    for link in plan {
+      if not needed.has(link) { io.remove(system.any_path(library.link_path(link))) }
+    }
+
+    left = run_command(paths.map(path => "--skip {path} ").join("") + "lib")
+    expect left.stdout.contains("\nExport: {total_words(after)}\n")
+  })
+}
+
 test "a wrong command line is refused" with scenarios {
   with_library(() => {
     expect run_command("x")
