@@ -4,6 +4,9 @@
 - If something has to be cut off, does it matter what? Rule 14 can't hold for each shelf by itself.
   With `lib/a -> x/in`, `lib/b -> y/in`, `x/in/c -> y` and `y/in/d -> x`, a plan can reach `x` or
   `y`, but not both. For now the suggestions try to cut off little, and the least isn't promised.
+- Is a planned link unsafe to delete if LIBRARY itself is spelled through it, as in
+  `--skip view view`? The ticket speaks only of the links that the export follows. For now it is,
+  since the export couldn't start without it, which would break rule 15.
 
 ## Rules that must always hold
 1. A shelf's total is exactly what an export would copy, however large the numbers grow.
@@ -28,6 +31,7 @@
 13. Keeping a link changes no shelf's total.
 14. The suggestions cut off a shelf only if every choice would cut one off, and I'm told of all that
     they cut off.
+15. Deleting the planned links that aren't called unsafe doesn't change the planned export.
 
 ## Other rules
 - Links that leave the library are followed. The folders that they reach are counted and reported
@@ -35,7 +39,12 @@
 - Size is the files' lengths in bytes. A sparse file counts in full, each name of a hard-linked file
   counts, and folders count for nothing.
 - To leave a link out is to skip it wherever it's met. Deleting it also breaks any other link whose
-  target is spelled through it, so even less may be copied.
+  target is spelled through it. That makes it unsafe only if the planned export follows the other
+  link, so not if that one is planned too, is in a shelf that's cut off, or is under "Not counted".
+- If the export can't fit, the skipped and suggested links are still judged safe or unsafe, for the
+  export without them.
+- Spellings are read after the scan, and only if some link is planned. If one can't be read, I'm told
+  which, every planned link is called unsafe, and the exit code is 2.
 - "Every cycle" includes one that the export no longer reaches. With `lib/up -> ..`, a cycle in a
   folder beside `lib` is shown and gets a suggestion of its own, though leaving out `up` is enough
   to end the export.

@@ -58,6 +58,12 @@ pub data Analysis {
   ranking: List<Ranked>,  // the links that are neither suggested nor trimmed
 }
 
+// The skipped, suggested and trimmed links, in order.
+pub fn Analysis.planned_paths(self, library: Library) -> List<Text> {
+  links = @plan.cuts.map(cut => cut.link) + @fit.trimmed_links().map(entry => entry.link)
+  (library.skipped.keys() + links.map(link => library.link_paths[link.number])).sorted()
+}
+
 spec fn is_ranking_of(graph: LinkGraph, ranking: [Ranked]) -> Bool {
   are_exact(graph.nodes, ranking) and is_complete(graph.nodes, ranking) and is_in_order(ranking)
 }

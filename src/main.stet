@@ -9,8 +9,10 @@ import ./library { Library }
 import ./link_graph { top }
 import ./link_names { BadLink, find_kept_links, find_links, read_names }
 import ./meaning { is_endless }
-import ./report { cant_keep, plan_paths, report, warnings }
+import ./report { cant_keep, cant_trace, plan_paths, report, warnings }
 import ./scan { scan }
+import ./spellings { needed_links }
+import ./unsafe_links { UnsafeLinks, unsafe_links }
 import ./wording { escaped }
 
 // Works out how large a library becomes when an export follows its symbolic links.
@@ -47,8 +49,8 @@ fn is_partly_unreadable(library: Library) -> Bool {
   library.uncounted.any(entry => entry.reason is :unreadable(_))
 }
 
-fn outcome_of(library: Library, analysis: Analysis) -> Outcome {
-  if is_partly_unreadable(library) { return :unreadable }
+fn outcome_of(library: Library, analysis: Analysis, unsafe: UnsafeLinks) -> Outcome {
+  if is_partly_unreadable(library) or unsafe.unread is not none { return :unreadable }
   if analysis.fit.is_impossible() { return :too_large }
   if analysis.totals[top] is none { return :endless }
   if analysis.fit.trimmed_links().is_empty() { :fine } else { :trimmed }
@@ -113,7 +115,14 @@ fn main() -> u8 {
   }
 
   claim every analyze(library, _, size) returned analysis {
-    result == if io.with_stdout failed _ { 3 } else { promised_exit_code(library, size, analysis) }
+    result
+      == if io.with_stdout failed _ {
+        3
+      } else if needed_links failed _ {
+        2
+      } else {
+        promised_exit_code(library, size, analysis)
+      }
   }
 
   options = cli.read<Options>("shelves") catch e { return cli.report(e) }
@@ -141,17 +150,19 @@ fn main() -> u8 {
     return Outcome.unreadable.exit_code
   }
 
+  unsafe = unsafe_links(options.library.text(), library, analysis)
   output = if options.print0 {
     plan_paths(library, analysis)
   } else {
-    report(library, kept.size, analysis, options.top).into_bytes()
+    report(library, kept.size, analysis, unsafe.paths, options.top).into_bytes()
   }
 
   io.with_stdout(add => add(output)) catch e {
     return io.report(Outcome.output_lost.exit_code, "shelves: the output is incomplete: {e}")
   }
 
-  for line in warnings(analysis) { io.print_error(line) }
+  for line in warnings(analysis, unsafe.paths) { io.print_error(line) }
+  if unsafe.unread is some(unread) { io.print_error(cant_trace(library, unread)) }
   warn_if_unreadable(library)
-  outcome_of(library, analysis).exit_code
+  outcome_of(library, analysis, unsafe).exit_code
 }

@@ -1106,6 +1106,48 @@ test "just the planned links that the export needs are unsafe, and the others ma
   })
 }
 
+test "a link that LIBRARY is spelled through is unsafe to delete too" with scenarios {
+  with_library(() => {
+    add_link("view", "lib")
+    expect run_command("--skip view --print0 {each("view", "./view/fiction/..", "/here/view/")}")
+      == CommandResult { stdout: "/here/view\0", stderr: one_unsafe }
+  })
+}
+
+test "a link that only a cut-off or a broken one is spelled through may be deleted" with scenarios {
+  with_library(() => {
+    add_link("lib/up", "..")
+    add_link("beside", "lib/up/lib/fiction")
+    add_link("lib/lost", "up/nowhere")
+    result = run_command("lib")
+    expect result.exit_code == 1 and not (result.stdout + result.stderr).contains("Unsafe")
+  })
+}
+
+test "every planned link is unsafe if a spelling can't be read" with scenarios {
+  with_alias(() => {
+    add_link("lib/c", "../depot")
+    add_link("hop", "lib/a")
+    repoint_link("lib/b", "../hop")
+    makes_a_loop = each(false, true)
+    operation = each(1..=50)
+    (result, changed) = sim.pause_at_file_operation(
+      operation,
+      1m,
+      () => run_command("--skip lib/a --skip lib/c lib"),
+      _ => if makes_a_loop { repoint_link("hop", "hop") } else { io.remove("hop") },
+    )
+
+    expect operation < 50 or changed is none  // So every operation has had its turn.
+    unsafe = listed(result.stdout, "Skip these, but don't delete them")
+    if result.stderr.contains("so no planned link is known to be safe to delete\n") {
+      expect result.exit_code == 2 and unsafe == ["a", "c"]
+    } else {
+      expect unsafe == if result.stdout.contains("b -> /here/depot") { ["a"] } else { [] }
+    }
+  })
+}
+
 test "a wrong command line is refused" with scenarios {
   with_library(() => {
     expect run_command("x")

@@ -10,19 +10,23 @@ import ./link_graph { Link, top }
 import ./outline { Outline }
 import ./plan { KeptCycle }
 import ./ranking { Ranked }
+import ./spellings { UnreadSpelling }
 import ./wording { Row, aligned, escaped, in_words, short_name, with_commas, with_noun }
 
 // Every link to leave out, for `xargs -0`, with the exact bytes of their names.
 pub fn plan_paths(library: Library, analysis: Analysis) -> List<u8> {
   if analysis.fit.is_impossible() { return [] }
-  links =
-    analysis.plan.cuts.map(cut => cut.link) + analysis.fit.trimmed_links().map(entry => entry.link)
-  paths = library.skipped.keys() + links.map(link => library.link_paths[link.number])
-  paths.sorted().flat_map(path => system.raw_name_bytes(path) + [0])
+  analysis.planned_paths(library).flat_map(path => system.raw_name_bytes(path) + [0])
 }
 
 // The whole report, for a person to read.
-pub fn report(library: Library, kept_count: Size, analysis: Analysis, max_ranked: Int) -> Text {
+pub fn report(
+  library: Library,
+  kept_count: Size,
+  analysis: Analysis,
+  unsafe_paths: [Text],
+  max_ranked: Int,
+) -> Text {
   var out = "Library: {escaped(library.places[top].path)}\n"
   if not library.skipped.is_empty() {
     out.add("Skipped: {library.skipped.size.with_noun("link", "links")}\n")
@@ -39,11 +43,14 @@ pub fn report(library: Library, kept_count: Size, analysis: Analysis, max_ranked
   if cut_off_line(analysis.cut_off) is some(line) { out.add("{line}\n") }
   if fit_line(analysis) is some(line) { out.add("{line}\n") }
   out.add("Each book once: {headline(analysis.once, analysis.is_partial_after[top])}\n")
+  if unsafe_line(unsafe_paths) is some(line) { out.add("{line}\n") }
   add_section(edit out, "Cycles", tangle_lines(library, analysis))
   add_section(edit out, "Suggested links to leave out", cut_lines(library, cuts))
   add_section(edit out, "Cut off", cut_off_names(library, analysis.cut_off))
   trimmed = analysis.fit.trimmed_links()
   add_section(edit out, "Links to trim", link_lines(library, analysis, trimmed))
+  unsafe_names = unsafe_paths.map(path => name_of(library, path))
+  add_section(edit out, "Skip these, but don't delete them", unsafe_names)
   links = if cuts.is_empty() and trimmed.is_empty() { "Links" } else { "Remaining links" }
   add_section(edit out, "{links} by the bulk they add", rank_lines(library, analysis, max_ranked))
   add_section(edit out, "Shelves", shelf_lines(library, analysis))
@@ -52,8 +59,10 @@ pub fn report(library: Library, kept_count: Size, analysis: Analysis, max_ranked
 }
 
 // The opening lines that go to standard error too, so that `--print0` doesn't hide them.
-pub fn warnings(analysis: Analysis) -> List<Text> {
-  [cut_off_line(analysis.cut_off), cant_fit(analysis.fit)].filter_map(line => line)
+pub fn warnings(analysis: Analysis, unsafe_paths: [Text]) -> List<Text> {
+  [cut_off_line(analysis.cut_off), cant_fit(analysis.fit), unsafe_line(unsafe_paths)].filter_map(
+    line => line
+  )
 }
 
 fn add_section(edit out: Text, title: Str, lines: [Text]) {
@@ -85,6 +94,15 @@ fn cut_off_line(cut_off: CutOff) -> Text? {
   mark = if cut_off.is_partial { "at least " } else { "" }
   shelves = cut_off.shelves.size.with_noun("shelf", "shelves")
   "Cut off by the suggestions: {mark}{shelves}, {in_words(cut_off.books)}"
+}
+
+fn unsafe_line(paths: [Text]) -> Text? {
+  if paths.is_empty() { none } else { "Unsafe to delete: {paths.size.with_noun("link", "links")}" }
+}
+
+pub fn cant_trace(library: Library, unread: UnreadSpelling) -> Text {
+  problem = "{name_of(library, unread.path)}: {explain(:unreadable(unread.cause))}"
+  "shelves: {problem}, so no planned link is known to be safe to delete"
 }
 
 fn cant_fit(fit: Fit) -> Text? {

@@ -13,7 +13,7 @@ import ./link_graph { Edge, LinkGraph, Node, has_distinct_links, top }
 import ./meaning { Trip, has_subfolder, is_round_trip, stays_level, subfolders_nest }
 
 const eloop = 40  // Linux's error for too many levels of symbolic links
-const changed = "it changed during the scan"
+pub const changed = "it changed during the scan"
 
 // A regular file, as its folder listed it.
 data Book { folder: Size, name: Text, size: u64 }
@@ -237,7 +237,7 @@ fn reason_for(failure: io.Error) -> Reason {
   :unreadable(cause_of(failure))
 }
 
-fn cause_of(failure: io.Error) -> Text {
+pub fn cause_of(failure: io.Error) -> Text {
   if failure.reason is :invalid { "the path is too long" } else { "{failure.reason}" }
 }
 

@@ -112,6 +112,29 @@ def straighten_links(base):
         os.symlink(target, link)
 
 
+def check_deleting(library, rng):
+    """A planned link is unsafe just if one that stays breaks without it, and the rest may go."""
+    base = os.path.dirname(library)
+    links = subprocess.check_output(["find", base, "-type", "l", "-print0"]).split(b"\0")[:-1]
+    skips = [word for link in sorted(links) if rng.random() < 0.2 for word in ("--skip", link)]
+    once = total(shelves(*skips, library).stdout.decode(), "Each book once")
+    options = [*skips, "--fit", str(once[1]), "--top", "100", library]
+    report = shelves(*options).stdout.decode()
+    plan = shelves("--print0", *options).stdout.split(b"\0")[:-1]
+    staying = [real_name(library, row[3].split(" -> ")[0]) for row in rows(report, "they add")]
+
+    unsafe = []
+    for link in plan:
+        with without([link]):
+            if not all(map(os.path.exists, staying)):
+                unsafe.append(link)
+    listed = report.partition("delete them:\n")[2].partition("\n\n")[0].splitlines()
+    assert [real_name(library, line[2:]) for line in listed] == unsafe, library
+    with without(set(plan) - set(unsafe)):
+        left = shelves(*[word for link in unsafe for word in ("--skip", link)], library)
+        assert total(left.stdout.decode(), "Export") == once, library
+
+
 def check_plan(library):
     report = shelves("--top", "100", library).stdout.decode()
     suggested = shelves("--print0", library).stdout.split(b"\0")[:-1]
@@ -225,6 +248,7 @@ for seed in range(200):
     # A link to the library's parent brings in folders that the export loses once it's left out.
     library = make_library(base, random.Random(seed), [base] * 6 if seed >= 150 else [])
     check_shelves(library)
+    check_deleting(library, random.Random(seed))
     check_plan(library)
     check_fit(library, random.Random(seed))
     check_keep(library, random.Random(seed))

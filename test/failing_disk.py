@@ -52,6 +52,15 @@ def check_only_that_entry_is_lost(path, error):
     assert re.findall(r"^  (.*): couldn't be read", result.stdout, re.M) == [shown], result
 
 
+def check_spelling_that_is_unreadable():
+    """The system still follows the link, but won't say how it's spelled."""
+    fault = ["--trace-path=favorite", "--trace=/readlink", "--inject=/readlink:error=EIO"]
+    command = [*STRACE, *fault, os.environ["PROGRAM"], "--skip", "lib/history/maps", "lib"]
+    result = subprocess.run(command, capture_output=True, text=True, timeout=60)
+    assert result.returncode == 2 and "Unsafe to delete: 1 link\n" in result.stdout, result
+    assert "shelves: favorite: couldn't be read" in result.stderr, result
+
+
 if not shutil.which("strace") or subprocess.run([*STRACE, "true"]).returncode != 0:
     with open(os.environ["SKIP_FILE"], "w") as reason:
         reason.write("strace can't run here")
@@ -71,6 +80,7 @@ os.symlink("../../depot", "lib/history/maps")
 add_book("attic/diary", 7_000_000)
 os.symlink("../attic/diary", "lib/favorite")
 os.mkfifo("lib/fiction/pipe")
+check_spelling_that_is_unreadable()
 
 for path in subprocess.check_output(["find", "lib", "depot", "-mindepth", "1"], text=True).split():
     for error in ["ENOENT", "ENOTDIR", "EACCES", "EIO", "ESTALE", "ENOTCONN", "ELOOP"]:

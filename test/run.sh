@@ -44,6 +44,12 @@ expect_exit 0 "$PROGRAM" --skip lib/fiction/up --skip lib/loop/ lib
 expect_exit 2 "$PROGRAM" --skip lib/loop/inside lib
 expect_text err 'goes through too many links'
 
+mkdir roundabout
+ln -s ../lib/fiction/emma roundabout/a
+ln -s /proc/self/cwd/roundabout/a roundabout/b
+expect_exit 0 "$PROGRAM" --skip roundabout/a --skip lib/loop roundabout
+expect_text err 'Unsafe to delete: 1 link'
+
 expect_exit 3 sh -c '"$PROGRAM" lib > /dev/full'
 expect_text err 'the output is incomplete'
 
