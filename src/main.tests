@@ -1148,6 +1148,34 @@ test "every planned link is unsafe if a spelling can't be read" with scenarios {
   })
 }
 
+test "the kept links aren't blamed if other suggestions leave a way to fit" with scenarios {
+  links = [("lib/a", "x"), ("lib/b", "x"), ("lib/c", "y"), ("x/d", "z"), ("y/e", "z"), ("z/f", "y")]
+  with_layout([("z/book", 1000)], links, () => {
+    keep = "--keep lib/a --keep lib/b"
+    result = run_command("{keep} --fit 1000 lib")
+    expect result.exit_code == 1
+    expect result.stdout.contains("\nTrimmed to 1,000 bytes by 1 link: 1 file, 1,000 bytes\n")
+    expect run_command("{keep} --fit 1000 --print0 lib").stdout == "/here/x/d\0/here/z/f\0"
+    expect run_command("{keep} {each("", "--fit 1G ")}--print0 lib").stdout == "/here/z/f\0"
+  })
+}
+
+test "nor are they if the first way in is from a shelf that they copy" with scenarios {
+  links = [
+    ("lib/k", "lib/hot"),
+    ("lib/hot/in", "depot"),
+    ("lib/side", "annex"),
+    ("depot/across", "annex"),
+    ("annex/back", "depot"),
+  ]
+
+  with_layout([("depot/atlas", 100)], links, () => {
+    expect run_command("--keep lib/k --print0 lib").stdout == "/here/depot/across\0"
+    expect run_command("--keep lib/k --fit 100 --print0 lib")
+      == CommandResult { exit_code: 1, stdout: "/here/depot/across\0/here/lib/hot/in\0" }
+  })
+}
+
 test "a wrong command line is refused" with scenarios {
   with_library(() => {
     expect run_command("x")
