@@ -87,11 +87,20 @@ pub fn planted(seed: u32) -> Planted {
     links.push((node, max(node - rng.below(6), 0), :stray))
   }
 
-  for _ in 0..3 { links.push((0, rng.below(size), :stray)) }
+  // The short cuts may start from one more node, which kept links copy many times.
+  hub = size
+  for _ in 0..4 {
+    links.push((0, hub, if keeps_links { :kept } else { :way_in }))
+  }
+
+  for _ in 0..3 {
+    links.push((if rng.below(3) == 0 { 0 } else { hub }, rng.below(size), :stray))
+  }
+
   rng.shuffle(edit links)
   numbers = List<Size>.filled_by(links.size, number => number)
   Planted {
-    graph: graph_of(size, subfolders, links.map(link => (link.0, link.1))),
+    graph: graph_of(size + 1, subfolders, links.map(link => (link.0, link.1))),
     kept: numbers.filter(number => links[number].2 is :kept),
     strays: numbers.filter(number => links[number].2 is :stray),
   }

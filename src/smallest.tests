@@ -1,5 +1,5 @@
 import ./plan { plan }
-import ./samples { Sample, chosen_links, doubling_chain, graph_of, least_bytes }
+import ./samples { Sample, chosen_links, doubling_chain, graph_of, least_bytes, planted, walk }
 import ./reach { each_book_once }
 
 test "the way in that stays is from the folder that's copied least" {
@@ -36,4 +36,12 @@ test "it's the least that any choice of links leaves" (sample: Sample, choice: u
   graph = if each(false, true) { sample.graph_that_ends() } else { plan(sample.graph()).remaining }
   kept = chosen_links(graph, choice)
   expect smallest_bytes(graph, Set.of(kept)) == Nat.from_u64(u64(least_bytes(graph, kept)))
+}
+
+test "the suggestions leave a way to be as small as any plan that loses nothing" (seed: u32) {
+  library = planted(seed)
+  kept = Set.of(library.kept)
+  (_, bytes) = walk(library.graph, top, library.strays) else panic("only strays make cycles")
+  smallest = smallest_bytes(plan(library.graph, kept).remaining, kept)
+  expect smallest.compare(Nat.from_u64(u64(bytes))) <= 0
 }
