@@ -21,9 +21,9 @@
 8. Trimming takes only links, and never loses a book or a shelf: each that the export reached before
    trimming is still reached.
 9. Whenever each book once fits, the trimmed export fits, its total is exact, and putting back any
-   one trimmed link would go over SIZE. The one exception is an export that can't fit without
-   trimming a kept link or losing a book or a shelf. Then, and only then, I'm told that it can't fit
-   with the kept links.
+   one trimmed link would go over SIZE. The one exception is when no plan at all fits without taking
+   a kept link or losing a book or a shelf. Then, and only then, I'm told that it can't fit with the
+   kept links. If a shelf has to be cut off, that's judged on the export without the suggested links.
 10. A skipped link adds nothing by any path, and is never suggested, trimmed or ranked.
 11. What `--print0` prints, given back through `--skip-from`, yields the promised total, with
     nothing left to suggest.
@@ -97,7 +97,6 @@
   enough, just one is trimmed: the highest in the ranking that isn't kept and loses no book or
   shelf.
 - If the export can't fit, nothing is trimmed, and `--print0` prints nothing at all. The kept links
-  are blamed only if each book once fits. That's judged on the export without the suggested links,
-  and no other suggestions are tried.
+  are blamed only if each book once fits. The suggestions don't depend on SIZE.
 - The exit code is the first that applies of 3 (output lost), 2 (wrong or unreadable), 4 (can't fit)
   and 1 (endless, or needs trimming), and else 0.

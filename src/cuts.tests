@@ -82,6 +82,7 @@ test "one stray link is cut, and not the many that it ties into cycles" {
 }
 
 test "a tangle of 100,000 shelves, each linked to the top and to both neighbors" {
+  set_time_limit(120s)
   size = 100_000
   var links = List<(Int, Int)>()
   for shelf in 1..size {

@@ -3,17 +3,26 @@
 // A node is entered only after all the folders that hold it, so these links never close a cycle.
 // Entering one node never stops another from being entered. So if this comes to a standstill before
 // it has entered them all, then so would any other choice.
+//
+// Kept links count as subfolders here, so a folder may be copied many times. The links in those
+// that are copied least go first, as in Dijkstra's algorithm. So each node is copied as few times
+// as any choice could make it, and trimming can still reach the smallest export there is.
+import big { Nat }
 import graph { Graph }
 import ./link_graph { Link, LinkGraph, top }
 
-// A node is settled once it has been entered or given up.
+// A link in an entered folder. `turn` is how many were met before it.
+data Offer { link: Link, turn: Int }
+
+// A node is settled once it has been entered or given up. The first four lists are by node.
 type Entering {
   is_settled: List<Bool>,
-  is_reached: List<Bool>,         // by a folder that holds it, or as the top
-  holders_left: List<Int>,        // by node: how many folders that hold it aren't settled
-  first_offer: List<Link?>,       // by node
-  offers: Deque<Link> = Deque(),  // the links in the entered folders that haven't had their turn
-  stalled: List<Size> = [],       // nodes that could be entered, but for their holders
+  visits: List<Nat>,        // so far, and final once it's settled
+  holders_left: List<Int>,  // how many folders that hold it aren't settled
+  best_way: List<Link?>,
+  offers: Heap<Offer> = Heap(),
+  offer_count: Int = 0,
+  stalled: List<Size> = [],  // nodes that could be entered, but for their holders
   ways: List<Link> = [],
 }
 
@@ -53,9 +62,9 @@ fn Entering.new(graph: LinkGraph) -> Entering {
   size = graph.nodes.size
   var entering = Entering {
     is_settled: List.filled(size, false),
-    is_reached: List.filled(size, false),
+    visits: List.filled(size, Nat.zero()),
     holders_left: List.filled(size, 0),
-    first_offer: List.filled(size, none),
+    best_way: List.filled(size, none),
   }
 
   for node in graph.nodes {
@@ -64,23 +73,28 @@ fn Entering.new(graph: LinkGraph) -> Entering {
     }
   }
 
-  entering.is_reached[top] = true
+  entering.visits[top] = Nat.from_u64(1)
   if entering.is_ready(top) { entering.settle(graph, top) }
   entering
 }
 
 // Enters all that it can.
 fn Entering.advance(edit self, graph: LinkGraph) {
-  while @offers.pop_front() is some(link) {
-    if @is_settled[link.to] or @first_offer[link.to] is not none { continue }
-    @first_offer[link.to] = link
+  while @offers.pop((a, b) => is_better(a, b, @visits)) is some(Offer { link, .. }) {
+    if not @wants_a_way(link.to) { continue }
+    @best_way[link.to] = link
     if @is_ready(link.to) { @settle(graph, link.to) }
   }
 }
 
+// A node that a holder leads to needs no link.
+fn Entering.wants_a_way(self, node: Size) -> Bool {
+  not @is_settled[node] and @visits[node].is_zero() and @best_way[node] is none
+}
+
 // Whether a node can be entered now. One that only its holders stop is noted as stalled.
 fn Entering.is_ready(edit self, node: Size) -> Bool {
-  if not @is_reached[node] and @first_offer[node] is none { return false }
+  if @visits[node].is_zero() and @best_way[node] is none { return false }
   if @holders_left[node] > 0 { @stalled.push(node) }
   @holders_left[node] == 0
 }
@@ -91,19 +105,30 @@ fn Entering.settle(edit self, graph: LinkGraph, start: Size) {
   var ready: List<Size> = [start]
   while ready.pop() is some(from) {
     @is_settled[from] = true
-    if not @is_reached[from] and @first_offer[from] is some(way) {
+    if @visits[from].is_zero() and @best_way[from] is some(way) {
       @ways.push(way)
-      @is_reached[from] = true
+      @visits[from] = @visits[way.from]
     }
 
     for edge in graph.nodes[from].edges {
       if edge.link is some(number) {
-        if @is_reached[from] { @offers.push_back(Link { number, from, to: edge.to }) }
+        if not @visits[from].is_zero() { @offer(Link { number, from, to: edge.to }) }
       } else {
-        if @is_reached[from] { @is_reached[edge.to] = true }
+        @visits[edge.to] = @visits[edge.to].add(@visits[from])
         @holders_left[edge.to] -= 1
         if @is_ready(edge.to) { ready.push(edge.to) }
       }
     }
   }
+}
+
+fn Entering.offer(edit self, link: Link) {
+  if not @wants_a_way(link.to) { return }
+  @offers.push(Offer { link, turn: @offer_count }, (a, b) => is_better(a, b, @visits))
+  @offer_count += 1
+}
+
+fn is_better(a: Offer, b: Offer, visits: [Nat]) -> Bool {
+  by_visits = visits[a.link.from].compare(visits[b.link.from])
+  if by_visits != 0 { by_visits < 0 } else { a.turn < b.turn }
 }

@@ -200,6 +200,17 @@ def check_fit(library, rng):
     assert b"Suggested" not in again.stdout, again
 
 
+def sizes_that_lose_nothing(library, links):
+    """Tries every plan that's made of these links."""
+    everything = entered(library, "f,d")
+    for count in range(len(links) + 1):
+        for choice in itertools.combinations(links, count):
+            with without(choice):
+                left = export(library)
+                if left is not None and entered(library, "f,d") == everything:
+                    yield left[1]
+
+
 def check_keep(library, rng):
     """Tries every choice of links to trim, to find the least size that the kept ones allow."""
     base = os.path.dirname(library)
@@ -230,6 +241,10 @@ def check_keep(library, rng):
                         choices[frozenset(choice)] = export(library)[1]
 
     least = min(choices.values())
+    if b"Cut off" in result.stdout:
+        assert not list(sizes_that_lose_nothing(library, links - kept)), library
+    else:
+        assert least == min(sizes_that_lose_nothing(library, links - kept)), library
     if least > 0:
         result = shelves(*keeps, "--fit", str(least - 1), "--print0", library)
         assert result.returncode == 4 and result.stdout == b"", result
