@@ -1176,6 +1176,28 @@ test "nor are they if the first way in is from a shelf that they copy" with scen
   })
 }
 
+test "a link to a disk that isn't mounted is told at the top, and with --print0" with scenarios {
+  with_layout([("lib/book", 100)], [], () => {
+    io.make_folders("disk")
+    add_link("lib/maps", "../disk/maps")
+    stderr = "Broken: 1 link\n"
+    result = run_command("--fit 1K lib")
+    expect result.exit_code == 0 and result.stderr == stderr and result.stdout.starts_with("""
+      Library: /here/lib
+      Broken: 1 link
+      Export: 1 file, 100 bytes
+      Trimmed to 1,024 bytes by 0 links: 1 file, 100 bytes
+      Each book once: 1 file, 100 bytes
+
+
+      """)
+    expect run_command("--fit 1K --print0 lib") == CommandResult { stderr }
+
+    skipping = run_command("--skip lib/maps --fit 1K lib")
+    expect skipping.stderr == "" and not skipping.stdout.contains("Broken")
+  })
+}
+
 test "a wrong command line is refused" with scenarios {
   with_library(() => {
     expect run_command("x")
