@@ -1198,6 +1198,42 @@ test "a link to a disk that isn't mounted is told at the top, and with --print0"
   })
 }
 
+table LinkKind  | target: Str                | is_broken: Bool {
+  to_a_book     | "/here/lib/fiction/emma"   | false
+  to_a_pipe     | "/here/pipe"               | false
+  into_a_lock   | "/here/locked/book"        | false
+  to_nothing    | "/here/disk/maps"          | true
+  inside_a_book | "/here/lib/fiction/emma/1" | true
+  into_a_loop   | "/here/loop"               | true
+}
+
+type LinkKinds = List<LinkKind> where it.size <= 6
+
+test "every broken link that's met is counted, on both streams" (kinds: LinkKinds) with scenarios {
+  with_library(() => {
+    write_file("locked/book", "x")
+    file_details.chmod("locked", 0)
+    file_details.make_pipe("pipe", 0o600)
+    add_link("loop", "loop")
+    write_file("depot/atlas", "x")
+    add_link("lib/store", "../depot")
+    add_link("lib/skipped", "nowhere")
+    for number, kind in kinds {
+      add_link("{["lib", "lib/history", "depot"][number % 3]}/link{number}", kind.target)
+    }
+
+    count = kinds.count(kind => kind.is_broken)
+    line = if count == 0 { "" } else { "Broken: {count.with_noun("link", "links")}\n" }
+    is_partial = kinds.has(:into_a_lock)
+    command = "--skip lib/skipped --keep lib/store lib"
+    expect run_command(command).stdout.contains("\nSkipped: 1 link\nKept: 1 link\n{line}Export:")
+
+    result = run_command(command + each("", " --print0"))
+    expect result.exit_code == if is_partial { 2 } else { 0 }
+    expect result.stderr == line + if is_partial { unreadable_warning } else { "" }
+  })
+}
+
 test "a wrong command line is refused" with scenarios {
   with_library(() => {
     expect run_command("x")
