@@ -53,6 +53,7 @@
 - A link that only leads round other links (`a -> b -> a`) is treated as a broken link, and not as a
   cycle. So is a chain of more than 40 links to links: it's listed under "Not counted", no total
   gets a `+`, and the exit code can be 0.
+- `Broken` counts each such link once, even if it's kept or is in a shelf that's cut off.
 - Folders beyond Linux's limit on a path's length are unreadable, so the totals say "at least".
 - Every folder that an export reaches is a shelf. A link to a file adds one copy of that file.
 - A real folder is known by its path once links are resolved, so one that's mounted in two places

@@ -161,7 +161,7 @@ fn main() -> u8 {
     return io.report(Outcome.output_lost.exit_code, "shelves: the output is incomplete: {e}")
   }
 
-  for line in warnings(analysis, unsafe.paths) { io.print_error(line) }
+  for line in warnings(library, analysis, unsafe.paths) { io.print_error(line) }
   if unsafe.unread is some(unread) { io.print_error(cant_trace(library, unread)) }
   warn_if_unreadable(library)
   outcome_of(library, analysis, unsafe).exit_code

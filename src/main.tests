@@ -29,6 +29,7 @@ test "a library that ends has a total for each shelf" with scenarios {
     add_link("lib/lost", "nowhere")
     stdout = """
       Library: /here/lib
+      Broken: 1 link
       Export: 4 files, 2,230 bytes (2.2 KiB)
       Each book once: 3 files, 1,230 bytes (1.2 KiB)
 
@@ -48,7 +49,7 @@ test "a library that ends has a total for each shelf" with scenarios {
         lost: a link to nothing
 
       """
-    expect run_command("lib") == CommandResult { stdout }
+    expect run_command("lib") == CommandResult { stdout, stderr: "Broken: 1 link\n" }
   })
 }
 
@@ -838,8 +839,9 @@ test "a kept link is counted even if it's broken or isn't met" with scenarios {
   with_library(() => {
     add_link("view", "lib")
     add_link("lib/lost", "nowhere")
-    stdout = run_command("lib").stdout.replace("Export:", "Kept: 2 links\nExport:")
-    expect run_command("--keep view --keep lib/lost lib") == CommandResult { stdout }
+    stdout = run_command("lib").stdout.replace("Broken:", "Kept: 2 links\nBroken:")
+    expect run_command("--keep view --keep lib/lost lib")
+      == CommandResult { stdout, stderr: "Broken: 1 link\n" }
   })
 }
 

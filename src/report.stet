@@ -33,6 +33,7 @@ pub fn report(
   }
 
   if kept_count > 0 { out.add("Kept: {kept_count.with_noun("link", "links")}\n") }
+  if broken_line(library) is some(line) { out.add("{line}\n") }
   out.add("Export: {headline(analysis.totals[top], analysis.is_partial[top])}\n")
   cuts = analysis.plan.cuts
   if not cuts.is_empty() {
@@ -59,10 +60,13 @@ pub fn report(
 }
 
 // The opening lines that go to standard error too, so that `--print0` doesn't hide them.
-pub fn warnings(analysis: Analysis, unsafe_paths: [Text]) -> List<Text> {
-  [cut_off_line(analysis.cut_off), cant_fit(analysis.fit), unsafe_line(unsafe_paths)].filter_map(
-    line => line
-  )
+pub fn warnings(library: Library, analysis: Analysis, unsafe_paths: [Text]) -> List<Text> {
+  [
+    broken_line(library),
+    cut_off_line(analysis.cut_off),
+    cant_fit(analysis.fit),
+    unsafe_line(unsafe_paths),
+  ].filter_map(line => line)
 }
 
 fn add_section(edit out: Text, title: Str, lines: [Text]) {
@@ -87,6 +91,11 @@ fn headline(total: Bulk?, is_partial: Bool) -> Text {
 pub fn cant_keep(library: Library, cycle: KeptCycle) -> Text {
   links = cycle.links.map(link => "\n  {link_name(library, link)}").sorted().join("")
   "shelves: the kept links make a cycle that no other link can break:{links}"
+}
+
+fn broken_line(library: Library) -> Text? {
+  count = library.uncounted.count(entry => entry.reason is :broken_link | :link_loop)
+  if count == 0 { none } else { "Broken: {count.with_noun("link", "links")}" }
 }
 
 fn cut_off_line(cut_off: CutOff) -> Text? {
