@@ -1236,6 +1236,24 @@ test "every broken link that's met is counted, on both streams" (kinds: LinkKind
   })
 }
 
+test "the kept links aren't flatly blamed for what a locked folder may hide" with scenarios {
+  links = [("lib/a", "x"), ("lib/b", "x"), ("x/c", "y"), ("lib/locked/d", "y")]
+  with_layout([("y/book", 1000)], links, () => {
+    keep = "--keep lib/a --keep lib/b"
+    expect run_command("{keep} --fit 1000 lib").exit_code == 1
+
+    file_details.chmod("lib/locked", 0)
+    (size, line) = each(
+      (1000, "Can't fit 1,000 bytes with the kept links, as far as could be read\n"),
+      (999, "Can't fit 999 bytes\n"),
+    )
+
+    result = run_command("{keep} --fit {size} lib")
+    expect result.exit_code == 2 and result.stderr == line + unreadable_warning
+    expect result.stdout.contains("\n{line}Each book once: at least 1 file")
+  })
+}
+
 test "a wrong command line is refused" with scenarios {
   with_library(() => {
     expect run_command("x")
