@@ -1254,6 +1254,33 @@ test "the kept links aren't flatly blamed for what a locked folder may hide" wit
   })
 }
 
+test "a verdict on SIZE shows its doubt just if a lock could change it" (sample: DiskSample)
+    with scenarios {
+  scenarios.run(main, autostart: false, () => {
+    sample.create()
+    walk = sample.walk(0, printed_links(sample, "lib"))
+    keep = Set.of(walk.followed).map(link => "--keep {sample.link_path(link)} ").join("")
+    after = sample.walk(0, printed_links(sample, "{keep}lib"))
+    once = sample.once(after).bytes
+    size = each(once - 1, once, after.bytes)
+    result = run_command("{keep}--fit {size} lib")
+
+    // Whatever is hidden, each book once can only grow.
+    cant_fit = "Can't fit {size.with_noun("byte", "bytes")}"
+    (verdict, doubt) = if size < once {
+      (cant_fit, "")
+    } else if size < after.bytes {
+      ("{cant_fit} with the kept links", ", as far as could be read")
+    } else {
+      ("by 0 links: {total_words(after)}", ", so it may not fit")
+    }
+
+    line = "{verdict}{if after.is_partial { doubt } else { "" }}\n"
+    expect result.stdout.contains("{line}Each book once: {total_words(sample.once(after))}\n")
+    expect result.stderr.contains(line) == (size < after.bytes)
+  })
+}
+
 test "a wrong command line is refused" with scenarios {
   with_library(() => {
     expect run_command("x")
