@@ -72,6 +72,7 @@
 - Anything unreadable may hide a link to anywhere. So if the export still reaches something
   unreadable without the suggested links, every number in the ranking and in "Links to trim" has a
   `+`. `Each book once` and `Trimmed` then say "at least", and `Trimmed` ends `, so it may not fit`.
+  A message that blames the kept links ends `, as far as could be read`.
 - Names inside the library are shown relative to it, and others in full. A backslash is doubled,
   and control characters and bytes that aren't UTF-8 are shown as `\xNN`.
 - The scan isn't a snapshot. If the library changes meanwhile, each folder counts as it was read.

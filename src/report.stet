@@ -1,7 +1,7 @@
 // Writes what was worked out about a library.
 import big { Nat }
 import system
-import ./analysis { Analysis, Fit }
+import ./analysis { Analysis }
 import ./bulk { Bulk }
 import ./cut_off { CutOff }
 import ./cuts { Cut }
@@ -64,7 +64,7 @@ pub fn warnings(library: Library, analysis: Analysis, unsafe_paths: [Text]) -> L
   [
     broken_line(library),
     cut_off_line(analysis.cut_off),
-    cant_fit(analysis.fit),
+    cant_fit(analysis),
     unsafe_line(unsafe_paths),
   ].filter_map(line => line)
 }
@@ -114,10 +114,14 @@ pub fn cant_trace(library: Library, unread: UnreadSpelling) -> Text {
   "shelves: {problem}, so no planned link is known to be safe to delete"
 }
 
-fn cant_fit(fit: Fit) -> Text? {
-  match fit {
+fn cant_fit(analysis: Analysis) -> Text? {
+  match analysis.fit {
     :too_small(size) => "Can't fit {with_noun(size, "byte")}"
-    :too_small_for_kept(size) => "Can't fit {with_noun(size, "byte")} with the kept links"
+    :too_small_for_kept(size) => {
+      // What's unreadable can only add books, but it may hide a cheaper way to one.
+      doubt = if analysis.is_partial_after[top] { ", as far as could be read" } else { "" }
+      "Can't fit {with_noun(size, "byte")} with the kept links{doubt}"
+    }
     :not_asked | :trimmed(_, _) => none
   }
 }
@@ -125,7 +129,7 @@ fn cant_fit(fit: Fit) -> Text? {
 fn fit_line(analysis: Analysis) -> Text? {
   match analysis.fit {
     :not_asked => none
-    :too_small(_) | :too_small_for_kept(_) => cant_fit(analysis.fit)
+    :too_small(_) | :too_small_for_kept(_) => cant_fit(analysis)
     :trimmed(size, trimmed) => {
       // Trimming loses no shelf, so the export still reaches just the same unreadable parts.
       is_partial = analysis.is_partial_after[top]
