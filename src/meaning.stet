@@ -1,6 +1,6 @@
 // What an export does, said as plainly as possible, for the claims. None of this is ever run.
 import ./bulk { Bulk, Measure }
-import ./link_graph { Link, Node, top }
+import ./link_graph { Link, LinkGraph, Node, top }
 
 // Whether an export that starts at a node ever gets this many steps below it.
 pub spec fn can_descend(nodes: [Node], at: Int, steps: Int) -> Bool {
@@ -80,6 +80,22 @@ pub spec fn is_reached(nodes: [Node], goal: Int) -> Bool {
   any levels: Int {
     not can_descend(nodes, top, levels) and arrivals(nodes, top, levels, goal) > 0
   }
+}
+
+pub spec fn reaches_all(nodes: [Node]) -> Bool {
+  every at in 0..nodes.size { is_reached(nodes, at) }
+}
+
+// Whether this is `whole` with no cycle, for want of these links, none of which is kept.
+pub spec fn is_a_plan(
+  left: LinkGraph,
+  whole: LinkGraph,
+  kept: Set<Size>,
+  left_out: Set<Size>,
+) -> Bool {
+  left.is_all_but(whole, left_out)
+    and (every number in kept { not left_out.has(number) })
+    and all_end(left.nodes)
 }
 
 // Whether an export of the top follows a link this many times, and would copy this much less if it
@@ -226,6 +242,22 @@ pub proof fn without_a_cycle_all_end(nodes: [Node], at: Size) {
       spec trip = Trip { stops: route[first..last + 1] }
       prove is_route(nodes, trip.stops)
     }
+  }
+}
+
+pub proof fn ends_within_its_size(nodes: [Node], at: Size) {
+  require all_end(nodes)
+  claim not can_descend(nodes, at, nodes.size)
+
+  if can_descend(nodes, at, nodes.size) {
+    spec route = descent(nodes, at, nodes.size)
+    prove every last in 0..route.size {
+      every first in 0..last { route[first] != route[last] }
+    } by {
+      if route[first] == route[last] { a_cycle_is_endless(nodes, route[..last + 1], first) }
+    }
+
+    pigeonhole_in_range(route, node => node, 0, nodes.size)
   }
 }
 

@@ -6,9 +6,10 @@ import ./cuts { Cut, are_all_needed, choose_cuts, leave_no_cycle, still_leads }
 import ./link_graph { Link, LinkGraph, has_distinct_links, has_link, top }
 import ./meaning {
   Trip, a_cycle_is_endless, all_end, has_no_cycle, has_subfolder, has_to_lead, is_endless, is_exact,
-  is_round_trip, is_route, keeps_a_cycle, subfolders_nest, without_a_cycle_all_end,
+  is_round_trip, is_route, keeps_a_cycle, reaches_all, subfolders_nest, without_a_cycle_all_end,
 }
 import ./reach { marks_reached, reached_nodes }
+import ./standstill { always_cuts_off, confirm_cutting_off }
 import ./tangles { tangles }
 import ./totals { total_of_top, totals }
 
@@ -26,6 +27,7 @@ pub spec fn Plan.is_right_for(self, graph: LinkGraph, kept: Set<Size>) -> Bool {
     and are_all_needed(graph.nodes, @cuts)
     and is_exact(@remaining.nodes, top, @total)
     and marks_reached(@remaining.nodes, @reached)
+    and (reaches_all(@remaining.nodes) or always_cuts_off(graph, kept))
 }
 
 // `kept` has the numbers of the links that mustn't be suggested. Fails with a KeptCycle.
@@ -53,7 +55,9 @@ pub fn plan(graph: LinkGraph, kept: Set<Size> = Set()) -> Plan {
     without_a_cycle_all_end(remaining.nodes, at)
   }
 
-  Plan { cuts, remaining, total: total_of_top(remaining), reached: reached_nodes(remaining) }
+  reached = reached_nodes(remaining)
+  if reached.has(false) { confirm_cutting_off(graph, kept) }
+  Plan { cuts, remaining, total: total_of_top(remaining), reached }
 }
 
 fn refuse_kept_cycles(graph: LinkGraph, kept: Set<Size>) {

@@ -11,8 +11,7 @@ import ./bulk { Bulk }
 import ./finite_order { finite_order }
 import ./link_graph { Edge, Link, LinkGraph, Node, top }
 import ./meaning {
-  a_cycle_is_endless, all_end, arrivals, can_descend, copied, descent, is_exact, is_reached,
-  is_route,
+  all_end, arrivals, can_descend, copied, ends_within_its_size, is_exact, is_reached,
 }
 import ./ranking { arrivals_settle, fewer_links_still_end, is_visit_count, is_within, visit_counts }
 import ./reach { reached_nodes }

@@ -46,6 +46,17 @@ pub fn ways_in(graph: LinkGraph) -> List<Link> {
   }
 }
 
+// The nodes that can't be entered unless one is given up.
+pub fn left_waiting(graph: LinkGraph) -> Set<Size> {
+  var entering = Entering(graph), waiting = Set<Size>()
+  entering.advance(graph)
+  for node, is_settled in entering.is_settled {
+    if not is_settled { waiting.add(node) }
+  }
+
+  waiting
+}
+
 // Finding the fewest nodes to give up is NP-hard, so this is a guess. Those that others wait for
 // come first, since the others may then be entered after all. A node that has holders waits for
 // them, and any other waits for a link. Each holder has to come before what it holds.

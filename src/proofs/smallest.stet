@@ -306,19 +306,3 @@ proof fn reached_if_visited(graph: LinkGraph, goal: Int) {
     arrivals_settle(graph.nodes, top, levels, graph.nodes.size, goal)
   }
 }
-
-proof fn ends_within_its_size(nodes: [Node], at: Size) {
-  require all_end(nodes)
-  claim not can_descend(nodes, at, nodes.size)
-
-  if can_descend(nodes, at, nodes.size) {
-    spec route = descent(nodes, at, nodes.size)
-    prove every last in 0..route.size {
-      every first in 0..last { route[first] != route[last] }
-    } by {
-      if route[first] == route[last] { a_cycle_is_endless(nodes, route[..last + 1], first) }
-    }
-
-    pigeonhole_in_range(route, node => node, 0, nodes.size)
-  }
-}
