@@ -5,10 +5,10 @@ import ./cut_off { CutOff, cut_off }
 import ./gaps { marks_gaps, partial_nodes }
 import ./library { Library }
 import ./link_graph { LinkGraph, has_distinct_links }
-import ./meaning { all_end, keeps_a_cycle, subfolders_nest }
+import ./meaning { all_end, keeps_a_cycle, reaches_all, subfolders_nest }
 import ./plan { Plan, plan }
 import ./ranking { Ranked, are_exact, is_complete, is_in_order, rank }
-import ./reach { each_book_once, is_each_book_once }
+import ./reach { each_book_once, is_each_book_once, marks_reached }
 import ./smallest { always_copies, smallest_bytes }
 import ./tangles { Tangle, tangles }
 import ./totals { are_totals, totals }
@@ -21,14 +21,26 @@ pub type Fit =
   | too_small_for_kept(size: Nat)  // only because of the kept links
   | trimmed(size: Nat, trim: Trim)
 
-spec fn Fit.is_right_for(self, graph: LinkGraph, kept: Set<Size>, once: Bulk, asked: Nat?) -> Bool {
+// `graph` is `whole` without the suggested links.
+spec fn Fit.is_right_for(
+  self,
+  whole: LinkGraph,
+  graph: LinkGraph,
+  kept: Set<Size>,
+  once: Bulk,
+  asked: Nat?,
+) -> Bool {
   match self {
     :not_asked => asked is none
     :too_small(size) => asked == size and once.amount(:bytes) > size.value()
     :too_small_for_kept(size) => asked == size
       and once.amount(:bytes) <= size.value()
       and not kept.is_empty()
-      and always_copies(graph, kept, size.value() + 1)
+      and if reaches_all(graph.nodes) {
+        always_copies(whole, graph, kept, size.value() + 1)
+      } else {
+        always_copies(graph, graph, kept, size.value() + 1)
+      }
     :trimmed(size, trimmed) => asked == size
       and once.amount(:bytes) <= size.value()
       and trimmed.is_right_for(graph, kept, size)
@@ -75,7 +87,7 @@ spec fn Analysis.is_right_for(self, library: Library, kept: Set<Size>, size: Nat
     and marks_gaps(@plan.remaining.nodes, library.uncounted, @is_partial_after)
     and is_each_book_once(@plan.remaining.nodes, @once)
     and @cut_off.is_right_for(library, @plan.remaining.nodes)
-    and @fit.is_right_for(@plan.remaining, kept, @once, size)
+    and @fit.is_right_for(library.graph, @plan.remaining, kept, @once, size)
     and match @fit {
       :trimmed(_, trimmed) => is_ranking_of(trimmed.remaining, @ranking)
       :not_asked | :too_small(_) | :too_small_for_kept(_) =>
@@ -92,7 +104,7 @@ pub fn analyze(library: Library, kept: Set<Size>, size: Nat?) -> Analysis {
 
   suggested = plan(library.graph, kept)
   once = each_book_once(suggested.remaining, suggested.reached)
-  fit = fit_to(suggested.remaining, kept, once, size)
+  fit = fit_to(library.graph, suggested, kept, once, size)
   Analysis {
     totals: totals(library.graph),
     is_partial: partial_nodes(library.graph, library.uncounted),
@@ -106,13 +118,19 @@ pub fn analyze(library: Library, kept: Set<Size>, size: Nat?) -> Analysis {
   }
 }
 
-fn fit_to(graph: LinkGraph, kept: Set<Size>, once: Bulk, asked: Nat?) -> Fit {
-  proved require has_distinct_links(graph.nodes), all_end(graph.nodes)
-  claim result.is_right_for(graph, kept, once, asked)
+fn fit_to(whole: LinkGraph, suggested: Plan, kept: Set<Size>, once: Bulk, asked: Nat?) -> Fit {
+  proved require has_distinct_links(suggested.remaining.nodes), all_end(suggested.remaining.nodes)
+  proved require marks_reached(suggested.remaining.nodes, suggested.reached)
+  proved require suggested.remaining.nodes.size == whole.nodes.size
+  claim result.is_right_for(whole, suggested.remaining, kept, once, asked)
 
   size = asked else return :not_asked
   if once.bytes.compare(size) > 0 { return :too_small(size) }
-  if not kept.is_empty() and smallest_bytes(graph, kept).compare(size) > 0 {
+
+  // Other suggestions only count if there's no need to cut anything off.
+  graph = suggested.remaining
+  choices = if suggested.reached.has(false) { graph } else { whole }
+  if not kept.is_empty() and smallest_bytes(choices, graph, kept).compare(size) > 0 {
     return :too_small_for_kept(size)
   }
 

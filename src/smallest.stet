@@ -11,18 +11,21 @@ import ./bulk { Bulk }
 import ./finite_order { finite_order }
 import ./link_graph { Edge, Link, LinkGraph, Node, top }
 import ./meaning {
-  all_end, arrivals, can_descend, copied, ends_within_its_size, is_exact, is_reached,
+  all_end, arrivals, can_descend, copied, ends_within_its_size, is_a_plan, is_exact, is_reached,
 }
-import ./ranking { arrivals_settle, fewer_links_still_end, is_visit_count, is_within, visit_counts }
+import ./ranking { arrivals_settle, is_visit_count, is_within, visit_counts }
 import ./reach { reached_nodes }
-import ./totals { total_of_top }
+import ./totals { total_of_top, totals }
 
-// Whether every export that trims no kept link, and loses no node, copies at least this many bytes.
-pub spec fn always_copies(graph: LinkGraph, kept: Set<Size>, bytes: Int) -> Bool {
+// Whether every plan for `whole` that reaches just what `graph` does copies at least this many
+// bytes.
+pub spec fn always_copies(whole: LinkGraph, graph: LinkGraph, kept: Set<Size>, bytes: Int) -> Bool {
   every left: LinkGraph {
-    every trimmed: Set<Size> {
+    every left_out: Set<Size> {
       every levels: Int {
-        if is_allowed(graph, kept, left, trimmed) and not can_descend(left.nodes, top, levels) {
+        if is_a_plan(left, whole, kept, left_out)
+            and reach_alike(left.nodes, graph.nodes)
+            and not can_descend(left.nodes, top, levels) {
           copied(left.nodes, top, levels, :bytes) >= bytes
         }
       }
@@ -30,38 +33,40 @@ pub spec fn always_copies(graph: LinkGraph, kept: Set<Size>, bytes: Int) -> Bool
   }
 }
 
-spec fn is_allowed(graph: LinkGraph, kept: Set<Size>, left: LinkGraph, trimmed: Set<Size>) -> Bool {
-  left.is_all_but(graph, trimmed)
-    and (every number in kept { not trimmed.has(number) })
-    and every at in 0..graph.nodes.size {
-      is_reached(left.nodes, at) == is_reached(graph.nodes, at)
-    }
+spec fn reach_alike(a: [Node], b: [Node]) -> Bool {
+  every at in 0..a.size { is_reached(a, at) == is_reached(b, at) }
 }
 
-pub fn smallest_bytes(graph: LinkGraph, kept: Set<Size>) -> Nat {
-  proved require all_end(graph.nodes)
-  claim always_copies(graph, kept, result.value())
+// `whole` is `graph`, or else has its suggested links too. Then this also checks that no other
+// suggestions would allow a smaller export.
+pub fn smallest_bytes(whole: LinkGraph, graph: LinkGraph, kept: Set<Size>) -> Nat {
+  proved require all_end(graph.nodes), whole.nodes.size == graph.nodes.size
+  claim always_copies(whole, graph, kept, result.value())
 
   ways = cheapest_ways(graph.pinning(kept))
-  smallest = graph.with_only(kept.union(ways))
-  proof fewer_links_still_end(graph, smallest)
-  if not is_cheapest(graph, smallest, ways) { panic("the wrong ways in were chosen") }
+  smallest = whole.with_only(kept.union(ways))
+  if totals(smallest).any(total => total is none) or not is_cheapest(whole, graph, smallest, ways) {
+    panic("the wrong ways in were chosen")
+  }
+
   total = total_of_top(smallest)
-  proof none_is_smaller(graph, kept, ways, smallest, total)
+  proof none_is_smaller(whole, graph, kept, ways, smallest, total)
   total.bytes
 }
 
-// Whether `smallest` loses no node, and copies the target of each of `ways` no more often than any
-// folder that leads there.
-fn is_cheapest(graph: LinkGraph, smallest: LinkGraph, ways: Set<Size>) -> Bool {
+// Whether `smallest` loses no node of `graph`, and copies the target of each of `ways` no more
+// often than any folder that leads there in `whole`.
+fn is_cheapest(whole: LinkGraph, graph: LinkGraph, smallest: LinkGraph, ways: Set<Size>) -> Bool {
   proved require all_end(graph.nodes), all_end(smallest.nodes)
-  proved require smallest.nodes.size == graph.nodes.size
-  claim if result { are_cheapest(graph.nodes, smallest.nodes, ways) }
+  proved require smallest.nodes.size == whole.nodes.size
+  claim if result {
+    are_cheapest(whole.nodes, smallest.nodes, ways) and reach_alike(smallest.nodes, graph.nodes)
+  }
 
   visits = visit_counts(smallest)
-  chosen = targets_of(graph, ways)
+  chosen = targets_of(whole, ways)
   proof visits_are_arrivals(smallest, visits)
-  for from, node in graph.nodes {
+  for from, node in whole.nodes {
     if visits[from].is_zero() { continue }
     if node.edges.any(edge => chosen.has(edge.to) and visits[edge.to].compare(visits[from]) > 0) {
       return false

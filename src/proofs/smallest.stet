@@ -20,7 +20,7 @@ spec fn is_target(nodes: [Node], links: Set<Size>, to: Int) -> Bool {
 
 spec fn are_cheapest(whole: [Node], smallest: [Node], ways: Set<Size>) -> Bool {
   not is_target(whole, ways, top) and every from, node in whole {
-    is_reached(smallest, from) == is_reached(whole, from) and every edge in node.edges {
+    every edge in node.edges {
       if is_target(whole, ways, edge.to) and visits_to(smallest, from) > 0 {
         visits_to(smallest, edge.to) <= visits_to(smallest, from)
       }
@@ -29,43 +29,38 @@ spec fn are_cheapest(whole: [Node], smallest: [Node], ways: Set<Size>) -> Bool {
 }
 
 proof fn none_is_smaller(
+  whole: LinkGraph,
   graph: LinkGraph,
   kept: Set<Size>,
   ways: Set<Size>,
   smallest: LinkGraph,
   total: Bulk,
 ) {
-  require all_end(graph.nodes), smallest.has_only(graph, kept.union(ways))
-  require are_cheapest(graph.nodes, smallest.nodes, ways), is_exact(smallest.nodes, top, total)
-  claim always_copies(graph, kept, total.amount(:bytes))
+  require all_end(smallest.nodes), smallest.has_only(whole, kept.union(ways))
+  require are_cheapest(whole.nodes, smallest.nodes, ways), reach_alike(smallest.nodes, graph.nodes)
+  require is_exact(smallest.nodes, top, total)
+  claim always_copies(whole, graph, kept, total.amount(:bytes))
 
-  fewer_links_still_end(graph, smallest)
   ends_within_its_size(smallest.nodes, top)
   prove every left: LinkGraph {
-    every trimmed: Set<Size> {
+    every left_out: Set<Size> {
       every levels: Int {
-        if is_allowed(graph, kept, left, trimmed) and not can_descend(left.nodes, top, levels) {
+        if is_a_plan(left, whole, kept, left_out)
+            and reach_alike(left.nodes, graph.nodes)
+            and not can_descend(left.nodes, top, levels) {
           copied(left.nodes, top, levels, :bytes) >= total.amount(:bytes)
         }
       }
     }
   } by {
-    trimming_still_ends(graph, left, trimmed)
-    prove every at in 0..graph.nodes.size {
+    prove every at in 0..whole.nodes.size {
       visits_to(smallest.nodes, at) <= visits_to(left.nodes, at)
     } by {
-      visits_as_often(graph, kept, ways, smallest, left, trimmed, at, 0)
+      visits_as_often(whole, kept, ways, smallest, left, left_out, at, 0)
     }
 
     more_visits_copy_more(smallest, left, levels)
   }
-}
-
-proof fn trimming_still_ends(graph: LinkGraph, left: LinkGraph, trimmed: Set<Size>) {
-  require all_end(graph.nodes), left.is_all_but(graph, trimmed)
-  claim all_end(left.nodes)
-
-  fewer_links_still_end(graph, left)
 }
 
 // The induction goes up from `at`, and can't go on for ever, since `steps` lie below it.
@@ -79,17 +74,17 @@ proof fn visits_as_often(
   at: Size,
   steps: Int,
 ) {
-  require all_end(graph.nodes), all_end(smallest.nodes), all_end(left.nodes)
-  require smallest.has_only(graph, kept.union(ways)), is_allowed(graph, kept, left, trimmed)
+  require all_end(smallest.nodes), smallest.has_only(graph, kept.union(ways))
+  require is_a_plan(left, graph, kept, trimmed), reach_alike(left.nodes, smallest.nodes)
   require are_cheapest(graph.nodes, smallest.nodes, ways)
-  require 0 <= steps <= graph.nodes.size, can_descend(graph.nodes, at, steps)
+  require 0 <= steps <= graph.nodes.size, can_descend(left.nodes, at, steps)
   claim visits_to(smallest.nodes, at) <= visits_to(left.nodes, at)
   decreases graph.nodes.size - steps
 
   spec size = graph.nodes.size
-  ends_within_its_size(graph.nodes, at)
+  ends_within_its_size(left.nodes, at)
   prove every from in 0..size {
-    if edges_between(graph.nodes, from, at) > 0 {
+    if edges_between(left.nodes, from, at) > 0 {
       visits_to(smallest.nodes, from) <= visits_to(left.nodes, from)
     }
   } by {
