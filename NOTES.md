@@ -23,7 +23,7 @@
 9. Whenever each book once fits, the trimmed export fits, its total is exact, and putting back any
    one trimmed link would go over SIZE. The one exception is when no plan at all fits without taking
    a kept link or losing a book or a shelf. Then, and only then, I'm told that it can't fit with the
-   kept links. If a shelf has to be cut off, that's judged on the export without the suggested links.
+   kept links. If a shelf has to be cut off, that's judged once the suggested links are left out.
 10. A skipped link adds nothing by any path, and is never suggested, trimmed or ranked.
 11. What `--print0` prints, given back through `--skip-from`, yields the promised total, with
     nothing left to suggest.
@@ -43,8 +43,8 @@
   link, so not if that one is planned too, is in a shelf that's cut off, or is under "Not counted".
 - If the export can't fit, the skipped and suggested links are still judged safe or unsafe, for the
   export without them.
-- Spellings are read after the scan, and only if some link is planned. If one can't be read, I'm told
-  which, every planned link is called unsafe, and the exit code is 2.
+- Spellings are read after the scan, and only if some link is planned. If one can't be read, I'm
+  told which, every planned link is called unsafe, and the exit code is 2.
 - "Every cycle" includes one that the export no longer reaches. With `lib/up -> ..`, a cycle in a
   folder beside `lib` is shown and gets a suggestion of its own, though leaving out `up` is enough
   to end the export.
