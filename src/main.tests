@@ -1281,6 +1281,20 @@ test "a verdict on SIZE shows its doubt just if a lock could change it" (sample:
   })
 }
 
+test "a library with no links gets no warning, and nor does a shelf beside it" with scenarios {
+  with_layout([("lib/fiction/emma", 5), ("lib/history/rome", 3), ("depot/atlas", 10)], [], () => {
+    expect run_command("{each("", "--fit 8 ")}--print0 lib") == CommandResult {}
+    expect run_command("--fit 7 --print0 lib")
+      == CommandResult { exit_code: 4, stderr: "Can't fit 7 bytes\n" }
+  })
+}
+
+test "an empty book fits in no bytes" with scenarios {
+  with_layout([("lib/fiction/blank", 0)], [], () => {
+    expect run_command("--fit 0 --print0 lib") == CommandResult {}
+  })
+}
+
 test "a wrong command line is refused" with scenarios {
   with_library(() => {
     expect run_command("x")
