@@ -626,6 +626,7 @@ test "--skip-from reads what --print0 writes, from files or standard input" with
 test "an empty list skips nothing" with scenarios {
   with_linked_library(() => {
     expect run_command("--skip-from - lib", input: "") == run_command("lib")
+    expect run_command("--skip-from - --print0 lib", input: "") == run_command("--print0 lib")
   })
 }
 
@@ -998,6 +999,24 @@ test "what the suggestions have to cut off is counted and listed" with scenarios
   })
 }
 
+test "of two shelves that can't both be reached, one is cut off" with scenarios {
+  links = [("lib/a", "x/in"), ("lib/b", "y/in"), ("x/in/c", "y"), ("y/in/d", "x")]
+  with_layout([("x/book", 200), ("y/book", 10)], links, () => {
+    result = run_command("lib")
+    expect result.exit_code == 1 and result.stdout.starts_with("""
+      Library: /here/lib
+      Export: endless
+      Without 1 suggested link: 1 file, 10 bytes
+      Cut off by the suggestions: 1 shelf, 1 file, 200 bytes
+      Each book once: 1 file, 10 bytes
+
+
+      """)
+    expect listed(result.stdout, "Cut off") == ["/here/x"]
+    expect run_command("--print0 lib").stdout == "/here/y/in/d\0"
+  })
+}
+
 test "all that's cut off is told, and marked if a lock may hide more" (sample: DiskSample)
     with scenarios {
   scenarios.run(main, autostart: false, () => {
@@ -1105,6 +1124,24 @@ test "just the planned links that the export needs are unsafe, and the others ma
 
     left = run_command(paths.map(path => "--skip {path} ").join("") + "lib")
     expect left.stdout.contains("\nExport: {total_words(after)}\n")
+  })
+}
+
+test "a skipped link that's only spelled through saves nothing, and is unsafe" with scenarios {
+  with_layout([("depot/v2/book", 1000), ("lib/own", 5)], [], () => {
+    add_link("depot/current", "v2")
+    add_link("lib/atlas", "../depot/current")
+    result = run_command("--skip depot/current lib")
+    expect result.exit_code == 0 and result.stdout.starts_with("""
+      Library: /here/lib
+      Skipped: 1 link
+      Export: 2 files, 1,005 bytes
+      Each book once: 2 files, 1,005 bytes
+      Unsafe to delete: 1 link
+
+
+      """)
+    expect listed(result.stdout, "Skip these, but don't delete them") == ["/here/depot/current"]
   })
 }
 
@@ -1289,6 +1326,18 @@ test "a library with no links gets no warning, and nor does a shelf beside it" w
   })
 }
 
+test "SIZE covers hidden books, and only those in LIBRARY" with scenarios {
+  with_layout([("lib/fiction/emma", 5), ("lib/.index", 1)], [], () => {
+    expect run_command("--fit 5 --print0 lib")
+      == CommandResult { exit_code: 4, stderr: "Can't fit 5 bytes\n" }
+    expect run_command("--fit 1 --print0 lib")
+      == CommandResult { exit_code: 4, stderr: "Can't fit 1 byte\n" }
+
+    write_file("lib/history/rome", "123")
+    expect run_command("--fit 005 --print0 lib/fiction/") == CommandResult {}
+  })
+}
+
 test "an empty book fits in no bytes" with scenarios {
   with_layout([("lib/fiction/blank", 0)], [], () => {
     expect run_command("--fit 0 --print0 lib") == CommandResult {}
@@ -1299,8 +1348,11 @@ test "a wrong command line is refused" with scenarios {
   with_library(() => {
     expect run_command("x")
       == CommandResult { exit_code: 2, stderr: "shelves: \"x\": no such file or folder\n" }
-    expect run_command("lib/fiction/emma").exit_code == 2
-    expect run_command("lib --top 0").exit_code == 2
+    for (command, named) in [("lib/fiction/emma", "emma"), ("--top 0 lib", "--top")] {
+      result = run_command(command)
+      expect result.exit_code == 2 and result.stdout == "" and result.stderr.contains(named)
+    }
+
     expect run_command("").exit_code == 2
     expect run_command("--help").stdout.contains("usage")
   })
