@@ -3,7 +3,7 @@
 // It starts from the real subfolders, which have no cycle, and adds the links one at a time. A link
 // is cut only if it would close a cycle among the edges that stay, so no cut is needless. That
 // holds for any order of the links, so the guesswork in link_order.stet can't break it.
-import ./kept { Kept, allows_no_round_trip }
+import ./acyclic { Acyclic, allows_no_round_trip }
 import ./link_graph { Link, LinkGraph, Node, are_all_links, has_distinct_links, has_link }
 import ./link_order { best_order }
 import ./meaning { Trip, has_subfolder, is_round_trip, subfolders_nest }
@@ -11,7 +11,7 @@ import ./outline { Outline }
 import ./search { is_path, leads }
 
 // `cycle` is the nodes of a cycle that the link would close, from its target to its own folder.
-// Only its outline is kept when the program runs.
+// Only its outline exists when the program runs.
 pub data Cut { link: Link, cycle: ProofOnly<List<Size>>, outline: Outline }
 
 // Whether a real subfolder, or a link that isn't cut, leads straight from one node to the other.
@@ -57,35 +57,37 @@ fn cut_in_order(graph: LinkGraph, components: [u32], links: [Link]) -> List<Cut>
   claim terminates
   claim leave_no_cycle(graph.nodes, result), are_all_needed(graph.nodes, result)
 
-  var kept = Kept.new(graph, components), cuts = List<Cut>()
+  var acyclic = Acyclic.new(graph, components), cuts = List<Cut>()
   for done, link in links {
-    invariant kept.is_for(graph.nodes), cuts.all_distinct(cut => cut.link.number)
+    invariant acyclic.is_for(graph.nodes), cuts.all_distinct(cut => cut.link.number)
     invariant every cut in cuts {
       any i in 0..done { links[i] == cut.link }
     }
 
     invariant every from, node in graph.nodes {
       every edge in node.edges {
-        if edge.link is none { kept.allows(from, edge.to) }
+        if edge.link is none { acyclic.allows(from, edge.to) }
       }
     }
 
     invariant every i in 0..done {
-      kept.allows(links[i].from, links[i].to) or any cut in cuts { cut.link == links[i] }
+      acyclic.allows(links[i].from, links[i].to) or any cut in cuts { cut.link == links[i] }
     }
 
     invariant every from: Int {
       every to: Int {
-        if leads(kept.targets(), from, to) { is_settled(graph.nodes, links, done, cuts, from, to) }
+        if leads(acyclic.targets(), from, to) {
+          is_settled(graph.nodes, links, done, cuts, from, to)
+        }
       }
     }
 
     invariant every cut in cuts {
-      is_path(kept.targets(), cut.cycle, cut.link.to, cut.link.from)
+      is_path(acyclic.targets(), cut.cycle, cut.link.to, cut.link.from)
         and cut.outline.is_of(cut.cycle)
     }
 
-    if kept.add_unless_cycle(link) is some(cycle) {
+    if acyclic.add_unless_cycle(link) is some(cycle) {
       cuts.push(Cut { link, cycle: proof_only(cycle), outline: Outline(cycle) })
     }
   }
@@ -95,7 +97,7 @@ fn cut_in_order(graph: LinkGraph, components: [u32], links: [Link]) -> List<Cut>
       still_leads(graph.nodes, cuts, trip.stops[i], trip.stops[i + 1])
     })
   } by {
-    allows_no_round_trip(kept, trip)
+    allows_no_round_trip(acyclic, trip)
   }
 
   cuts

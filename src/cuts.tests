@@ -15,7 +15,7 @@ test "a cycle through real folders is cut at its link" {
     == [(Link { number: 1, from: 3, to: 2 }, [2, 3])]
 }
 
-test "the only way to an outside folder is kept, though cutting it would take fewer cuts" {
+test "the only way to an outside folder stays, though cutting it would take fewer cuts" {
   expect cut_links(graph_of(2, [], links: [(0, 1), (1, 0), (1, 0)])) == [1, 2]
 }
 
@@ -50,7 +50,7 @@ test "each cut's cycle is real, and needs no other link that's cut" (sample: Sam
   graph = sample.graph()
   left_out = cut_links(graph)
   for Cut { link, outline, .. } in choose_cuts(graph) {
-    expect outline.skipped == 0
+    expect outline.omitted == 0
     cycle = outline.first + outline.last
     expect graph.links().has(link)
     expect cycle.first() == link.to and cycle.last() == link.from

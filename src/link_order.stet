@@ -1,5 +1,5 @@
 // Decides which links get the first chance to stay. Of the links on a cycle, the last one is cut.
-import ./kept { Kept }
+import ./acyclic { Acyclic }
 import ./link_graph { Link, LinkGraph, are_all_links, has_distinct_links, top }
 import ./meaning { subfolders_nest }
 import ./suspects { find_suspects }
@@ -20,9 +20,9 @@ pub fn best_order(graph: LinkGraph, components: [u32]) -> List<Link> {
 fn choose_turns(graph: LinkGraph, components: [u32]) -> Map<Size, Int> {
   proved require subfolders_nest(graph.nodes)
 
-  var kept = Kept.new(graph, components)
-  WaysIn { blocked, undecided } = keep_ways_in(graph, edit kept)
-  doubtful = blocked + find_suspects(kept.targets(), undecided).reversed()
+  var acyclic = Acyclic.new(graph, components)
+  OtherLinks { blocked, undecided } = add_ways_in(graph, edit acyclic)
+  doubtful = blocked + find_suspects(acyclic.targets(), undecided).reversed()
 
   // The others make no cycle. Adding those from the bottom up keeps each search for one short,
   // since no link leads to the new link's folder yet.
@@ -34,35 +34,37 @@ fn choose_turns(graph: LinkGraph, components: [u32]) -> Map<Size, Int> {
 }
 
 // `blocked` would bring in a new folder, but close a cycle. `undecided` is the other links that are
-// on a cycle and haven't been kept.
-data WaysIn { blocked: List<Link> = [], undecided: List<Link> = [] }
+// on a cycle and haven't been added.
+data OtherLinks { blocked: List<Link> = [], undecided: List<Link> = [] }
 
 // Favors the links that bring a new folder into the export, since cutting one could lose its books.
 // Those that were chosen with the whole graph in view come before those that are just met first.
-fn keep_ways_in(graph: LinkGraph, edit kept: Kept) -> WaysIn {
+fn add_ways_in(graph: LinkGraph, edit acyclic: Acyclic) -> OtherLinks {
   var chosen = Set<Size>()
   for link in ways_in(graph) {
-    if kept.add_unless_cycle(link) is not none { panic("the ways in make a cycle") }
+    if acyclic.add_unless_cycle(link) is not none { panic("the ways in make a cycle") }
     chosen.add(link.number)
   }
 
-  var is_reached = List.filled(graph.nodes.size, false), waiting = Deque<Link>(), ways = WaysIn {}
+  var is_reached = List.filled(graph.nodes.size, false)
+  var waiting = Deque<Link>()
+  var others = OtherLinks {}
   reach(graph, top, edit is_reached, edit waiting)
   while waiting.pop_front() is some(link) {
     if chosen.has(link.number) {
       reach(graph, link.to, edit is_reached, edit waiting)
     } else if is_reached[link.to] {
-      ways.undecided.push(link)
-    } else if kept.add_unless_cycle(link) is none {
+      others.undecided.push(link)
+    } else if acyclic.add_unless_cycle(link) is none {
       reach(graph, link.to, edit is_reached, edit waiting)
     } else {
-      ways.blocked.push(link)
+      others.blocked.push(link)
     }
   }
 
-  ways.undecided.append(graph.links().filter(link => not is_reached[link.from]))
-  ways.undecided.retain(link => kept.may_be_on_cycle(link.from, link.to))
-  ways
+  others.undecided.append(graph.links().filter(link => not is_reached[link.from]))
+  others.undecided.retain(link => acyclic.may_be_on_cycle(link.from, link.to))
+  others
 }
 
 // Marks a node and the real folders below it, and queues the links in those that are new.

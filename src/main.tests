@@ -732,7 +732,7 @@ fn with_depot(scene: fn()) {
   })
 }
 
-test "a way to each outside book is kept" with scenarios {
+test "a way to each outside book stays" with scenarios {
   with_depot(() => {
     expect run_command("--fit 110 two").stdout.contains("""
       Export: 5 files, 320 bytes
@@ -745,7 +745,7 @@ test "a way to each outside book is kept" with scenarios {
   })
 }
 
-test "a link is kept if its book's own folder can't be listed, or isn't reached" with scenarios {
+test "a link stays if its book's own folder can't be listed, or isn't reached" with scenarios {
   scenarios.run(main, autostart: false, () => {
     write_file("lib/closed/diary", "x".repeat(10))
     write_file("atlas", "x".repeat(200))

@@ -63,10 +63,10 @@ pub fn plan(graph: LinkGraph, kept: Set<Size> = Set()) -> Plan {
 fn refuse_kept_cycles(graph: LinkGraph, kept: Set<Size>) {
   claim fails == keeps_a_cycle(graph.nodes, kept)
 
-  staying = graph.with_only(kept)
-  proof only_a_kept_cycle_is_endless(graph, kept, staying)
-  if totals(staying).any(total => total is none) {
-    fail KeptCycle { links: tangles(staying).flat_map(tangle => tangle.links) }
+  only_kept = graph.with_only(kept)
+  proof only_a_kept_cycle_is_endless(graph, kept, only_kept)
+  if totals(only_kept).any(total => total is none) {
+    fail KeptCycle { links: tangles(only_kept).flat_map(tangle => tangle.links) }
   }
 }
 

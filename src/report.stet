@@ -160,9 +160,9 @@ fn tangle_lines(library: Library, analysis: Analysis) -> List<Text> {
 fn cut_lines(library: Library, cuts: [Cut]) -> List<Text> {
   var lines = List<Text>()
   for cut in cuts.sorted_by(cut => library.link_paths[cut.link.number][..]) {
-    Outline { first, skipped, last } = cut.outline
+    Outline { first, omitted, last } = cut.outline
     var round_trip = first.map(node => place_name(library, node))
-    if skipped > 0 { round_trip.push("({skipped.with_commas()} more)") }
+    if omitted > 0 { round_trip.push("({omitted.with_commas()} more)") }
     round_trip.append((last + [cut.link.to]).map(node => place_name(library, node)))
     lines.push(link_name(library, cut.link))
     lines.push("  closes the cycle {round_trip.join(" > ")}")

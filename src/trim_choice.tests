@@ -10,12 +10,12 @@ fn bytes_without(graph: LinkGraph, links: [Size]) -> Int {
   (walk(graph, top, links) else panic("the plan leaves no cycle")).1
 }
 
-test "a link that's the only way to its shelf is kept, however heavy" {
+test "a link that's the only way to its shelf stays, however heavy" {
   graph = graph_of(9, subfolders: [(0, 1)], links: [(0, 8), (0, 1)])
   expect trimmed_links(graph, 14) == [] and trimmed_links(graph, 13) == [1]
 }
 
-test "a link that only adds empty shelves is kept, even with no room to spare" {
+test "a link that only adds empty shelves stays, even with no room to spare" {
   var graph = graph_of(3, subfolders: [(0, 1), (0, 2)], links: [(0, 1), (0, 2), (0, 2)])
   graph.nodes[1].own = Bulk.zero()
   expect trimmed_links(graph, 4) == [1, 2]

@@ -1,5 +1,5 @@
 // Decides in which order to trim links. Trimming them all loses no node, and leaves a link only
-// where it's the one way into a node.
+// where it's the only edge into a node.
 //
 // Each link that's trimmed changes the bulk of others, so they're weighed again and again. Exact
 // numbers may have thousands of digits, so that's done with their logarithms.
@@ -17,9 +17,9 @@ data Step { from: Size, to: Size, link: Size? }
 data Weighed { number: Size, to: Size, log_bytes: F64 }
 
 type Trimming {
-  log_own: List<F64>,  // by node
-  ways_in: List<Int>,  // by node: how many steps that aren't trimmed lead to it
-  steps: List<Step>,   // each comes after all that lead to its folder
+  log_own: List<F64>,     // by node
+  steps_into: List<Int>,  // by node: how many steps that aren't trimmed lead to it
+  steps: List<Step>,      // each comes after all that lead to its folder
   order: Set<Size> = Set(),
 }
 
@@ -30,7 +30,7 @@ pub fn trim_order(graph: LinkGraph, size: Nat) -> List<Size> {
   var trimming = Trimming(graph)
 
   // The first is chosen by the exact numbers, so that if any one link is enough, this one is.
-  if rank(graph).first_where(entry => trimming.has_spare_way(entry.link.to)) is some(first) {
+  if rank(graph).first_where(entry => trimming.has_spare_step(entry.link.to)) is some(first) {
     trimming.trim(first.link.number, first.link.to)
   }
 
@@ -39,7 +39,7 @@ pub fn trim_order(graph: LinkGraph, size: Nat) -> List<Size> {
     if spare.is_empty() { return trimming.order.keys() }
     count = if log_total <= log_of(size) { spare.size } else { trimming.batch_size() }
     for link in spare.first_items(count) {
-      if trimming.has_spare_way(link.to) { trimming.trim(link.number, link.to) }
+      if trimming.has_spare_step(link.to) { trimming.trim(link.number, link.to) }
     }
   }
 }
@@ -48,16 +48,16 @@ fn Trimming.new(graph: LinkGraph) -> Trimming {
   proved require all_end(graph.nodes)
 
   is_reached = reached_nodes(graph)
-  var steps = List<Step>(), ways_in = List.filled(graph.nodes.size, 0)
+  var steps = List<Step>(), steps_into = List.filled(graph.nodes.size, 0)
   for from in reverse finite_order(graph) {
     if not is_reached[from] { continue }
     for edge in graph.nodes[from].edges {
       steps.push(Step { from, to: edge.to, link: edge.link })
-      ways_in[edge.to] += 1
+      steps_into[edge.to] += 1
     }
   }
 
-  Trimming { log_own: graph.nodes.map(node => log_of(node.own.bytes)), ways_in, steps }
+  Trimming { log_own: graph.nodes.map(node => log_of(node.own.bytes)), steps_into, steps }
 }
 
 // How many links to trim before weighing again. One at a time gives the shortest lists, but takes
@@ -68,12 +68,12 @@ fn Trimming.batch_size(self) -> Size {
   1 + @order.size / parts
 }
 
-// There's no cycle, so one way into a node never depends on another.
-fn Trimming.has_spare_way(self, node: Size) -> Bool { @ways_in[node] > 1 }
+// There's no cycle, so one step into a node never depends on another.
+fn Trimming.has_spare_step(self, node: Size) -> Bool { @steps_into[node] > 1 }
 
 fn Trimming.trim(edit self, number: Size, to: Size) {
   @order.add(number)
-  @ways_in[to] -= 1
+  @steps_into[to] -= 1
 }
 
 // Returns the logarithm of the export's bytes, and the links that it can spare, heaviest first.
@@ -92,7 +92,7 @@ fn Trimming.weigh(edit self) -> (F64, List<Weighed>) {
 
   var spare = List<Weighed>()
   for Step { from, to, link } in @steps {
-    if link is some(number) and @has_spare_way(to) {
+    if link is some(number) and @has_spare_step(to) {
       spare.push(Weighed { number, to, log_bytes: log_visits[from] + log_totals[to] })
     }
   }

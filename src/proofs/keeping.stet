@@ -1,21 +1,21 @@
 // Why a kept link can be treated as a subfolder, unless that would put a folder inside itself.
 part of plan
 
-proof fn only_a_kept_cycle_is_endless(graph: LinkGraph, kept: Set<Size>, staying: LinkGraph) {
-  require staying.has_only(graph, kept)
-  claim all_end(staying.nodes) == not keeps_a_cycle(graph.nodes, kept)
+proof fn only_a_kept_cycle_is_endless(graph: LinkGraph, kept: Set<Size>, only_kept: LinkGraph) {
+  require only_kept.has_only(graph, kept)
+  claim all_end(only_kept.nodes) == not keeps_a_cycle(graph.nodes, kept)
 
-  if has_no_cycle(staying.nodes) {
-    prove every at in 0..staying.nodes.size { not is_endless(staying.nodes, at) } by {
-      without_a_cycle_all_end(staying.nodes, at)
+  if has_no_cycle(only_kept.nodes) {
+    prove every at in 0..only_kept.nodes.size { not is_endless(only_kept.nodes, at) } by {
+      without_a_cycle_all_end(only_kept.nodes, at)
     }
   } else {
     prove every trip: Trip {
-      if is_round_trip(trip.stops) and is_route(staying.nodes, trip.stops) {
-        not all_end(staying.nodes)
+      if is_round_trip(trip.stops) and is_route(only_kept.nodes, trip.stops) {
+        not all_end(only_kept.nodes)
       }
     } by {
-      a_cycle_is_endless(staying.nodes, trip.stops, 0)
+      a_cycle_is_endless(only_kept.nodes, trip.stops, 0)
     }
   }
 }

@@ -70,12 +70,12 @@ proof fn visits_as_often(
   ways: Set<Size>,
   smallest: LinkGraph,
   left: LinkGraph,
-  trimmed: Set<Size>,
+  left_out: Set<Size>,
   at: Size,
   steps: Int,
 ) {
   require all_end(smallest.nodes), smallest.has_only(graph, kept.union(ways))
-  require is_a_plan(left, graph, kept, trimmed), reach_alike(left.nodes, smallest.nodes)
+  require is_a_plan(left, graph, kept, left_out), reach_alike(left.nodes, smallest.nodes)
   require are_cheapest(graph.nodes, smallest.nodes, ways)
   require 0 <= steps <= graph.nodes.size, can_descend(left.nodes, at, steps)
   claim visits_to(smallest.nodes, at) <= visits_to(left.nodes, at)
@@ -88,7 +88,7 @@ proof fn visits_as_often(
       visits_to(smallest.nodes, from) <= visits_to(left.nodes, from)
     }
   } by {
-    visits_as_often(graph, kept, ways, smallest, left, trimmed, from, steps + 1)
+    visits_as_often(graph, kept, ways, smallest, left, left_out, from, steps + 1)
   }
 
   prove every node in 0..size {
@@ -106,7 +106,7 @@ proof fn visits_as_often(
         visits_by(left.nodes, from, at) >= visits_to(smallest.nodes, at)
       }
     } by {
-      trimming_adds_no_edge(graph, left, trimmed, from, at)
+      leaving_out_adds_no_edge(graph, left, left_out, from, at)
       prove edges_between(left.nodes, from, at) > 0 and visits_to(left.nodes, from) > 0
       prove visits_to(smallest.nodes, at) <= visits_to(smallest.nodes, from)
       prove visits_to(left.nodes, from) <= visits_by(left.nodes, from, at)
@@ -119,11 +119,11 @@ proof fn visits_as_often(
     prove every from in 0..size {
       visits_by(smallest.nodes, from, at) <= visits_by(left.nodes, from, at)
     } by {
-      trimming_adds_no_edge(graph, left, trimmed, from, at)
+      leaving_out_adds_no_edge(graph, left, left_out, from, at)
       count_of_filters(
         graph.nodes[from].edges,
         edge => edge.link is none or edge.is_among(kept.union(ways)),
-        edge => not (edge.link is some(number) and trimmed.has(number)),
+        edge => not (edge.link is some(number) and left_out.has(number)),
         at,
       )
       prove edges_between(smallest.nodes, from, at) <= edges_between(left.nodes, from, at)
@@ -148,14 +148,14 @@ proof fn count_of_filters(edges: [Edge], few: fn(Edge) -> Bool, many: fn(Edge) -
     <= edges.filter(many).count(edge => edge.to == to)
 }
 
-proof fn trimming_adds_no_edge(
+proof fn leaving_out_adds_no_edge(
   graph: LinkGraph,
   left: LinkGraph,
-  trimmed: Set<Size>,
+  left_out: Set<Size>,
   from: Int,
   to: Int,
 ) {
-  require left.is_all_but(graph, trimmed)
+  require left.is_all_but(graph, left_out)
   claim edges_between(left.nodes, from, to) <= edges_between(graph.nodes, from, to)
 }
 

@@ -4,7 +4,7 @@ import ./meaning { Trip, has_subfolder, is_round_trip, stays_level, subfolders_n
 import ./search { Edges, is_path, leads }
 
 // An edge that leads to a lower level is on no cycle, so `edges` leaves those out.
-pub type Kept { levels: List<u32>, edges: Edges }
+pub type Acyclic { levels: List<u32>, edges: Edges }
   claim @levels.size == @edges.targets().size
   claim every trip: Trip { not goes_round(@edges.targets(), trip.stops) }
 
@@ -13,14 +13,14 @@ spec fn goes_round(targets: [List<Size>], stops: [Int]) -> Bool {
 }
 
 // Whether an edge like this has been added, or is harmless because it leads to a lower level.
-pub spec fn Kept.allows(self, from: Int, to: Int) -> Bool {
+pub spec fn Acyclic.allows(self, from: Int, to: Int) -> Bool {
   0 <= from < @levels.size
     and 0 <= to < @levels.size
     and (@levels[to] < @levels[from]
       or (@levels[to] == @levels[from] and leads(@targets(), from, to)))
 }
 
-pub spec fn Kept.is_for(self, nodes: [Node]) -> Bool { never_climb(nodes, @levels) }
+pub spec fn Acyclic.is_for(self, nodes: [Node]) -> Bool { never_climb(nodes, @levels) }
 
 spec fn never_climb(nodes: [Node], levels: [u32]) -> Bool {
   levels.size == nodes.size and every from, node in nodes {
@@ -29,7 +29,7 @@ spec fn never_climb(nodes: [Node], levels: [u32]) -> Bool {
 }
 
 // Starts with the real subfolders, and no links.
-pub fn Kept.new(graph: LinkGraph, components: [u32]) -> Kept {
+pub fn Acyclic.new(graph: LinkGraph, components: [u32]) -> Acyclic {
   proved require subfolders_nest(graph.nodes)
   claim result.is_for(graph.nodes)
   claim every from, node in graph.nodes {
@@ -72,7 +72,7 @@ pub fn Kept.new(graph: LinkGraph, components: [u32]) -> Kept {
     }
   }
 
-  Kept { levels, edges }
+  Acyclic { levels, edges }
 }
 
 pub spec fn are_subfolders(nodes: [Node], targets: [List<Size>]) -> Bool {
@@ -96,10 +96,10 @@ fn levels_of(graph: LinkGraph, components: [u32]) -> List<u32> {
   if are_levels { copy components } else { List.filled(graph.nodes.size, u32(0)) }
 }
 
-pub fn Kept.may_be_on_cycle(self, from: Size, to: Size) -> Bool { @levels[from] == @levels[to] }
+pub fn Acyclic.may_be_on_cycle(self, from: Size, to: Size) -> Bool { @levels[from] == @levels[to] }
 
-// Keeps the link, or else returns the cycle that it would close, from its target to its own folder.
-pub fn Kept.add_unless_cycle(edit self, link: Link) -> List<Size>? {
+// Adds the link, or else returns the cycle that it would close, from its target to its own folder.
+pub fn Acyclic.add_unless_cycle(edit self, link: Link) -> List<Size>? {
   require link.from < @levels.size, link.to < @levels.size
   claim @levels == old @levels
   claim every from: Int {
@@ -138,14 +138,14 @@ pub fn Kept.add_unless_cycle(edit self, link: Link) -> List<Size>? {
 }
 
 // Lists the targets of each node's edges.
-pub fn Kept.targets(self) -> [List<Size>] { @edges.targets() }
+pub fn Acyclic.targets(self) -> [List<Size>] { @edges.targets() }
 
-pub proof fn allows_no_round_trip(kept: Kept, trip: Trip) {
+pub proof fn allows_no_round_trip(acyclic: Acyclic, trip: Trip) {
   claim not (is_round_trip(trip.stops)
-    and every i in 0..trip.stops.size - 1 { kept.allows(trip.stops[i], trip.stops[i + 1]) })
+    and every i in 0..trip.stops.size - 1 { acyclic.allows(trip.stops[i], trip.stops[i + 1]) })
 
   if is_round_trip(trip.stops)
-      and every i in 0..trip.stops.size - 1 { kept.allows(trip.stops[i], trip.stops[i + 1]) } {
-    stays_level(trip.stops, node => Int(kept.levels.get(node) else 0))
+      and every i in 0..trip.stops.size - 1 { acyclic.allows(trip.stops[i], trip.stops[i + 1]) } {
+    stays_level(trip.stops, node => Int(acyclic.levels.get(node) else 0))
   }
 }
