@@ -6,7 +6,7 @@ import ./gaps { marks_gaps, partial_nodes }
 import ./library { Library }
 import ./link_graph { LinkGraph, has_distinct_links }
 import ./meaning { all_end, keeps_a_cycle, reaches_all, subfolders_nest }
-import ./plan { Plan, plan }
+import ./suggestions { Suggestions, suggest }
 import ./ranking { Ranked, are_exact, is_complete, is_in_order, rank }
 import ./reach { each_book_once, is_each_book_once, marks_reached }
 import ./smallest { always_copies, smallest_bytes }
@@ -62,9 +62,9 @@ pub data Analysis {
   totals: List<Bulk?>,     // by node
   is_partial: List<Bool>,  // by node: whether it reaches something that couldn't be read
   tangles: List<Tangle>,
-  plan: Plan,
-  is_partial_after: List<Bool>,  // the same as `is_partial`, once the plan is followed
-  once: Bulk,                    // each book that the plan leaves in the export, once
+  suggestions: Suggestions,
+  is_partial_after: List<Bool>,  // the same as `is_partial`, without the suggested links
+  once: Bulk,                    // each book that the suggestions leave in the export, once
   cut_off: CutOff,
   fit: Fit,
   ranking: List<Ranked>,  // the links that are neither suggested nor trimmed
@@ -72,7 +72,7 @@ pub data Analysis {
 
 // The skipped, suggested and trimmed links, in order.
 pub fn Analysis.planned_paths(self, library: Library) -> List<Text> {
-  links = @plan.cuts.map(cut => cut.link) + @fit.trimmed_links().map(entry => entry.link)
+  links = @suggestions.cuts.map(cut => cut.link) + @fit.trimmed_links().map(entry => entry.link)
   (library.skipped.keys() + links.map(link => library.link_paths[link.number])).sorted()
 }
 
@@ -83,15 +83,15 @@ spec fn is_ranking_of(graph: LinkGraph, ranking: [Ranked]) -> Bool {
 spec fn Analysis.is_right_for(self, library: Library, kept: Set<Size>, size: Nat?) -> Bool {
   are_totals(library.graph.nodes, @totals)
     and marks_gaps(library.graph.nodes, library.uncounted, @is_partial)
-    and @plan.is_right_for(library.graph, kept)
-    and marks_gaps(@plan.remaining.nodes, library.uncounted, @is_partial_after)
-    and is_each_book_once(@plan.remaining.nodes, @once)
-    and @cut_off.is_right_for(library, @plan.remaining.nodes)
-    and @fit.is_right_for(library.graph, @plan.remaining, kept, @once, size)
+    and @suggestions.is_right_for(library.graph, kept)
+    and marks_gaps(@suggestions.remaining.nodes, library.uncounted, @is_partial_after)
+    and is_each_book_once(@suggestions.remaining.nodes, @once)
+    and @cut_off.is_right_for(library, @suggestions.remaining.nodes)
+    and @fit.is_right_for(library.graph, @suggestions.remaining, kept, @once, size)
     and match @fit {
       :trimmed(_, trimmed) => is_ranking_of(trimmed.remaining, @ranking)
       :not_asked | :too_small(_) | :too_small_for_kept(_) =>
-        is_ranking_of(@plan.remaining, @ranking)
+        is_ranking_of(@suggestions.remaining, @ranking)
     }
 }
 
@@ -102,34 +102,41 @@ pub fn analyze(library: Library, kept: Set<Size>, size: Nat?) -> Analysis {
   claim if kept.is_empty() { succeeds }
   claim if succeeds { result.is_right_for(library, kept, size) }
 
-  suggested = plan(library.graph, kept)
-  once = each_book_once(suggested.remaining, suggested.reached)
-  fit = fit_to(library.graph, suggested, kept, once, size)
+  suggestions = suggest(library.graph, kept)
+  once = each_book_once(suggestions.remaining, suggestions.reached)
+  fit = fit_to(library.graph, suggestions, kept, once, size)
   Analysis {
     totals: totals(library.graph),
     is_partial: partial_nodes(library.graph, library.uncounted),
     tangles: tangles(library.graph),
-    is_partial_after: partial_nodes(suggested.remaining, library.uncounted),
-    ranking: rank(fit.remaining(suggested.remaining)),
-    cut_off: cut_off(library, suggested.remaining.nodes, suggested.reached),
-    plan: suggested,
+    is_partial_after: partial_nodes(suggestions.remaining, library.uncounted),
+    ranking: rank(fit.remaining(suggestions.remaining)),
+    cut_off: cut_off(library, suggestions.remaining.nodes, suggestions.reached),
+    suggestions,
     once,
     fit,
   }
 }
 
-fn fit_to(whole: LinkGraph, suggested: Plan, kept: Set<Size>, once: Bulk, asked: Nat?) -> Fit {
-  proved require has_distinct_links(suggested.remaining.nodes), all_end(suggested.remaining.nodes)
-  proved require marks_reached(suggested.remaining.nodes, suggested.reached)
-  proved require suggested.remaining.nodes.size == whole.nodes.size
-  claim result.is_right_for(whole, suggested.remaining, kept, once, asked)
+fn fit_to(
+  whole: LinkGraph,
+  suggestions: Suggestions,
+  kept: Set<Size>,
+  once: Bulk,
+  asked: Nat?,
+) -> Fit {
+  proved require has_distinct_links(suggestions.remaining.nodes),
+    all_end(suggestions.remaining.nodes)
+  proved require marks_reached(suggestions.remaining.nodes, suggestions.reached)
+  proved require suggestions.remaining.nodes.size == whole.nodes.size
+  claim result.is_right_for(whole, suggestions.remaining, kept, once, asked)
 
   size = asked else return :not_asked
   if once.bytes.compare(size) > 0 { return :too_small(size) }
 
   // Other suggestions only count if there's no need to cut anything off.
-  graph = suggested.remaining
-  choices = if suggested.reached.has(false) { graph } else { whole }
+  graph = suggestions.remaining
+  choices = if suggestions.reached.has(false) { graph } else { whole }
   if not kept.is_empty() and smallest_bytes(choices, graph, kept).compare(size) > 0 {
     return :too_small_for_kept(size)
   }

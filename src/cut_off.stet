@@ -1,5 +1,5 @@
 // What the suggestions cost the export. The scan only meets what the export reaches with them all
-// left in, so that's every node which a plan doesn't reach.
+// left in, so that's every node which it doesn't reach without them.
 import ./bulk { Bulk, Measure }
 import ./gaps { has_gap }
 import ./library { Library }

@@ -1,4 +1,4 @@
-import ./plan { plan }
+import ./suggestions { suggest }
 import ./samples { Sample, bulk, doubling_chain, graph_of, reaches, walk }
 
 test "a link counts once for each route to its shelf" {
@@ -20,8 +20,8 @@ test "the bulk stays exact beyond 128 bits" {
 }
 
 test "a link's bulk is what a walk loses without it, and the most comes first" (sample: Sample) {
-  graph = plan(sample.graph()).remaining
-  (files, bytes) = walk(graph, top) else panic("the plan leaves no cycle")
+  graph = suggest(sample.graph()).remaining
+  (files, bytes) = walk(graph, top) else panic("the suggestions leave no cycle")
   var expected = List<(Size, Int, Int)>()
   for link in graph.links().filter(link => reaches(graph, top, link.from)) {
     (files_left, bytes_left) = walk(graph, top, [link.number]) else panic("nor is there one now")

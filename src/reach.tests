@@ -1,10 +1,10 @@
-import ./plan { plan }
+import ./suggestions { suggest }
 import ./samples { Sample, bulk, doubling_chain, reaches }
 
 expect each_book_once(doubling_chain(200), reached_nodes(doubling_chain(200))) == bulk(200, 20_100)
 
 test "each book that the export reaches counts once, and no other" (sample: Sample) {
-  graph = plan(sample.graph()).remaining
+  graph = suggest(sample.graph()).remaining
   reached = List.filled_by(graph.nodes.size, node => node).filter(node => reaches(graph, top, node))
   expect each_book_once(graph, reached_nodes(graph))
     == bulk(reached.size, reached.sum(node => node + 1))

@@ -8,7 +8,7 @@ import ./cuts { Cut }
 import ./library { Library, Reason }
 import ./link_graph { Link, top }
 import ./outline { Outline }
-import ./plan { KeptCycle }
+import ./suggestions { KeptCycle }
 import ./ranking { Ranked }
 import ./spellings { UnreadSpelling }
 import ./wording { Row, aligned, escaped, in_words, short_name, with_commas, with_noun }
@@ -35,9 +35,9 @@ pub fn report(
   if kept_count > 0 { out.add("Kept: {kept_count.with_noun("link", "links")}\n") }
   if broken_line(library) is some(line) { out.add("{line}\n") }
   out.add("Export: {headline(analysis.totals[top], analysis.is_partial[top])}\n")
-  cuts = analysis.plan.cuts
+  cuts = analysis.suggestions.cuts
   if not cuts.is_empty() {
-    remaining = headline(analysis.plan.total, analysis.is_partial_after[top])
+    remaining = headline(analysis.suggestions.total, analysis.is_partial_after[top])
     out.add("Without {cuts.size.with_noun("suggested link", "suggested links")}: {remaining}\n")
   }
 

@@ -51,7 +51,7 @@ pub fn chosen_links(graph: LinkGraph, choice: u16) -> List<Size> {
 }
 
 // The same library, but every link leads to a higher number and every subfolder is in the top. So
-// it has no cycle, and many more ways to each node than a plan would leave.
+// it has no cycle, and many more ways to each node than the suggestions would leave.
 pub fn Sample.graph_that_ends(self) -> LinkGraph {
   subfolders = Set.of(@subfolders.first_items(3).map(pair => (0, Int(pair.1))))
   links = @links.map(((a, b)) => (Int(min(a, b)), Int(max(a, b))))

@@ -1,4 +1,4 @@
-import ./plan { plan }
+import ./suggestions { suggest }
 import ./samples { Sample, chosen_links, doubling_chain, graph_of, least_bytes, planted, walk }
 import ./reach { each_book_once }
 
@@ -41,7 +41,12 @@ test "the smallest export stays exact beyond 128 bits" {
 }
 
 test "it's the least that any choice of links leaves" (sample: Sample, choice: u16) {
-  graph = if each(false, true) { sample.graph_that_ends() } else { plan(sample.graph()).remaining }
+  graph = if each(false, true) {
+    sample.graph_that_ends()
+  } else {
+    suggest(sample.graph()).remaining
+  }
+
   kept = chosen_links(graph, choice)
   expect smallest_bytes(graph, graph, Set.of(kept)) == Nat.from_u64(u64(least_bytes(graph, kept)))
 }
@@ -50,6 +55,6 @@ test "the suggestions leave a way to be as small as any plan that loses nothing"
   library = planted(seed)
   kept = Set.of(library.kept)
   (_, bytes) = walk(library.graph, top, library.strays) else panic("only strays make cycles")
-  smallest = smallest_bytes(library.graph, plan(library.graph, kept).remaining, kept)
+  smallest = smallest_bytes(library.graph, suggest(library.graph, kept).remaining, kept)
   expect smallest.compare(Nat.from_u64(u64(bytes))) <= 0
 }

@@ -1,4 +1,4 @@
-import ./plan { plan }
+import ./suggestions { suggest }
 import ./samples { Sample, bulk, doubling_chain, graph_of, reaches, walk }
 
 test "the check refuses a choice that's too large, loses a shelf or has a needless link" {
@@ -25,13 +25,13 @@ test "one byte decides, beyond 128 bits" {
 }
 
 test "each number is what a walk finds, with that one link back" (sample: Sample, spare: u8) {
-  graph = plan(sample.graph()).remaining
+  graph = suggest(sample.graph()).remaining
   reached = List.filled_by(graph.nodes.size, node => node).filter(node => reaches(graph, top, node))
   size = reached.sum(node => node + 1) + spare % 32
   Trim { links, total, .. } = trim(graph, Nat.from_u64(u64(size)))
 
   numbers = links.map(entry => entry.link.number)
-  (files, bytes) = walk(graph, top, numbers) else panic("the plan leaves no cycle")
+  (files, bytes) = walk(graph, top, numbers) else panic("the suggestions leave no cycle")
   expect total == bulk(files, bytes)
 
   var expected = List<(Size, Int, Int)>()

@@ -1,5 +1,5 @@
 import ./bulk { Bulk }
-import ./plan { plan }
+import ./suggestions { suggest }
 import ./samples { Sample, chosen_links, graph_of, least_bytes, reaches, walk }
 
 fn trimmed_links(graph: LinkGraph, size: Int, kept: [Size] = []) -> List<Size> {
@@ -7,7 +7,7 @@ fn trimmed_links(graph: LinkGraph, size: Int, kept: [Size] = []) -> List<Size> {
 }
 
 fn bytes_without(graph: LinkGraph, links: [Size]) -> Int {
-  (walk(graph, top, links) else panic("the plan leaves no cycle")).1
+  (walk(graph, top, links) else panic("the suggestions leave no cycle")).1
 }
 
 test "a link that's the only way to its shelf stays, however heavy" {
@@ -53,7 +53,7 @@ fn check_choices(graph: LinkGraph, kept: [Size], least: Int) {
 }
 
 test "at any size, it fits, loses nothing, and trims no more than it has to" (sample: Sample) {
-  graph = plan(sample.graph()).remaining
+  graph = suggest(sample.graph()).remaining
   check_choices(graph, [], reached_in(graph).sum(node => node + 1))
 }
 

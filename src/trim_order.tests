@@ -1,4 +1,4 @@
-import ./plan { plan }
+import ./suggestions { suggest }
 import ./samples { Sample, doubling_chain, graph_of, reaches, walk }
 
 expect log_of(Nat.from_u64(3).pow(5000)).is_near(5000.0 * F64(3).ln(), 1e-9)
@@ -27,7 +27,7 @@ test "one of each pair is trimmed from a chain whose totals are beyond a float" 
 }
 
 test "trimming them all leaves each node that was reached, once" (sample: Sample, size: u8) {
-  graph = plan(sample.graph()).remaining
+  graph = suggest(sample.graph()).remaining
   reached = List.filled_by(graph.nodes.size, node => node).filter(node => reaches(graph, top, node))
   order = trim_order(graph, Nat.from_u64(size))
   expect reached.all(node => reaches(graph, top, node, order))
@@ -35,10 +35,10 @@ test "trimming them all leaves each node that was reached, once" (sample: Sample
 }
 
 test "each link saves the most of those that lose nothing" (sample: Sample) {
-  graph = plan(sample.graph()).remaining
+  graph = suggest(sample.graph()).remaining
   order = trim_order(graph, Nat.zero())
   for done in 0..order.size {
-    (_, left) = walk(graph, top, order[..done + 1]) else panic("the plan leaves no cycle")
+    (_, left) = walk(graph, top, order[..done + 1]) else panic("the suggestions leave no cycle")
     for link in graph.links() {
       instead = order[..done] + [link.number]
       (_, left_instead) = walk(graph, top, instead) else panic("nor is there one now")

@@ -1,5 +1,5 @@
 // Why a kept link can be treated as a subfolder, unless that would put a folder inside itself.
-part of plan
+part of suggestions
 
 proof fn only_a_kept_cycle_is_endless(graph: LinkGraph, kept: Set<Size>, only_kept: LinkGraph) {
   require only_kept.has_only(graph, kept)

@@ -2,13 +2,13 @@ import ./samples { Sample, bulk, chosen_links, graph_of, planted, reaches, walk 
 
 test "the total is what a walk finds that skips the cut links" (sample: Sample) {
   graph = sample.graph()
-  Plan { cuts, total, .. } = plan(graph)
+  Suggestions { cuts, total, .. } = suggest(graph)
   walked = walk(graph, top, cuts.map(cut => cut.link.number))
   expect walked.map(((files, bytes)) => bulk(files, bytes)) == total
 }
 
 fn suggested(graph: LinkGraph, kept: [Size]) -> List<Size> {
-  plan(graph, Set.of(kept)).cuts.map(cut => cut.link.number).sorted()
+  suggest(graph, Set.of(kept)).cuts.map(cut => cut.link.number).sorted()
 }
 
 test "other links are suggested in place of a kept one" {
@@ -27,7 +27,7 @@ test "a cycle of kept links is refused, even where the export wouldn't go" {
   expect suggested(graph, [each(0, 1)]) fails KeptCycle { .. }
 }
 
-test "a plan keeps the kept links, or else names those that make a cycle" (
+test "no kept link is suggested, or else those that make a cycle are named" (
   sample: Sample,
   choice: u16,
 ) {

@@ -14,12 +14,12 @@ import ./tangles { tangles }
 import ./totals { total_of_top, totals }
 
 // `total` is what an export of `remaining` copies, and `reached` marks the nodes that it comes to.
-pub data Plan { cuts: List<Cut>, remaining: LinkGraph, total: Bulk, reached: List<Bool> }
+pub data Suggestions { cuts: List<Cut>, remaining: LinkGraph, total: Bulk, reached: List<Bool> }
 
 // No plan can both keep these links and break the cycles that they're on.
 pub data KeptCycle { links: List<Link> }
 
-pub spec fn Plan.is_right_for(self, graph: LinkGraph, kept: Set<Size>) -> Bool {
+pub spec fn Suggestions.is_right_for(self, graph: LinkGraph, kept: Set<Size>) -> Bool {
   @remaining.is_all_but(graph, cut_numbers(@cuts))
     and (every cut in @cuts { not kept.has(cut.link.number) })
     and has_no_cycle(@remaining.nodes)
@@ -31,7 +31,7 @@ pub spec fn Plan.is_right_for(self, graph: LinkGraph, kept: Set<Size>) -> Bool {
 }
 
 // `kept` has the numbers of the links that mustn't be suggested. Fails with a KeptCycle.
-pub fn plan(graph: LinkGraph, kept: Set<Size> = Set()) -> Plan {
+pub fn suggest(graph: LinkGraph, kept: Set<Size> = Set()) -> Suggestions {
   proved require has_distinct_links(graph.nodes)
   claim fails == keeps_a_cycle(graph.nodes, kept)
   claim if succeeds {
@@ -57,7 +57,7 @@ pub fn plan(graph: LinkGraph, kept: Set<Size> = Set()) -> Plan {
 
   reached = reached_nodes(remaining)
   if reached.has(false) { confirm_cutting_off(graph, kept) }
-  Plan { cuts, remaining, total: total_of_top(remaining), reached }
+  Suggestions { cuts, remaining, total: total_of_top(remaining), reached }
 }
 
 fn refuse_kept_cycles(graph: LinkGraph, kept: Set<Size>) {
