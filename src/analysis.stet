@@ -6,10 +6,10 @@ import ./gaps { marks_gaps, partial_nodes }
 import ./library { Library }
 import ./link_graph { LinkGraph, has_distinct_links }
 import ./meaning { all_end, keeps_a_cycle, reaches_all, subfolders_nest }
-import ./suggestions { Suggestions, suggest }
 import ./ranking { Ranked, are_exact, is_complete, is_in_order, rank }
 import ./reach { each_book_once, is_each_book_once, marks_reached }
 import ./smallest { always_copies, smallest_bytes }
+import ./suggestions { Suggestions, suggest }
 import ./tangles { Tangle, tangles }
 import ./totals { are_totals, totals }
 import ./trim { Trim, trim }
@@ -72,7 +72,8 @@ pub data Analysis {
 
 // The skipped, suggested and trimmed links, in order.
 pub fn Analysis.planned_paths(self, library: Library) -> List<Text> {
-  links = @suggestions.cuts.map(cut => cut.link) + @fit.trimmed_links().map(entry => entry.link)
+  links =
+    @suggestions.links.map(entry => entry.link) + @fit.trimmed_links().map(entry => entry.link)
   (library.skipped.keys() + links.map(link => library.link_paths[link.number])).sorted()
 }
 

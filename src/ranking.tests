@@ -1,5 +1,5 @@
-import ./suggestions { suggest }
 import ./samples { Sample, bulk, doubling_chain, graph_of, reaches, walk }
+import ./suggestions { suggest }
 
 test "a link counts once for each route to its shelf" {
   graph = graph_of(3, subfolders: [(0, 1), (0, 2)], links: [(0, 1), (0, 1), (1, 2)])

@@ -1,5 +1,5 @@
-import ./suggestions { suggest }
 import ./samples { Sample, bulk, doubling_chain, reaches }
+import ./suggestions { suggest }
 
 expect each_book_once(doubling_chain(200), reached_nodes(doubling_chain(200))) == bulk(200, 20_100)
 

@@ -4,13 +4,13 @@ import system
 import ./analysis { Analysis }
 import ./bulk { Bulk }
 import ./cut_off { CutOff }
-import ./cuts { Cut }
 import ./library { Library, Reason }
 import ./link_graph { Link, top }
 import ./outline { Outline }
-import ./suggestions { KeptCycle }
 import ./ranking { Ranked }
 import ./spellings { UnreadSpelling }
+import ./suggestion_choice { Suggested }
+import ./suggestions { KeptCycle }
 import ./wording { Row, aligned, escaped, in_words, short_name, with_commas, with_noun }
 
 // Every link to leave out, for `xargs -0`, with the exact bytes of their names.
@@ -35,10 +35,12 @@ pub fn report(
   if kept_count > 0 { out.add("Kept: {kept_count.with_noun("link", "links")}\n") }
   if broken_line(library) is some(line) { out.add("{line}\n") }
   out.add("Export: {headline(analysis.totals[top], analysis.is_partial[top])}\n")
-  cuts = analysis.suggestions.cuts
-  if not cuts.is_empty() {
+  suggested = analysis.suggestions.links
+  if not suggested.is_empty() {
     remaining = headline(analysis.suggestions.total, analysis.is_partial_after[top])
-    out.add("Without {cuts.size.with_noun("suggested link", "suggested links")}: {remaining}\n")
+    out.add(
+      "Without {suggested.size.with_noun("suggested link", "suggested links")}: {remaining}\n"
+    )
   }
 
   if cut_off_line(analysis.cut_off) is some(line) { out.add("{line}\n") }
@@ -46,13 +48,13 @@ pub fn report(
   out.add("Each book once: {headline(analysis.once, analysis.is_partial_after[top])}\n")
   if unsafe_line(unsafe_paths) is some(line) { out.add("{line}\n") }
   add_section(edit out, "Cycles", tangle_lines(library, analysis))
-  add_section(edit out, "Suggested links to leave out", cut_lines(library, cuts))
+  add_section(edit out, "Suggested links to leave out", suggestion_lines(library, suggested))
   add_section(edit out, "Cut off", cut_off_names(library, analysis.cut_off))
   trimmed = analysis.fit.trimmed_links()
   add_section(edit out, "Links to trim", link_lines(library, analysis, trimmed))
   unsafe_names = unsafe_paths.map(path => name_of(library, path))
   add_section(edit out, "Skip these, but don't delete them", unsafe_names)
-  links = if cuts.is_empty() and trimmed.is_empty() { "Links" } else { "Remaining links" }
+  links = if suggested.is_empty() and trimmed.is_empty() { "Links" } else { "Remaining links" }
   add_section(edit out, "{links} by the bulk they add", rank_lines(library, analysis, max_ranked))
   add_section(edit out, "Shelves", shelf_lines(library, analysis))
   add_section(edit out, "Not counted", uncounted_lines(library))
@@ -157,14 +159,14 @@ fn tangle_lines(library: Library, analysis: Analysis) -> List<Text> {
   lines
 }
 
-fn cut_lines(library: Library, cuts: [Cut]) -> List<Text> {
+fn suggestion_lines(library: Library, suggested: [Suggested]) -> List<Text> {
   var lines = List<Text>()
-  for cut in cuts.sorted_by(cut => library.link_paths[cut.link.number][..]) {
-    Outline { first, omitted, last } = cut.outline
+  for entry in suggested.sorted_by(entry => library.link_paths[entry.link.number][..]) {
+    Outline { first, omitted, last } = entry.outline
     var round_trip = first.map(node => place_name(library, node))
     if omitted > 0 { round_trip.push("({omitted.with_commas()} more)") }
-    round_trip.append((last + [cut.link.to]).map(node => place_name(library, node)))
-    lines.push(link_name(library, cut.link))
+    round_trip.append((last + [entry.link.to]).map(node => place_name(library, node)))
+    lines.push(link_name(library, entry.link))
     lines.push("  closes the cycle {round_trip.join(" > ")}")
   }
 

@@ -1,6 +1,6 @@
-import ./suggestions { suggest }
-import ./samples { Sample, chosen_links, doubling_chain, graph_of, least_bytes, planted, walk }
 import ./reach { each_book_once }
+import ./samples { Sample, chosen_links, doubling_chain, graph_of, least_bytes, planted, walk }
+import ./suggestions { suggest }
 
 test "the way in that stays is from the folder that's copied least" {
   // Both shelves link to node 3, which is outside. Links 0 and 1 each copy one shelf again.

@@ -2,7 +2,6 @@
 part proofs/keeping
 
 import ./bulk { Bulk }
-import ./cuts { Cut, are_all_needed, choose_cuts, leave_no_cycle, still_leads }
 import ./link_graph { Link, LinkGraph, has_distinct_links, has_link, top }
 import ./meaning {
   Trip, a_cycle_is_endless, all_end, has_no_cycle, has_subfolder, has_to_lead, is_endless, is_exact,
@@ -10,21 +9,29 @@ import ./meaning {
 }
 import ./reach { marks_reached, reached_nodes }
 import ./standstill { always_cuts_off, confirm_cutting_off }
+import ./suggestion_choice {
+  Suggested, are_all_needed, choose_suggested, leave_no_cycle, still_leads,
+}
 import ./tangles { tangles }
 import ./totals { total_of_top, totals }
 
 // `total` is what an export of `remaining` copies, and `reached` marks the nodes that it comes to.
-pub data Suggestions { cuts: List<Cut>, remaining: LinkGraph, total: Bulk, reached: List<Bool> }
+pub data Suggestions {
+  links: List<Suggested>,
+  remaining: LinkGraph,
+  total: Bulk,
+  reached: List<Bool>,
+}
 
 // No plan can both keep these links and break the cycles that they're on.
 pub data KeptCycle { links: List<Link> }
 
 pub spec fn Suggestions.is_right_for(self, graph: LinkGraph, kept: Set<Size>) -> Bool {
-  @remaining.is_all_but(graph, cut_numbers(@cuts))
-    and (every cut in @cuts { not kept.has(cut.link.number) })
+  @remaining.is_all_but(graph, numbers_of(@links))
+    and (every entry in @links { not kept.has(entry.link.number) })
     and has_no_cycle(@remaining.nodes)
     and all_end(@remaining.nodes)
-    and are_all_needed(graph.nodes, @cuts)
+    and are_all_needed(graph.nodes, @links)
     and is_exact(@remaining.nodes, top, @total)
     and marks_reached(@remaining.nodes, @reached)
     and (reaches_all(@remaining.nodes) or always_cuts_off(graph, kept))
@@ -39,14 +46,14 @@ pub fn suggest(graph: LinkGraph, kept: Set<Size> = Set()) -> Suggestions {
   }
 
   refuse_kept_cycles(graph, kept)
-  cuts = cut_other_links(graph, kept)
-  remaining = graph.without(cut_numbers(cuts))
+  suggested = suggest_other_links(graph, kept)
+  remaining = graph.without(numbers_of(suggested))
   prove every trip: Trip {
     not (is_round_trip(trip.stops) and is_route(remaining.nodes, trip.stops))
   } by {
     if is_route(remaining.nodes, trip.stops) {
       prove every i in 0..trip.stops.size - 1 {
-        still_leads(graph.nodes, cuts, trip.stops[i], trip.stops[i + 1])
+        still_leads(graph.nodes, suggested, trip.stops[i], trip.stops[i + 1])
       }
     }
   }
@@ -57,7 +64,7 @@ pub fn suggest(graph: LinkGraph, kept: Set<Size> = Set()) -> Suggestions {
 
   reached = reached_nodes(remaining)
   if reached.has(false) { confirm_cutting_off(graph, kept) }
-  Suggestions { cuts, remaining, total: total_of_top(remaining), reached }
+  Suggestions { links: suggested, remaining, total: total_of_top(remaining), reached }
 }
 
 fn refuse_kept_cycles(graph: LinkGraph, kept: Set<Size>) {
@@ -70,22 +77,22 @@ fn refuse_kept_cycles(graph: LinkGraph, kept: Set<Size>) {
   }
 }
 
-fn cut_other_links(graph: LinkGraph, kept: Set<Size>) -> List<Cut> {
+fn suggest_other_links(graph: LinkGraph, kept: Set<Size>) -> List<Suggested> {
   proved require has_distinct_links(graph.nodes), not keeps_a_cycle(graph.nodes, kept)
   claim leave_no_cycle(graph.nodes, result), are_all_needed(graph.nodes, result)
-  claim every cut in result { not kept.has(cut.link.number) }
+  claim every entry in result { not kept.has(entry.link.number) }
 
   pinned = graph.pinning(kept)
   proof pinned_links_nest(graph, kept, pinned)
-  cuts = choose_cuts(pinned)
-  proof cuts_suit_the_whole(graph, kept, pinned, cuts)
-  cuts
+  suggested = choose_suggested(pinned)
+  proof suggestions_suit_the_whole(graph, kept, pinned, suggested)
+  suggested
 }
 
-fn cut_numbers(cuts: [Cut]) -> Set<Size> {
+fn numbers_of(suggested: [Suggested]) -> Set<Size> {
   claim every number: Size {
-    result.has(number) == cuts.any(cut => cut.link.number == number)
+    result.has(number) == suggested.any(entry => entry.link.number == number)
   }
 
-  Set.of(cuts.map(cut => cut.link.number))
+  Set.of(suggested.map(entry => entry.link.number))
 }

@@ -1,8 +1,8 @@
-// Guesses which links are to blame for the cycles, so that few have to be cut.
+// Guesses which links are to blame for the cycles, so that few have to be suggested.
 //
 // Finding the fewest is NP-hard. But a stray link is usually a bottleneck, which a visitor who
 // wanders round a tangle has to keep passing through. So each round sets aside the busiest links of
-// each tangle, until no tangle is left. A bad guess only makes for more cuts.
+// each tangle, until no tangle is left. A bad guess only makes for more suggestions.
 import graph { Graph }
 import ./link_graph { Link }
 

@@ -1,5 +1,5 @@
-import ./suggestions { suggest }
 import ./samples { Sample, bulk, doubling_chain, graph_of, reaches, walk }
+import ./suggestions { suggest }
 
 test "the check refuses a choice that's too large, loses a shelf or has a needless link" {
   graph = graph_of(3, subfolders: [(0, 1)], links: [(0, 1), (0, 1), (0, 2)])

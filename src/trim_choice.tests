@@ -1,6 +1,6 @@
 import ./bulk { Bulk }
-import ./suggestions { suggest }
 import ./samples { Sample, chosen_links, graph_of, least_bytes, reaches, walk }
+import ./suggestions { suggest }
 
 fn trimmed_links(graph: LinkGraph, size: Int, kept: [Size] = []) -> List<Size> {
   choose_trimmed(graph.pinning(Set.of(kept)), Nat.from_u64(u64(size))).keys().sorted()

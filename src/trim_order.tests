@@ -1,5 +1,5 @@
-import ./suggestions { suggest }
 import ./samples { Sample, doubling_chain, graph_of, reaches, walk }
+import ./suggestions { suggest }
 
 expect log_of(Nat.from_u64(3).pow(5000)).is_near(5000.0 * F64(3).ln(), 1e-9)
 expect log_sum(F64(2).ln(), F64(5).ln()).is_near(F64(7).ln(), 1e-12)

@@ -31,15 +31,21 @@ proof fn pinned_links_nest(graph: LinkGraph, kept: Set<Size>, pinned: LinkGraph)
   }
 }
 
-proof fn cuts_suit_the_whole(graph: LinkGraph, kept: Set<Size>, pinned: LinkGraph, cuts: [Cut]) {
+proof fn suggestions_suit_the_whole(
+  graph: LinkGraph,
+  kept: Set<Size>,
+  pinned: LinkGraph,
+  suggested: [Suggested],
+) {
   require pinned.pins(graph, kept)
-  require leave_no_cycle(pinned.nodes, cuts), are_all_needed(pinned.nodes, cuts)
-  claim leave_no_cycle(graph.nodes, cuts), are_all_needed(graph.nodes, cuts)
-  claim every cut in cuts { not kept.has(cut.link.number) }
+  require leave_no_cycle(pinned.nodes, suggested), are_all_needed(pinned.nodes, suggested)
+  claim leave_no_cycle(graph.nodes, suggested), are_all_needed(graph.nodes, suggested)
+  claim every entry in suggested { not kept.has(entry.link.number) }
 
   prove every from: Int {
     every to: Int {
-      still_leads(pinned.nodes, cuts, from, to) == still_leads(graph.nodes, cuts, from, to)
+      still_leads(pinned.nodes, suggested, from, to)
+        == still_leads(graph.nodes, suggested, from, to)
     }
   }
 }

@@ -1,4 +1,4 @@
-// Decides which links get the first chance to stay. Of the links on a cycle, the last one is cut.
+// Decides which links get the first chance to stay. Of those on a cycle, the last is suggested.
 import ./acyclic { Acyclic }
 import ./link_graph { Link, LinkGraph, are_all_links, has_distinct_links, top }
 import ./meaning { subfolders_nest }
@@ -37,7 +37,7 @@ fn choose_turns(graph: LinkGraph, components: [u32]) -> Map<Size, Int> {
 // on a cycle and haven't been added.
 data OtherLinks { blocked: List<Link> = [], undecided: List<Link> = [] }
 
-// Favors the links that bring a new folder into the export, since cutting one could lose its books.
+// Favors the links that bring a new folder into the export, since it may lose books without one.
 // Those that were chosen with the whole graph in view come before those that are just met first.
 fn add_ways_in(graph: LinkGraph, edit acyclic: Acyclic) -> OtherLinks {
   var chosen = Set<Size>()
