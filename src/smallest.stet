@@ -8,14 +8,14 @@ part proofs/smallest
 
 import big { Nat }
 import ./bulk { Bulk }
-import ./finite_order { finite_order }
-import ./link_graph { Edge, Link, LinkGraph, Node, top }
+import ./link_graph { Edge, LinkGraph, Node, top }
 import ./meaning {
   all_end, arrivals, can_descend, copied, ends_within_its_size, is_a_plan, is_exact, is_reached,
 }
 import ./ranking { arrivals_settle, is_visit_count, is_within, visit_counts }
 import ./reach { reached_nodes }
 import ./totals { total_of_top, totals }
+import ./ways_in { ways_in_for_trimming }
 
 // Whether every plan for `whole` that reaches just what `graph` does copies at least this many
 // bytes.
@@ -43,7 +43,7 @@ pub fn smallest_bytes(whole: LinkGraph, graph: LinkGraph, kept: Set<Size>) -> Na
   proved require all_end(graph.nodes), whole.nodes.size == graph.nodes.size
   claim always_copies(whole, graph, kept, result.value())
 
-  ways = cheapest_ways(graph.pinning(kept))
+  ways = ways_in_for_trimming(graph.pinning(kept))
   smallest = whole.with_only(kept.union(ways))
   if totals(smallest).any(total => total is none) or not is_cheapest(whole, graph, smallest, ways) {
     panic("the wrong ways in were chosen")
@@ -83,34 +83,4 @@ fn targets_of(graph: LinkGraph, links: Set<Size>) -> Set<Size> {
 
   edges = graph.nodes.flat_map(node => node.edges.filter(edge => edge.is_among(links)))
   Set.of(edges.map(edge => edge.to))
-}
-
-// Returns the links that the smallest export needs, if any link may be trimmed. Each node that it
-// wouldn't reach as a subfolder gets one, from the folder that's copied the fewest times. Going
-// from the top down, those counts are final by the node's turn.
-pub fn cheapest_ways(graph: LinkGraph) -> Set<Size> {
-  var ways = Set<Size>(), cheapest = List<Link?>.filled(graph.nodes.size, none)
-  var visits = List.filled(graph.nodes.size, Nat.zero())
-  visits[top] = Nat.from_u64(1)
-  for from in reverse finite_order(graph) {
-    if visits[from].is_zero() {
-      way = cheapest[from] else continue
-      ways.add(way.number)
-      visits[from] = visits[way.from]
-    }
-
-    for edge in graph.nodes[from].edges {
-      if edge.link is some(number) {
-        if cheapest[edge.to] is some(best) and visits[best.from].compare(visits[from]) <= 0 {
-          continue
-        }
-
-        cheapest[edge.to] = Link { number, from, to: edge.to }
-      } else {
-        visits[edge.to] = visits[edge.to].add(visits[from])
-      }
-    }
-  }
-
-  ways
 }

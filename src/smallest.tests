@@ -2,13 +2,6 @@ import ./reach { each_book_once }
 import ./samples { Sample, chosen_links, doubling_chain, graph_of, least_bytes, planted, walk }
 import ./suggestions { suggest }
 
-test "the way in that stays is from the folder that's copied least" {
-  // Both shelves link to node 3, which is outside. Links 0 and 1 each copy one shelf again.
-  graph = graph_of(4, subfolders: [(0, 1), (0, 2)], links: [(0, 1), (0, 2), (1, 3), (2, 3)])
-  expect cheapest_ways(graph.pinning(Set.of([0]))) == Set.of([3])
-  expect cheapest_ways(graph.pinning(Set.of([1]))) == Set.of([2])
-}
-
 test "the check refuses a dearer way in, a second way in, and a lost node" {
   graph = graph_of(4, subfolders: [(0, 1), (0, 2)], links: [(0, 1), (1, 3), (2, 3)])
   kept: Set<Size> = Set.of([0])

@@ -3,7 +3,7 @@ import ./acyclic { Acyclic }
 import ./link_graph { Link, LinkGraph, are_all_links, has_distinct_links, top }
 import ./meaning { subfolders_nest }
 import ./suspects { find_suspects }
-import ./ways_in { ways_in }
+import ./ways_in { ways_in_for_suggestions }
 
 // Returns all the links, with those that are best left out last.
 pub fn best_order(graph: LinkGraph, components: [u32]) -> List<Link> {
@@ -41,7 +41,7 @@ data OtherLinks { blocked: List<Link> = [], undecided: List<Link> = [] }
 // Those that were chosen with the whole graph in view come before those that are just met first.
 fn add_ways_in(graph: LinkGraph, edit acyclic: Acyclic) -> OtherLinks {
   var chosen = Set<Size>()
-  for link in ways_in(graph) {
+  for link in ways_in_for_suggestions(graph) {
     if acyclic.add_unless_cycle(link) is not none { panic("the ways in make a cycle") }
     chosen.add(link.number)
   }

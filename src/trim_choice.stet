@@ -5,9 +5,9 @@ import ./finite_order { finite_order }
 import ./link_graph { LinkGraph, has_distinct_links, top }
 import ./meaning { all_end }
 import ./ranking { fewer_links_still_end }
-import ./smallest { cheapest_ways }
 import ./totals { totals }
 import ./trim_order { trim_order }
+import ./ways_in { ways_in_for_trimming }
 
 // Light links go back first, since more of them fit. In each pass, a link may take the room that's
 // left divided by one of these. The last has to be 1, or a needless link could stay trimmed.
@@ -36,7 +36,7 @@ fn order_that_fits(graph: LinkGraph, size: Nat) -> List<Size> {
 
   order = trim_order(graph, size)
   if fits_without(graph, order, size) { return order }
-  pinned = graph.pinning(cheapest_ways(graph))
+  pinned = graph.pinning(ways_in_for_trimming(graph))
   proof fewer_links_still_end(graph, pinned)
   trim_order(pinned, size)
 }

@@ -1,7 +1,7 @@
 import ./samples { Sample, graph_of, reaches, walk }
 
 fn other_links(graph: LinkGraph) -> List<Size> {
-  ways = ways_in(graph)
+  ways = ways_in_for_suggestions(graph)
   graph.links().filter(link => not ways.has(link)).map(link => link.number)
 }
 
@@ -42,5 +42,19 @@ test "100,000 folders are given up one after another" {
   size = 100_000
   subfolders = List.filled_by(size - 2, node => (node + 2, node + 1))
   links = List.filled_by(size - 1, node => (node, node + 1))
-  expect ways_in(graph_of(size, subfolders, links)).map(way => way.number) == [0]
+  expect ways_in_for_suggestions(graph_of(size, subfolders, links)).map(way => way.number) == [0]
+}
+
+test "the way in that stays is from the folder that's copied least" {
+  // Both shelves link to node 3, which is outside. Links 0 and 1 each copy one shelf again.
+  graph = graph_of(4, subfolders: [(0, 1), (0, 2)], links: [(0, 1), (0, 2), (1, 3), (2, 3)])
+  expect ways_in_for_trimming(graph.pinning(Set.of([0]))) == Set.of([3])
+  expect ways_in_for_trimming(graph.pinning(Set.of([1]))) == Set.of([2])
+}
+
+test "the two choices break a tie differently" {
+  // Node 3 is outside, and nodes 1 and 2 are each copied once and link to it.
+  graph = graph_of(4, subfolders: [(0, 1)], links: [(0, 2), (1, 3), (2, 3)])
+  expect ways_in_for_suggestions(graph).map(way => way.number) == [0, 1]
+  expect ways_in_for_trimming(graph) == Set.of([0, 2])
 }
