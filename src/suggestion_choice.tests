@@ -1,6 +1,7 @@
 import random
 import ./link_graph { top }
 import ./samples { Sample, doubling_chain, graph_of, reaches, walk }
+import ./ways_in { ways_in_for_suggestions }
 
 fn suggested_links(graph: LinkGraph) -> List<Size> {
   choose_suggested(graph).map(entry => entry.link.number).sorted()
@@ -16,8 +17,16 @@ test "a cycle through real folders is broken at its link" {
     == [(Link { number: 1, from: 3, to: 2 }, [2, 3])]
 }
 
-test "the only way to an outside folder stays, though suggesting it would take fewer links" {
+test "the only way to an outside folder stays, though more links go in its place" {
   expect suggested_links(graph_of(2, [], links: [(0, 1), (1, 0), (1, 0)])) == [1, 2]
+}
+
+test "a folder that the ways in gave up is reached by a link that's met first" {
+  // Node 1 can never be reached. The ways in give up node 3 as well, but link 3 leads there.
+  links = [(0, 2), (0, 4), (4, 1), (4, 3), (3, 1)]
+  graph = graph_of(5, subfolders: [(3, 2), (1, 4)], links)
+  expect ways_in_for_suggestions(graph).map(way => way.number) == [0, 1]
+  expect suggested_links(graph) == [2, 4]
 }
 
 test "a cycle that the export no longer reaches is broken too" {

@@ -21,7 +21,8 @@ fn choose_turns(graph: LinkGraph, components: [u32]) -> Map<Size, Int> {
   proved require subfolders_nest(graph.nodes)
 
   var acyclic = Acyclic.new(graph, components)
-  OtherLinks { blocked, undecided } = add_ways_in(graph, edit acyclic)
+  ways = add_ways_in(graph, edit acyclic)
+  OtherLinks { blocked, undecided } = add_first_met(graph, ways, edit acyclic)
   doubtful = blocked + find_suspects(acyclic.targets(), undecided).reversed()
 
   // The others make no cycle. Adding those from the bottom up keeps each search for one short,
@@ -33,25 +34,35 @@ fn choose_turns(graph: LinkGraph, components: [u32]) -> Map<Size, Int> {
   turns
 }
 
+// The ways in go first, since the export may lose books without one. Returns their numbers.
+fn add_ways_in(graph: LinkGraph, edit acyclic: Acyclic) -> Set<Size> {
+  var ways = Set<Size>()
+  for link in ways_in_for_suggestions(graph) {
+    if acyclic.add_unless_cycle(link) is not none { panic("the ways in make a cycle") }
+    ways.add(link.number)
+  }
+
+  ways
+}
+
 // `blocked` would bring in a new folder, but close a cycle. `undecided` is the other links that are
 // on a cycle and haven't been added.
 data OtherLinks { blocked: List<Link> = [], undecided: List<Link> = [] }
 
-// Favors the links that bring a new folder into the export, since it may lose books without one.
-// Those that were chosen with the whole graph in view come before those that are just met first.
-fn add_ways_in(graph: LinkGraph, edit acyclic: Acyclic) -> OtherLinks {
-  var chosen = Set<Size>()
-  for link in ways_in_for_suggestions(graph) {
-    if acyclic.add_unless_cycle(link) is not none { panic("the ways in make a cycle") }
-    chosen.add(link.number)
-  }
-
+// Goes out from the top, breadth first, and adds each other link that it meets before its target
+// has been reached. The ways in already reach all that they can, but this still matters:
+// - Where something has to be cut off, they may give up more nodes than they need to, and this can
+//   find a link to one of them that closes no cycle.
+// - It favors a link straight to a node that they only reach later, as they may where there are
+//   outside subfolders or kept links.
+// - It lists the undecided links in the order of meeting, which breaks ties among the suspects.
+fn add_first_met(graph: LinkGraph, ways: Set<Size>, edit acyclic: Acyclic) -> OtherLinks {
   var is_reached = List.filled(graph.nodes.size, false)
   var waiting = Deque<Link>()
   var others = OtherLinks {}
   reach(graph, top, edit is_reached, edit waiting)
   while waiting.pop_front() is some(link) {
-    if chosen.has(link.number) {
+    if ways.has(link.number) {
       reach(graph, link.to, edit is_reached, edit waiting)
     } else if is_reached[link.to] {
       others.undecided.push(link)
