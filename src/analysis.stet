@@ -5,10 +5,10 @@ import ./cut_off { CutOff, cut_off }
 import ./gaps { marks_gaps, partial_nodes }
 import ./library { Library }
 import ./link_graph { LinkGraph, has_distinct_links }
-import ./meaning { all_end, keeps_a_cycle, reaches_all, subfolders_nest }
+import ./meaning { all_end, keeps_a_cycle, subfolders_nest }
 import ./ranking { Ranked, are_exact, is_complete, is_in_order, rank }
 import ./reach { each_book_once, is_each_book_once, marks_reached }
-import ./smallest { always_copies, smallest_bytes }
+import ./smallest { is_lower_bound, smallest_bytes }
 import ./suggestions { Suggestions, suggest }
 import ./tangles { Tangle, tangles }
 import ./totals { are_totals, totals }
@@ -21,11 +21,11 @@ pub type Fit =
   | too_small_for_kept(size: Nat)  // only because of the kept links
   | trimmed(size: Nat, trim: Trim)
 
-// `graph` is `whole` without the suggested links.
+// `whole` still has the suggested links.
 spec fn Fit.is_right_for(
   self,
   whole: LinkGraph,
-  graph: LinkGraph,
+  suggestions: Suggestions,
   kept: Set<Size>,
   once: Bulk,
   asked: Nat?,
@@ -36,14 +36,10 @@ spec fn Fit.is_right_for(
     :too_small_for_kept(size) => asked == size
       and once.amount(:bytes) <= size.value()
       and not kept.is_empty()
-      and if reaches_all(graph.nodes) {
-        always_copies(whole, graph, kept, size.value() + 1)
-      } else {
-        always_copies(graph, graph, kept, size.value() + 1)
-      }
+      and is_lower_bound(whole, suggestions, kept, size.value() + 1)
     :trimmed(size, trimmed) => asked == size
       and once.amount(:bytes) <= size.value()
-      and trimmed.is_right_for(graph, kept, size)
+      and trimmed.is_right_for(suggestions.remaining, kept, size)
   }
 }
 
@@ -88,7 +84,7 @@ spec fn Analysis.is_right_for(self, library: Library, kept: Set<Size>, size: Nat
     and marks_gaps(@suggestions.remaining.nodes, library.uncounted, @is_partial_after)
     and is_each_book_once(@suggestions.remaining.nodes, @once)
     and @cut_off.is_right_for(library, @suggestions.remaining.nodes)
-    and @fit.is_right_for(library.graph, @suggestions.remaining, kept, @once, size)
+    and @fit.is_right_for(library.graph, @suggestions, kept, @once, size)
     and match @fit {
       :trimmed(_, trimmed) => is_ranking_of(trimmed.remaining, @ranking)
       :not_asked | :too_small(_) | :too_small_for_kept(_) =>
@@ -127,20 +123,15 @@ fn fit_to(
   asked: Nat?,
 ) -> Fit {
   proved require has_distinct_links(suggestions.remaining.nodes),
-    all_end(suggestions.remaining.nodes)
-  proved require marks_reached(suggestions.remaining.nodes, suggestions.reached)
-  proved require suggestions.remaining.nodes.size == whole.nodes.size
-  claim result.is_right_for(whole, suggestions.remaining, kept, once, asked)
+    all_end(suggestions.remaining.nodes),
+    marks_reached(suggestions.remaining.nodes, suggestions.reached)
+  claim result.is_right_for(whole, suggestions, kept, once, asked)
 
   size = asked else return :not_asked
   if once.bytes.compare(size) > 0 { return :too_small(size) }
-
-  // Other suggestions only count if there's no need to cut anything off.
-  graph = suggestions.remaining
-  choices = if suggestions.reached.has(false) { graph } else { whole }
-  if not kept.is_empty() and smallest_bytes(choices, graph, kept).compare(size) > 0 {
+  if not kept.is_empty() and smallest_bytes(whole, suggestions, kept).compare(size) > 0 {
     return :too_small_for_kept(size)
   }
 
-  :trimmed(size, trim(graph, size, kept))
+  :trimmed(size, trim(suggestions.remaining, size, kept))
 }

@@ -23,6 +23,9 @@ pub data Suggestions {
   reached: List<Bool>,
 }
 
+// The scan only meets what the export reaches with every link in, so any other node has been lost.
+pub fn Suggestions.cut_something_off(self) -> Bool { @reached.has(false) }
+
 // No plan can both keep these links and break the cycles that they're on.
 pub data KeptCycle { links: List<Link> }
 
@@ -62,9 +65,15 @@ pub fn suggest(graph: LinkGraph, kept: Set<Size> = Set()) -> Suggestions {
     without_a_cycle_all_end(remaining.nodes, at)
   }
 
-  reached = reached_nodes(remaining)
-  if reached.has(false) { confirm_cutting_off(graph, kept) }
-  Suggestions { links: suggested, remaining, total: total_of_top(remaining), reached }
+  suggestions = Suggestions {
+    links: suggested,
+    total: total_of_top(remaining),
+    reached: reached_nodes(remaining),
+    remaining,
+  }
+
+  if suggestions.cut_something_off() { confirm_cutting_off(graph, kept) }
+  suggestions
 }
 
 fn refuse_kept_cycles(graph: LinkGraph, kept: Set<Size>) {

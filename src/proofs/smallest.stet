@@ -18,10 +18,14 @@ spec fn is_target(nodes: [Node], links: Set<Size>, to: Int) -> Bool {
   }
 }
 
-spec fn are_cheapest(whole: [Node], smallest: [Node], ways: Set<Size>) -> Bool {
-  not is_target(whole, ways, top) and every from, node in whole {
+spec fn reach_alike(a: [Node], b: [Node]) -> Bool {
+  every at in 0..a.size { is_reached(a, at) == is_reached(b, at) }
+}
+
+spec fn are_cheapest(nodes: [Node], smallest: [Node], ways: Set<Size>) -> Bool {
+  not is_target(nodes, ways, top) and every from, node in nodes {
     every edge in node.edges {
-      if is_target(whole, ways, edge.to) and visits_to(smallest, from) > 0 {
+      if is_target(nodes, ways, edge.to) and visits_to(smallest, from) > 0 {
         visits_to(smallest, edge.to) <= visits_to(smallest, from)
       }
     }
@@ -29,34 +33,34 @@ spec fn are_cheapest(whole: [Node], smallest: [Node], ways: Set<Size>) -> Bool {
 }
 
 proof fn none_is_smaller(
-  whole: LinkGraph,
   graph: LinkGraph,
   kept: Set<Size>,
   ways: Set<Size>,
+  reached: [Bool],
   smallest: LinkGraph,
   total: Bulk,
 ) {
-  require all_end(smallest.nodes), smallest.has_only(whole, kept.union(ways))
-  require are_cheapest(whole.nodes, smallest.nodes, ways), reach_alike(smallest.nodes, graph.nodes)
+  require all_end(smallest.nodes), smallest.has_only(graph, kept.union(ways))
+  require are_cheapest(graph.nodes, smallest.nodes, ways), marks_reached(smallest.nodes, reached)
   require is_exact(smallest.nodes, top, total)
-  claim always_copies(whole, graph, kept, total.amount(:bytes))
+  claim always_copies(graph, kept, reached, total.amount(:bytes))
 
   ends_within_its_size(smallest.nodes, top)
   prove every left: LinkGraph {
     every left_out: Set<Size> {
       every levels: Int {
-        if is_a_plan(left, whole, kept, left_out)
-            and reach_alike(left.nodes, graph.nodes)
+        if is_a_plan(left, graph, kept, left_out)
+            and marks_reached(left.nodes, reached)
             and not can_descend(left.nodes, top, levels) {
           copied(left.nodes, top, levels, :bytes) >= total.amount(:bytes)
         }
       }
     }
   } by {
-    prove every at in 0..whole.nodes.size {
+    prove every at in 0..graph.nodes.size {
       visits_to(smallest.nodes, at) <= visits_to(left.nodes, at)
     } by {
-      visits_as_often(whole, kept, ways, smallest, left, left_out, at, 0)
+      visits_as_often(graph, kept, ways, smallest, left, left_out, at, 0)
     }
 
     more_visits_copy_more(smallest, left, levels)
