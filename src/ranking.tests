@@ -20,7 +20,7 @@ test "the bulk stays exact beyond 128 bits" {
 }
 
 test "a link's bulk is what a walk loses without it, and the most comes first" (sample: Sample) {
-  graph = suggest(sample.graph()).remaining
+  graph = suggest(sample.graph(), kept: Set()).remaining
   (files, bytes) = walk(graph, top) else panic("the suggestions leave no cycle")
   var expected = List<(Size, Int, Int)>()
   for link in graph.links().filter(link => reaches(graph, top, link.from)) {

@@ -81,7 +81,7 @@ spec fn has_had_trouble() -> Bool {
 
 // Fails if the library's own folder can't be listed. Any other trouble is noted in the result.
 // `skipped` has the paths of links that are treated as if they weren't there.
-pub fn scan(folder: Path, skipped: Set<Text> = Set()) -> Library {
+pub fn scan(folder: Path, skipped: Set<Text>) -> Library {
   claim if succeeds {
     subfolders_nest(result.graph.nodes) and has_distinct_links(result.graph.nodes)
   }

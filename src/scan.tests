@@ -12,6 +12,8 @@ fn add_link(path: Str, target: Str) {
   file_details.make_symlink(system.any_path(target), system.any_path(path))
 }
 
+fn scan_all(folder: Path) -> Library { scan(folder, skipped: Set()) }
+
 fn total(library: Library) -> Bulk? { totals(library.graph)[top] }
 
 fn reasons(library: Library) -> List<(Text, Reason)> {
@@ -25,7 +27,7 @@ test "a folder is listed once, however many links lead to it and however they're
   add_link("lib/chained", "relative")
   add_link("lib/roundabout", "../lib/chained/../books")
 
-  library = scan("lib")
+  library = scan_all("lib")
   expect total(library) == bulk(5, 50)
   expect library.places.map(place => place.path) == ["/here/lib", "/here/lib/books"]
   expect Fs.list.calls.size == 2
@@ -35,7 +37,7 @@ test "a link to a book and a second name for it each add a copy" {
   add_book("lib/a", 10)
   add_link("lib/soft", "a")
   file_details.make_hard_link("lib/a", "lib/hard")
-  expect total(scan("lib")) == bulk(3, 30)
+  expect total(scan_all("lib")) == bulk(3, 30)
 }
 
 test "a linked book is in one node, whether its folder or its link is met first" {
@@ -44,7 +46,7 @@ test "a linked book is in one node, whether its folder or its link is met first"
   add_book("lib/z/last", 3000)
   add_link(each("lib/first", "lib/m/a", "lib/m/z", "lib/z/later"), "/here/lib/m/book")
 
-  library = scan("lib")
+  library = scan_all("lib")
   expect total(library) == bulk(4, 3220)
   expect library.graph.nodes.map(node => node.own).sorted_by(own => own.bytes.to_u64() else 0)
     == [bulk(0, 0), bulk(1, 10), bulk(1, 200), bulk(1, 3000)]
@@ -56,13 +58,13 @@ test "links are followed out of the library, and .. starts from the real folder"
   add_book("depot/old/c", 300)
   add_link("lib/arrivals", "../depot/new")
   add_link("depot/new/earlier", "../old")
-  expect total(scan("lib")) == bulk(3, 321)
+  expect total(scan_all("lib")) == bulk(3, 321)
 }
 
 test "a link to the root makes a cycle" {
   add_book("lib/a", 1)
   add_link("lib/everything", "/")
-  library = scan("lib")
+  library = scan_all("lib")
   expect total(library) is none
   expect library.places.count(place => place.path.ends_with("lib")) == 1
 }
@@ -70,7 +72,7 @@ test "a link to the root makes a cycle" {
 test "the library may be named by a link" {
   add_book("lib/a", 1)
   add_link("alias", "lib")
-  expect scan("alias").places == [Place { path: "/here/lib", is_folder: true }]
+  expect scan_all("alias").places == [Place { path: "/here/lib", is_folder: true }]
 }
 
 test "what an export can't copy is noted, and not counted" {
@@ -81,7 +83,7 @@ test "what an export can't copy is noted, and not counted" {
   file_details.make_pipe("lib/pipe", 0o600)
   add_link("lib/to_pipe", "pipe")
 
-  library = scan("lib")
+  library = scan_all("lib")
   expect total(library) == bulk(1, 1)
   expect reasons(library) == [
     ("/here/lib/gone", :broken_link),
@@ -98,7 +100,7 @@ test "a locked folder is noted, as is a link into it, and the rest is still coun
   add_link("lib/peek", "locked/a")
   file_details.chmod("lib/locked", 0)
 
-  library = scan("lib")
+  library = scan_all("lib")
   expect total(library) == bulk(1, 20)
   expect reasons(library) == [
     ("/here/lib/peek", :unreadable("access is denied")),
@@ -114,7 +116,7 @@ test "a link that a failing disk hides is unreadable, and isn't taken for a brok
   lookups = [FileInfo.stat(:path("lib/a"), false), FileInfo.stat(:path("lib/b"), false)]
   for lookup in lookups { FileInfo.stat.answer_next(lookup) }
   FileInfo.stat.answer_next(:failed(:other))
-  [(path, :unreadable(_))] = reasons(scan("lib")) else panic("one entry should be unreadable")
+  [(path, :unreadable(_))] = reasons(scan_all("lib")) else panic("one entry should be unreadable")
   expect path == "/here/lib/b"
 }
 
@@ -123,7 +125,7 @@ test "a link that can't be resolved is unreadable, whatever the cause" {
   add_link("lib/b", "a")
   Disk.real_path.answer_next(:ok("/here/lib"))
   Disk.real_path.answer_next(:failed(each(:missing, :denied, :invalid, :not_folder, :other)))
-  [(path, :unreadable(_))] = reasons(scan("lib")) else panic("one entry should be unreadable")
+  [(path, :unreadable(_))] = reasons(scan_all("lib")) else panic("one entry should be unreadable")
   expect path == "/here/lib/b"
 }
 
@@ -136,7 +138,7 @@ test "whichever call the disk fails, the scan is whole or says that it isn't" {
 
   call = each(0..60)
   Fs.failing_calls = [call]
-  library = scan("lib") catch e {
+  library = scan_all("lib") catch e {
     expect "{e}".starts_with(`"lib":`)  // Only the library's own folder may stop the scan.
     return
   }
@@ -150,7 +152,7 @@ test "whichever call the disk fails, the scan is whole or says that it isn't" {
 
 test "each folder that can be reached is listed once" (sample: DiskSample) {
   sample.create()
-  library = scan("lib")
+  library = scan_all("lib")
   reached = sample.walk(0).entered
   expect library.places.map(place => place.path).sorted()
     == reached.map(folder => folders[folder]).sorted()
@@ -160,6 +162,6 @@ test "each folder that can be reached is listed once" (sample: DiskSample) {
 
 test "the library has to be a folder" {
   add_book("book", 1)
-  expect scan("book") fails io.Error { reason: :not_folder, .. }
-  expect scan("nothing") fails io.Error { reason: :missing, .. }
+  expect scan_all("book") fails io.Error { reason: :not_folder, .. }
+  expect scan_all("nothing") fails io.Error { reason: :missing, .. }
 }

@@ -41,7 +41,7 @@ test "the smallest export is the least that any choice leaves" (sample: Sample, 
   graph = if each(false, true) {
     sample.graph_that_ends()
   } else {
-    suggest(sample.graph()).remaining
+    suggest(sample.graph(), kept: Set()).remaining
   }
 
   kept = chosen_links(graph, choice)

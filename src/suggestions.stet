@@ -41,7 +41,7 @@ pub spec fn Suggestions.is_right_for(self, graph: LinkGraph, kept: Set<Size>) ->
 }
 
 // `kept` has the numbers of the links that mustn't be suggested. Fails with a KeptCycle.
-pub fn suggest(graph: LinkGraph, kept: Set<Size> = Set()) -> Suggestions {
+pub fn suggest(graph: LinkGraph, kept: Set<Size>) -> Suggestions {
   proved require has_distinct_links(graph.nodes)
   claim fails == keeps_a_cycle(graph.nodes, kept)
   claim if succeeds {

@@ -2,7 +2,7 @@ import ./samples { Sample, bulk, chosen_links, graph_of, planted, reaches, walk 
 
 test "the total is what a walk finds without the suggested links" (sample: Sample) {
   graph = sample.graph()
-  Suggestions { links, total, .. } = suggest(graph)
+  Suggestions { links, total, .. } = suggest(graph, kept: Set())
   walked = walk(graph, top, links.map(entry => entry.link.number))
   expect walked.map(((files, bytes)) => bulk(files, bytes)) == total
 }

@@ -52,7 +52,7 @@ spec fn Trim.just_fits(self, size: Nat) -> Bool {
 }
 
 // The smallest export with the kept links has to fit in `size`.
-pub fn trim(graph: LinkGraph, size: Nat, kept: Set<Size> = Set()) -> Trim {
+pub fn trim(graph: LinkGraph, size: Nat, kept: Set<Size>) -> Trim {
   proved require has_distinct_links(graph.nodes), all_end(graph.nodes)
   claim result.is_right_for(graph, kept, size)
 
@@ -73,7 +73,7 @@ fn measure(graph: LinkGraph, chosen: Set<Size>) -> Trim {
   Trim { numbers: proof_only(chosen), links, total: total_of_top(remaining), remaining }
 }
 
-fn is_sound(trimmed: Trim, graph: LinkGraph, size: Nat, kept: Set<Size> = Set()) -> Bool {
+fn is_sound(trimmed: Trim, graph: LinkGraph, size: Nat, kept: Set<Size>) -> Bool {
   proved require all_end(graph.nodes), trimmed.is_measured_for(graph)
   claim if result {
     trimmed.loses_nothing_of(graph) and trimmed.spares(kept) and trimmed.just_fits(size)

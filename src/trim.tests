@@ -4,10 +4,10 @@ import ./suggestions { suggest }
 test "the check refuses a choice that's too large, loses a shelf or has a needless link" {
   graph = graph_of(3, subfolders: [(0, 1)], links: [(0, 1), (0, 1), (0, 2)])
   size = Nat.from_u64(8)
-  expect is_sound(measure(graph, Set.of([0])), graph, size)
-  expect not is_sound(measure(graph, Set()), graph, size)
-  expect not is_sound(measure(graph, Set.of([2])), graph, size)
-  expect not is_sound(measure(graph, Set.of([0, 1])), graph, size)
+  expect is_sound(measure(graph, Set.of([0])), graph, size, kept: Set())
+  expect not is_sound(measure(graph, Set()), graph, size, kept: Set())
+  expect not is_sound(measure(graph, Set.of([2])), graph, size, kept: Set())
+  expect not is_sound(measure(graph, Set.of([0, 1])), graph, size, kept: Set())
 }
 
 test "the check refuses a choice that has a kept link" {
@@ -19,16 +19,17 @@ test "the check refuses a choice that has a kept link" {
 test "one byte decides, beyond 128 bits" {
   graph = doubling_chain(200)
   whole = total_of_top(graph).bytes
-  expect trim(graph, whole).links == []
-  expect trim(graph, whole.checked_sub(Nat.from_u64(1)) else panic("it has books")).links.size == 1
-  expect trim(graph, Nat.from_u64(20_100)).total == bulk(200, 20_100)
+  expect trim(graph, whole, kept: Set()).links == []
+  one_less = whole.checked_sub(Nat.from_u64(1)) else panic("it has books")
+  expect trim(graph, one_less, kept: Set()).links.size == 1
+  expect trim(graph, Nat.from_u64(20_100), kept: Set()).total == bulk(200, 20_100)
 }
 
 test "each number is what a walk finds, with that one link back" (sample: Sample, spare: u8) {
-  graph = suggest(sample.graph()).remaining
+  graph = suggest(sample.graph(), kept: Set()).remaining
   reached = List.filled_by(graph.nodes.size, node => node).filter(node => reaches(graph, top, node))
   size = reached.sum(node => node + 1) + spare % 32
-  Trim { links, total, .. } = trim(graph, Nat.from_u64(u64(size)))
+  Trim { links, total, .. } = trim(graph, Nat.from_u64(u64(size)), kept: Set())
 
   numbers = links.map(entry => entry.link.number)
   (files, bytes) = walk(graph, top, numbers) else panic("the suggestions leave no cycle")

@@ -53,7 +53,7 @@ fn check_choices(graph: LinkGraph, kept: [Size], least: Int) {
 }
 
 test "at any size, it fits, loses nothing, and trims no more than it has to" (sample: Sample) {
-  graph = suggest(sample.graph()).remaining
+  graph = suggest(sample.graph(), kept: Set()).remaining
   check_choices(graph, [], reached_in(graph).sum(node => node + 1))
 }
 

@@ -27,7 +27,7 @@ test "one of each pair is trimmed from a chain whose totals are beyond a float" 
 }
 
 test "trimming them all leaves each node that was reached, once" (sample: Sample, size: u8) {
-  graph = suggest(sample.graph()).remaining
+  graph = suggest(sample.graph(), kept: Set()).remaining
   reached = List.filled_by(graph.nodes.size, node => node).filter(node => reaches(graph, top, node))
   order = trim_order(graph, Nat.from_u64(size))
   expect reached.all(node => reaches(graph, top, node, order))
@@ -35,7 +35,7 @@ test "trimming them all leaves each node that was reached, once" (sample: Sample
 }
 
 test "each link saves the most of those that lose nothing" (sample: Sample) {
-  graph = suggest(sample.graph()).remaining
+  graph = suggest(sample.graph(), kept: Set()).remaining
   order = trim_order(graph, Nat.zero())
   for done in 0..order.size {
     (_, left) = walk(graph, top, order[..done + 1]) else panic("the suggestions leave no cycle")
