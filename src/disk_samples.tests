@@ -4,6 +4,16 @@ import file_details
 import io
 import system
 
+// `target` is spelled as for `ln -s`.
+pub fn add_link(path: Str, target: Str) {
+  file_details.make_symlink(system.any_path(target), system.any_path(path))
+}
+
+pub fn repoint_link(path: Str, target: Str) {
+  io.remove(system.any_path(path))
+  add_link(path, target)
+}
+
 // The first is the library. Folder n holds one book of n + 1 bytes.
 pub const folders: List<Text> = [
   "/here/lib",
@@ -31,10 +41,7 @@ pub fn DiskSample.create(self) {
     io.save(system.any_path("{folder}/book"), "x".repeat(number + 1))
   }
 
-  for link, (_, to) in @links {
-    file_details.make_symlink(system.any_path(folders[to]), system.any_path(@link_path(link)))
-  }
-
+  for link, (_, to) in @links { add_link(@link_path(link), folders[to]) }
   for folder in reverse Set.of(@locked).keys().sorted() {
     file_details.chmod(system.any_path(folders[folder]), 0)
   }
@@ -109,8 +116,7 @@ pub fn DiskSample.respell(self, choices: [u8]) -> List<List<Int>> {
     via = Int(choice / 2) % link
     start = if choice % 2 == 0 { "" } else { way_to_root(from) }
     target = "{start}{@link_path(via)}/./{way_to_root(@links[via].1)}/{folders[to]}/"
-    io.remove(system.any_path(@link_path(link)))
-    file_details.make_symlink(system.any_path(target), system.any_path(@link_path(link)))
+    repoint_link(@link_path(link), target)
     through[link] = through[via] + [via]
   }
 

@@ -3,7 +3,7 @@ import file_details
 import sim
 import system
 import server/scenarios { CommandResult, run_command, start_command, write_file }
-import ./disk_samples { DiskSample, Walk, folders }
+import ./disk_samples { DiskSample, Walk, add_link, folders, repoint_link }
 
 const unreadable_warning =
   "shelves: part of the library couldn't be read, and may hold more books or cycles\n"
@@ -15,10 +15,6 @@ fn with_library(scene: fn()) {
     write_file("lib/history/rome", "x".repeat(200))
     scene()
   })
-}
-
-fn add_link(path: Str, target: Str) {
-  file_details.make_symlink(system.any_path(target), system.any_path(path))
 }
 
 test "a library that ends has a total for each shelf" with scenarios {
@@ -394,11 +390,6 @@ fn run_during(change: fn()) -> CommandResult {
 
   expect operation < 40 or changed is none  // So every operation has had its turn.
   result
-}
-
-fn repoint_link(path: Str, target: Str) {
-  io.remove(system.any_path(path))
-  add_link(path, target)
 }
 
 test "a link that's repointed doesn't give one book the size of another" with scenarios {

@@ -152,3 +152,8 @@ pub fn reaches(graph: LinkGraph, start: Int, goal: Int, left_out: [Size] = []) -
 
   reached.has(goal)
 }
+
+// The nodes that an export of the top comes to.
+pub fn reached_in(graph: LinkGraph) -> List<Int> {
+  List.filled_by(graph.nodes.size, node => node).filter(node => reaches(graph, 0, node))
+}

@@ -1,16 +1,12 @@
 import file_details
 import system { FakeDisk }
-import ./disk_samples { DiskSample, folders }
+import ./disk_samples { DiskSample, add_link, folders }
 import ./samples { bulk }
 import ./totals { totals }
 
 with Fs, Disk, FileInfo, FileControl = FakeDisk.new()
 
 fn add_book(path: Str, size: Size) { Fs.write_file(path, List.filled(size, u8(0))) }
-
-fn add_link(path: Str, target: Str) {
-  file_details.make_symlink(system.any_path(target), system.any_path(path))
-}
 
 fn scan_all(folder: Path) -> Library { scan(folder, skipped: Set()) }
 

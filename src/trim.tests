@@ -1,4 +1,4 @@
-import ./samples { Sample, bulk, doubling_chain, graph_of, reaches, walk }
+import ./samples { Sample, bulk, doubling_chain, graph_of, reached_in, walk }
 import ./suggestions { suggest }
 
 test "the check refuses a choice that's too large, loses a shelf or has a needless link" {
@@ -27,7 +27,7 @@ test "one byte decides, beyond 128 bits" {
 
 test "each number is what a walk finds, with that one link back" (sample: Sample, spare: u8) {
   graph = suggest(sample.graph(), kept: Set()).remaining
-  reached = List.filled_by(graph.nodes.size, node => node).filter(node => reaches(graph, top, node))
+  reached = reached_in(graph)
   size = reached.sum(node => node + 1) + spare % 32
   Trim { links, total, .. } = trim(graph, Nat.from_u64(u64(size)), kept: Set())
 

@@ -1,5 +1,5 @@
 import ./bulk { Bulk }
-import ./samples { Sample, chosen_links, graph_of, least_bytes, reaches, walk }
+import ./samples { Sample, chosen_links, graph_of, least_bytes, reached_in, reaches, walk }
 import ./suggestions { suggest }
 
 fn trimmed_links(graph: LinkGraph, size: Int, kept: [Size] = []) -> List<Size> {
@@ -28,10 +28,6 @@ test "a link is put back if the later ones are enough without it" {
   expect trimmed_links(graph, 20) == [1, 2] and trimmed_links(graph, 19) == [0, 1, 2]
 }
 
-fn reached_in(graph: LinkGraph) -> List<Int> {
-  List.filled_by(graph.nodes.size, node => node).filter(node => reaches(graph, top, node))
-}
-
 // Tries sizes from `least` up to the whole export.
 fn check_choices(graph: LinkGraph, kept: [Size], least: Int) {
   reached = reached_in(graph)
@@ -52,12 +48,14 @@ fn check_choices(graph: LinkGraph, kept: [Size], least: Int) {
   }
 }
 
-test "at any size, it fits, loses nothing, and trims no more than it has to" (sample: Sample) {
+test "at any size, the choice fits, loses nothing, and trims no more than it has to" (
+  sample: Sample,
+) {
   graph = suggest(sample.graph(), kept: Set()).remaining
   check_choices(graph, [], reached_in(graph).sum(node => node + 1))
 }
 
-test "so it does with kept links, at any size that some choice fits" (sample: Sample, choice: u16) {
+test "with kept links, the choice fits any size that can be met" (sample: Sample, choice: u16) {
   graph = sample.graph_that_ends()
   kept = chosen_links(graph, choice)
   check_choices(graph, kept, least_bytes(graph, kept))

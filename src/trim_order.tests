@@ -1,4 +1,4 @@
-import ./samples { Sample, doubling_chain, graph_of, reaches, walk }
+import ./samples { Sample, doubling_chain, graph_of, reached_in, reaches, walk }
 import ./suggestions { suggest }
 
 expect log_of(Nat.from_u64(3).pow(5000)).is_near(5000.0 * F64(3).ln(), 1e-9)
@@ -26,9 +26,9 @@ test "one of each pair is trimmed from a chain whose totals are beyond a float" 
     == List.filled_by(1999, pair => pair)
 }
 
-test "trimming them all leaves each node that was reached, once" (sample: Sample, size: u8) {
+test "trimming the whole order leaves each node that was reached, once" (sample: Sample, size: u8) {
   graph = suggest(sample.graph(), kept: Set()).remaining
-  reached = List.filled_by(graph.nodes.size, node => node).filter(node => reaches(graph, top, node))
+  reached = reached_in(graph)
   order = trim_order(graph, Nat.from_u64(size))
   expect reached.all(node => reaches(graph, top, node, order))
   expect walk(graph, top, order) == (reached.size, reached.sum(node => node + 1))
