@@ -8,17 +8,50 @@ import ./disk_samples { DiskSample, Walk, add_link, folders, repoint_link }
 const unreadable_warning =
   "shelves: part of the library couldn't be read, and may hold more books or cycles\n"
 
-// Runs a test's commands beside a small library that has no links yet.
-fn with_library(scene: fn()) {
+// Each book has a size, and each link has a target that's spelled as for `ln -s`. Their paths start
+// from /here, and their folders are made as needed.
+data Layout { books: [(Str, Int)] = [], links: [(Str, Str)] = [] }
+
+const two_books = Layout { books: [("lib/fiction/emma", 1000), ("lib/history/rome", 200)] }
+
+// The library that README.md shows.
+const readme_library = Layout {
+  ..two_books,
+  links: [
+    ("lib/fiction/background", "../history"),
+    ("lib/fiction/sources", "../history"),
+    ("lib/history/novel", "../fiction/emma"),
+    ("lib/history/see-also", "../fiction"),
+  ],
+}
+
+// The library is `two`, and holds only three links to a depot.
+const linked_depot = Layout {
+  books: [("depot/atlas", 100), ("depot/index", 10)],
+  links: [("two/a", "../depot"), ("two/b", "../depot"), ("two/c", "../depot/atlas")],
+}
+
+// `b` is spelled through `a`.
+const aliased_depot = Layout {
+  books: [("depot/atlas", 100)],
+  links: [("lib/a", "/here/depot"), ("lib/b", "a")],
+}
+
+// Runs a test's commands on a simulated machine that has this layout.
+fn with_library(layout: Layout, scene: fn()) {
   scenarios.run(main, autostart: false, () => {
-    write_file("lib/fiction/emma", "x".repeat(1000))
-    write_file("lib/history/rome", "x".repeat(200))
+    for (path, size) in layout.books { write_file(path, "x".repeat(size)) }
+    for (path, target) in layout.links {
+      io.make_folders(system.any_path(path.cut_last('/').0))
+      add_link(path, target)
+    }
+
     scene()
   })
 }
 
 test "a library that ends has a total for each shelf" with scenarios {
-  with_library(() => {
+  with_library(two_books, () => {
     write_file("depot/atlas", "x".repeat(30))
     add_link("lib/history/novels", "../fiction")
     add_link("lib/history/maps", "../../depot")
@@ -50,7 +83,7 @@ test "a library that ends has a total for each shelf" with scenarios {
 }
 
 test "a shelf that reaches a cycle is endless" with scenarios {
-  with_library(() => {
+  with_library(two_books, () => {
     add_link("lib/history/again", ".")
     stdout = """
       Library: /here/lib
@@ -78,7 +111,7 @@ test "a shelf that reaches a cycle is endless" with scenarios {
 }
 
 test "every cycle that's shown gets a suggestion, even one outside the library" with scenarios {
-  with_library(() => {
+  with_library(two_books, () => {
     io.make_folders("other")
     add_link("other/self", ".")
     add_link("lib/up", "..")
@@ -94,7 +127,7 @@ test "every cycle that's shown gets a suggestion, even one outside the library" 
 }
 
 test "a cycle of over 20 shelves is shown by its two ends" with scenarios {
-  with_library(() => {
+  with_library(two_books, () => {
     (size, rest) = each(
       (20, "11 > 12 > 13 > 14 > 15 > 16 > 17 > 18 > 19 > 20"),
       (21, "(1 more) > 12 > 13 > 14 > 15 > 16 > 17 > 18 > 19 > 20 > 21"),
@@ -112,7 +145,7 @@ test "a cycle of over 20 shelves is shown by its two ends" with scenarios {
 }
 
 test "the links that remain are ranked, as many as --top says" with scenarios {
-  with_library(() => {
+  with_library(two_books, () => {
     add_link("lib/classics", "history")
     add_link("lib/fiction/background", "../history")
     add_link("lib/fiction/sources", "../history")
@@ -153,7 +186,7 @@ test "the links that remain are ranked, as many as --top says" with scenarios {
 }
 
 test "a total that misses an unreadable folder is marked" with scenarios {
-  with_library(() => {
+  with_library(two_books, () => {
     add_link("lib/old", "history")
     file_details.chmod("lib/history", 0)
     stdout = """
@@ -180,12 +213,8 @@ test "a total that misses an unreadable folder is marked" with scenarios {
 }
 
 test "a link's numbers are marked if an unreadable folder may lead to it" with scenarios {
-  scenarios.run(main, autostart: false, () => {
-    write_file("lib/b/book", "12345")
-    io.make_folders("lib/a")
-    io.make_folders("lib/locked")
-    add_link("lib/a/l", "../b")
-    add_link("lib/locked/x", "../a")
+  links = [("lib/a/l", "../b"), ("lib/locked/x", "../a")]
+  with_library(Layout { books: [("lib/b/book", 5)], links }, () => {
     expect run_command("lib").stdout.contains("   2     10         2  a/l -> b\n")
 
     file_details.chmod("lib/locked", 0)
@@ -194,7 +223,7 @@ test "a link's numbers are marked if an unreadable folder may lead to it" with s
 }
 
 test "a tangle's size is marked if an unreadable folder may be part of it" with scenarios {
-  with_library(() => {
+  with_library(two_books, () => {
     write_file("lib/history/locked/book", "x")
     add_link("lib/history/locked/up", "..")
     add_link("lib/history/again", ".")
@@ -209,7 +238,7 @@ test "a tangle's size is marked if an unreadable folder may be part of it" with 
 }
 
 test "a library that's both endless and partly unreadable exits with 2" with scenarios {
-  with_library(() => {
+  with_library(two_books, () => {
     add_link("lib/fiction/again", ".")
     file_details.chmod("lib/history", 0)
     result = run_command("lib")
@@ -225,7 +254,7 @@ test "a library that's both endless and partly unreadable exits with 2" with sce
 }
 
 test "what only a suggested link leads to doesn't mark the export without it" with scenarios {
-  with_library(() => {
+  with_library(two_books, () => {
     write_file("private/diary", "x")
     add_link("lib/up", "..")
     add_link("lib/old", "history")
@@ -239,7 +268,7 @@ test "what only a suggested link leads to doesn't mark the export without it" wi
 }
 
 test "a book counts once by its real path, even if only links lead to it" with scenarios {
-  with_library(() => {
+  with_library(two_books, () => {
     write_file("depot/atlas", "x".repeat(30))
     write_file("depot/index", "x".repeat(4))
     add_link("lib/atlas", "../depot/atlas")
@@ -339,7 +368,7 @@ fn check_report(sample: DiskSample) {
 }
 
 test "a report is right, and marks all that a lock may hide" (sample: DiskSample) with scenarios {
-  scenarios.run(main, autostart: false, () => {
+  with_library(Layout {}, () => {
     sample.create()
     check_report(sample)
   })
@@ -359,7 +388,7 @@ fn trimmed_row(sample: DiskSample, link: Int, plan: [Int]) -> List<Text> {
 
 test "a trimmed report is right, and marks all that a lock may hide" (sample: DiskSample, spare: u8)
     with scenarios {
-  scenarios.run(main, autostart: false, () => {
+  with_library(Layout {}, () => {
     sample.create()
     suggested = printed_links(sample, "lib")
     before = sample.walk(0, suggested)
@@ -393,13 +422,8 @@ fn run_during(change: fn()) -> CommandResult {
 }
 
 test "a link that's repointed doesn't give one book the size of another" with scenarios {
-  scenarios.run(main, autostart: false, () => {
-    write_file("depot/long", "x".repeat(100))
-    write_file("depot/short", "x")
-    io.make_folders("lib")
-    add_link("lib/current", "../depot/long")
-    add_link("lib/pinned", "../depot/short")
-
+  links = [("lib/current", "../depot/long"), ("lib/pinned", "../depot/short")]
+  with_library(Layout { books: [("depot/long", 100), ("depot/short", 1)], links }, () => {
     result = run_during(() => repoint_link("lib/current", "../depot/short"))
     expect result.stdout.lines()[1] is "Export: 2 files, 101 bytes" | "Export: 2 files, 2 bytes"
       | "Export: at least 1 file, 1 byte"
@@ -412,7 +436,7 @@ fn export_cells(result: CommandResult) -> List<Text> {
 }
 
 test "a link that's repointed counts as before or after, or else is reported" with scenarios {
-  with_library(() => {
+  with_library(two_books, () => {
     write_file("depot/atlas", "x".repeat(30))
     add_link("lib/maps", "../depot")
     add_link("lib/novel", "fiction/emma")
@@ -436,11 +460,14 @@ test "a link that's repointed counts as before or after, or else is reported" wi
 }
 
 test "a library whose own link is repointed counts as before or after" with scenarios {
-  scenarios.run(main, autostart: false, () => {
-    write_file("monday/index", "x")
-    write_file("monday/fiction/emma", "x".repeat(20))
-    write_file("tuesday/index", "x".repeat(300))
-    write_file("tuesday/fiction/emma", "x".repeat(4000))
+  books = [
+    ("monday/index", 1),
+    ("monday/fiction/emma", 20),
+    ("tuesday/index", 300),
+    ("tuesday/fiction/emma", 4000),
+  ]
+
+  with_library(Layout { books }, () => {
     add_link("lib", "tuesday")
     after = run_command("lib")
     repoint_link("lib", "monday")
@@ -452,7 +479,7 @@ test "a library whose own link is repointed counts as before or after" with scen
 }
 
 test "a book or a shelf that's renamed is counted, or else is reported" with scenarios {
-  with_library(() => {
+  with_library(two_books, () => {
     name = each("lib/fiction", "lib/fiction/emma")
     result = run_during(() => io.rename(system.any_path(name), system.any_path("{name} 2")))
     expect (result.exit_code, export_cells(result)) == (0, ["2", "1,200"])
@@ -461,7 +488,7 @@ test "a book or a shelf that's renamed is counted, or else is reported" with sce
 }
 
 test "--print0 lists just the suggested links, with their names unchanged" with scenarios {
-  with_library(() => {
+  with_library(two_books, () => {
     add_link("lib/history/novels", "../fiction")
     expect run_command("lib --print0") == CommandResult {}
 
@@ -472,19 +499,8 @@ test "--print0 lists just the suggested links, with their names unchanged" with 
   })
 }
 
-// Runs a test's commands beside the library that README.md shows.
-fn with_linked_library(scene: fn()) {
-  with_library(() => {
-    add_link("lib/fiction/background", "../history")
-    add_link("lib/fiction/sources", "../history")
-    add_link("lib/history/novel", "../fiction/emma")
-    add_link("lib/history/see-also", "../fiction")
-    scene()
-  })
-}
-
 test "the whole report is for an export without the skipped links" with scenarios {
-  with_linked_library(() => {
+  with_library(readme_library, () => {
     stdout = """
       Library: /here/lib
       Skipped: 2 links
@@ -509,7 +525,7 @@ test "the whole report is for an export without the skipped links" with scenario
 }
 
 test "a link to skip may be named by any path that leads to it" with scenarios {
-  with_linked_library(() => {
+  with_library(readme_library, () => {
     add_link("alias", "lib/history")
     name = each(
       "/here/lib/history/see-also",
@@ -525,7 +541,7 @@ test "a link to skip may be named by any path that leads to it" with scenarios {
 }
 
 test "what only a skipped link leads to isn't read, but may be passed through" with scenarios {
-  with_library(() => {
+  with_library(two_books, () => {
     write_file("depot/atlas", "x".repeat(30))
     write_file("depot/private/diary", "x")
     file_details.chmod("depot/private", 0)
@@ -541,7 +557,7 @@ test "what only a skipped link leads to isn't read, but may be passed through" w
 }
 
 test "a skipped link is counted and printed even if it isn't met" with scenarios {
-  with_library(() => {
+  with_library(two_books, () => {
     add_link("view", "lib")
     add_link("lib/up", ".")
     expect run_command("--skip view view").stdout.contains("\nSkipped: 1 link\nExport: endless\n")
@@ -551,7 +567,7 @@ test "a skipped link is counted and printed even if it isn't met" with scenarios
 }
 
 test "a name that isn't a link can't be skipped" with scenarios {
-  with_linked_library(() => {
+  with_library(readme_library, () => {
     name = each(
       "lib/fiction",
       "lib/fiction/emma",
@@ -568,7 +584,7 @@ test "a name that isn't a link can't be skipped" with scenarios {
 }
 
 test "a link that can't be looked up can't be skipped" with scenarios {
-  with_linked_library(() => {
+  with_library(readme_library, () => {
     file_details.chmod("lib/history", 0)
     stderr = "shelves: can't skip \"lib/history/novel\": access is denied\n"
     expect run_command("--skip lib/history/novel lib") == CommandResult { exit_code: 2, stderr }
@@ -581,7 +597,7 @@ test "a link that can't be looked up can't be skipped" with scenarios {
 
 test "skipping links gives the report that deleting them would" (sample: DiskSample)
     with scenarios {
-  scenarios.run(main, autostart: false, () => {
+  with_library(Layout {}, () => {
     DiskSample { ..sample, locked: [] }.create()
     paths = List.filled_by(sample.links.size / 2, half => sample.link_path(2 * half))
     skipping = run_command(paths.map(path => "--skip {path} ").join("") + "lib")
@@ -593,7 +609,7 @@ test "skipping links gives the report that deleting them would" (sample: DiskSam
 }
 
 test "--skip-from reads what --print0 writes, from files or standard input" with scenarios {
-  with_linked_library(() => {
+  with_library(readme_library, () => {
     add_link("lib/two\nlines", ".")
     plan = run_command("--print0 lib").stdout
     write_file("plan", plan)
@@ -614,15 +630,15 @@ test "--skip-from reads what --print0 writes, from files or standard input" with
   })
 }
 
-test "an empty list skips nothing" with scenarios {
-  with_linked_library(() => {
+test "an empty list for --skip-from skips nothing" with scenarios {
+  with_library(readme_library, () => {
     expect run_command("--skip-from - lib", input: "") == run_command("lib")
     expect run_command("--skip-from - --print0 lib", input: "") == run_command("--print0 lib")
   })
 }
 
-test "a list that can't be read, or that names no link, is refused" with scenarios {
-  with_linked_library(() => {
+test "a list to skip is refused if it can't be read or names no link" with scenarios {
+  with_library(readme_library, () => {
     (file, input, problem) = each(
       ("plan", "", `"plan": no such file or folder`),
       ("-", "lib/fiction/emma\0", `can't skip "lib/fiction/emma": it isn't a symbolic link`),
@@ -635,7 +651,7 @@ test "a list that can't be read, or that names no link, is refused" with scenari
 }
 
 test "one link is trimmed if that's enough" with scenarios {
-  with_linked_library(() => {
+  with_library(readme_library, () => {
     stdout = """
       Library: /here/lib
       Export: endless
@@ -674,7 +690,7 @@ test "one link is trimmed if that's enough" with scenarios {
 }
 
 test "every trimmed link is listed, and the plan yields the promised total" with scenarios {
-  with_linked_library(() => {
+  with_library(readme_library, () => {
     stdout = run_command("--fit 1200 --top 1 lib").stdout
     expect stdout.contains("\nTrimmed to 1,200 bytes by 3 links: 2 files, 1,200 bytes (1.2 KiB)\n")
     expect stdout.contains("""
@@ -701,7 +717,7 @@ test "every trimmed link is listed, and the plan yields the promised total" with
 }
 
 test "nothing is trimmed if each book once is too large" with scenarios {
-  with_linked_library(() => {
+  with_library(readme_library, () => {
     stderr = "Can't fit 1,199 bytes\n"
     stdout = run_command("lib").stdout.replace("Each book once", "{stderr}Each book once")
     expect run_command("--fit 1199 lib") == CommandResult { exit_code: 4, stdout, stderr }
@@ -710,21 +726,8 @@ test "nothing is trimmed if each book once is too large" with scenarios {
   })
 }
 
-// Runs a test's commands beside a library that holds only three links to a depot.
-fn with_depot(scene: fn()) {
-  scenarios.run(main, autostart: false, () => {
-    write_file("depot/atlas", "x".repeat(100))
-    write_file("depot/index", "x".repeat(10))
-    io.make_folders("two")
-    add_link("two/a", "../depot")
-    add_link("two/b", "../depot")
-    add_link("two/c", "../depot/atlas")
-    scene()
-  })
-}
-
 test "a way to each outside book stays" with scenarios {
-  with_depot(() => {
+  with_library(linked_depot, () => {
     expect run_command("--fit 110 two").stdout.contains("""
       Export: 5 files, 320 bytes
       Trimmed to 110 bytes by 2 links: 2 files, 110 bytes
@@ -737,9 +740,7 @@ test "a way to each outside book stays" with scenarios {
 }
 
 test "a link stays if its book's own folder can't be listed, or isn't reached" with scenarios {
-  scenarios.run(main, autostart: false, () => {
-    write_file("lib/closed/diary", "x".repeat(10))
-    write_file("atlas", "x".repeat(200))
+  with_library(Layout { books: [("lib/closed/diary", 10), ("atlas", 200)] }, () => {
     add_link("lib/up", "..")
     for name in ["a", "b"] { add_link("lib/{name}", "closed/diary") }
     for name in ["c", "d"] { add_link("lib/{name}", "../atlas") }
@@ -752,9 +753,7 @@ test "a link stays if its book's own folder can't be listed, or isn't reached" w
 }
 
 test "exactly SIZE fits, and a SIZE may be of any length" with scenarios {
-  scenarios.run(main, autostart: false, () => {
-    write_file("lib/fiction/emma", "e".repeat(1000))
-    write_file("lib/history/rome", "r".repeat(24))
+  with_library(Layout { books: [("lib/fiction/emma", 1000), ("lib/history/rome", 24)] }, () => {
     expect run_command("--fit 1K --print0 lib") == CommandResult {}
     expect run_command("--fit 123456789012345678901234567890T --print0 lib") == CommandResult {}
     expect run_command("--fit 1023 --print0 lib")
@@ -770,7 +769,7 @@ test "exactly SIZE fits, and a SIZE may be of any length" with scenarios {
 }
 
 test "a trimmed export that reaches something unreadable may not fit" with scenarios {
-  with_library(() => {
+  with_library(two_books, () => {
     add_link("lib/novels", "fiction")
     file_details.chmod("lib/history", 0)
     result = run_command("--fit 1000 lib")
@@ -790,7 +789,7 @@ test "a trimmed export that reaches something unreadable may not fit" with scena
 }
 
 test "other links are suggested in place of a kept one, which is still ranked" with scenarios {
-  with_linked_library(() => {
+  with_library(readme_library, () => {
     stdout = """
       Library: /here/lib
       Kept: 1 link
@@ -828,7 +827,7 @@ test "other links are suggested in place of a kept one, which is still ranked" w
 }
 
 test "a kept link is counted even if it's broken or isn't met" with scenarios {
-  with_library(() => {
+  with_library(two_books, () => {
     add_link("view", "lib")
     add_link("lib/lost", "nowhere")
     stdout = run_command("lib").stdout.replace("Broken:", "Kept: 2 links\nBroken:")
@@ -840,7 +839,7 @@ test "a kept link is counted even if it's broken or isn't met" with scenarios {
 const keep_novel = "--skip lib/history/see-also --keep lib/history/novel"
 
 test "other links are trimmed in place of a kept one" with scenarios {
-  with_linked_library(() => {
+  with_library(readme_library, () => {
     result = run_command("{keep_novel} --fit 2200 lib")
     expect result.exit_code == 1 and result.stdout.starts_with("""
       Library: /here/lib
@@ -857,7 +856,7 @@ test "other links are trimmed in place of a kept one" with scenarios {
 }
 
 test "the kept links are blamed only if each book once would fit" with scenarios {
-  with_linked_library(() => {
+  with_library(readme_library, () => {
     (size, stderr) = each(
       (2199, "Can't fit 2,199 bytes with the kept links\n"),
       (1200, "Can't fit 1,200 bytes with the kept links\n"),
@@ -872,7 +871,7 @@ test "the kept links are blamed only if each book once would fit" with scenarios
 }
 
 test "a kept link is the way to an outside book that stays" with scenarios {
-  with_depot(() => {
+  with_library(linked_depot, () => {
     (options, exit_code, stdout, stderr) = each(
       ("--keep two/a --fit 110", 1, "/here/two/b\0/here/two/c\0", ""),
       ("--keep two/b --fit 110", 1, "/here/two/a\0/here/two/c\0", ""),
@@ -885,7 +884,7 @@ test "a kept link is the way to an outside book that stays" with scenarios {
 }
 
 test "a name that isn't a link can't be kept" with scenarios {
-  with_library(() => {
+  with_library(two_books, () => {
     name = each("lib/fiction", "lib/fiction/emma", "lib/fiction/persuasion")
     stderr = "shelves: can't keep \"{name}\": it isn't a symbolic link\n"
     expect run_command("--keep {name} {each("", "--print0 ", "--fit 4 ")}lib")
@@ -897,7 +896,7 @@ test "a name that isn't a link can't be kept" with scenarios {
 }
 
 test "a link can't be both kept and skipped, however it's spelled" with scenarios {
-  with_linked_library(() => {
+  with_library(readme_library, () => {
     skip = each("--skip lib/history/see-also/sources", "--skip-from -")
     stderr = "shelves: can't keep \"lib/fiction/sources\": it's also skipped\n"
     expect run_command("--keep lib/fiction/sources {skip} lib", input: "/here/lib/fiction/sources/")
@@ -906,7 +905,7 @@ test "a link can't be both kept and skipped, however it's spelled" with scenario
 }
 
 test "kept links that make a cycle are named, and there's no plan" with scenarios {
-  with_linked_library(() => {
+  with_library(readme_library, () => {
     keep = "--keep lib/history/see-also --keep lib/history/novel --keep lib/fiction/sources"
     command = "{keep} {each("", "--print0 ", "--fit 1 ", "--fit 1G ")}lib"
     stderr = """
@@ -924,23 +923,16 @@ test "kept links that make a cycle are named, and there's no plan" with scenario
   })
 }
 
-// Runs a test's commands beside these books, which have sizes, and links, which have targets. Every
-// path starts from the folder that holds `lib`.
-fn with_layout(books: [(Str, Int)], links: [(Str, Str)], scene: fn()) {
-  scenarios.run(main, autostart: false, () => {
-    for (path, size) in books { write_file(path, "x".repeat(size)) }
-    for (path, target) in links {
-      for folder in [path.cut_last('/').0, target] { io.make_folders(system.any_path(folder)) }
-      add_link(path, "/here/{target}")
-    }
-
-    scene()
-  })
-}
-
 test "the suggestions cut off nothing if some choice doesn't" with scenarios {
-  links = [("lib/a", "z/x"), ("lib/b", "w"), ("w/c", "y"), ("z/x/d", "y"), ("y/e", "z")]
-  with_layout([("z/book", 1000)], links, () => {
+  links = [
+    ("lib/a", "/here/z/x"),
+    ("lib/b", "/here/w"),
+    ("w/c", "/here/y"),
+    ("z/x/d", "/here/y"),
+    ("y/e", "/here/z"),
+  ]
+
+  with_library(Layout { books: [("z/book", 1000)], links }, () => {
     keep = each("", "--keep lib/a ", "--keep y/e ")
     expect run_command("{keep}lib").stdout.contains(
       "\nWithout 1 suggested link: 1 file, 1,000 bytes\nEach book once: 1 file, 1,000 bytes\n"
@@ -951,7 +943,8 @@ test "the suggestions cut off nothing if some choice doesn't" with scenarios {
 }
 
 test "what the suggestions have to cut off is counted and listed" with scenarios {
-  with_layout([("depot/atlas", 100)], [("lib/in", "depot"), ("depot/back", "lib")], () => {
+  links = [("lib/in", "/here/depot"), ("depot/back", "/here/lib")]
+  with_library(Layout { books: [("depot/atlas", 100)], links }, () => {
     expect run_command("--print0 lib")
       == CommandResult { exit_code: 1, stdout: "/here/depot/back\0" }
 
@@ -991,8 +984,14 @@ test "what the suggestions have to cut off is counted and listed" with scenarios
 }
 
 test "of two shelves that can't both be reached, one is cut off" with scenarios {
-  links = [("lib/a", "x/in"), ("lib/b", "y/in"), ("x/in/c", "y"), ("y/in/d", "x")]
-  with_layout([("x/book", 200), ("y/book", 10)], links, () => {
+  links = [
+    ("lib/a", "/here/x/in"),
+    ("lib/b", "/here/y/in"),
+    ("x/in/c", "/here/y"),
+    ("y/in/d", "/here/x"),
+  ]
+
+  with_library(Layout { books: [("x/book", 200), ("y/book", 10)], links }, () => {
     result = run_command("lib")
     expect result.exit_code == 1 and result.stdout.starts_with("""
       Library: /here/lib
@@ -1010,7 +1009,7 @@ test "of two shelves that can't both be reached, one is cut off" with scenarios 
 
 test "all that's cut off is told, and marked if a lock may hide more" (sample: DiskSample)
     with scenarios {
-  scenarios.run(main, autostart: false, () => {
+  with_library(Layout {}, () => {
     // Keeping a link from the depot to the library costs the way into the depot.
     library = DiskSample {
       links: [(4, 0), (0, 4)] + sample.links.first_items(5),
@@ -1032,18 +1031,10 @@ test "all that's cut off is told, and marked if a lock may hide more" (sample: D
   })
 }
 
-// Runs a test's commands beside a library in which `b` is spelled through `a`.
-fn with_alias(scene: fn()) {
-  with_layout([("depot/atlas", 100)], [("lib/a", "depot")], () => {
-    add_link("lib/b", "a")
-    scene()
-  })
-}
-
 const one_unsafe = "Unsafe to delete: 1 link\n"
 
 test "a planned link is unsafe to delete if one that stays is spelled through it" with scenarios {
-  with_alias(() => {
+  with_library(aliased_depot, () => {
     stdout = """
       Library: /here/lib
       Kept: 1 link
@@ -1090,7 +1081,7 @@ test "just the planned links that the export needs are unsafe, and the others ma
   spellings: [u8; 7],
   spare: u8,
 ) with scenarios {
-  scenarios.run(main, autostart: false, () => {
+  with_library(Layout {}, () => {
     library = DiskSample { ..sample, locked: [] }
     library.create()
     through = library.respell(spellings)
@@ -1119,9 +1110,8 @@ test "just the planned links that the export needs are unsafe, and the others ma
 }
 
 test "a skipped link that's only spelled through saves nothing, and is unsafe" with scenarios {
-  with_layout([("depot/v2/book", 1000), ("lib/own", 5)], [], () => {
-    add_link("depot/current", "v2")
-    add_link("lib/atlas", "../depot/current")
+  links = [("depot/current", "v2"), ("lib/atlas", "../depot/current")]
+  with_library(Layout { books: [("depot/v2/book", 1000), ("lib/own", 5)], links }, () => {
     result = run_command("--skip depot/current lib")
     expect result.exit_code == 0 and result.stdout.starts_with("""
       Library: /here/lib
@@ -1137,7 +1127,7 @@ test "a skipped link that's only spelled through saves nothing, and is unsafe" w
 }
 
 test "a link that LIBRARY is spelled through is unsafe to delete too" with scenarios {
-  with_library(() => {
+  with_library(two_books, () => {
     add_link("view", "lib")
     expect run_command("--skip view --print0 {each("view", "./view/fiction/..", "/here/view/")}")
       == CommandResult { stdout: "/here/view\0", stderr: one_unsafe }
@@ -1145,7 +1135,7 @@ test "a link that LIBRARY is spelled through is unsafe to delete too" with scena
 }
 
 test "a link that only a cut-off or a broken one is spelled through may be deleted" with scenarios {
-  with_library(() => {
+  with_library(two_books, () => {
     add_link("lib/up", "..")
     add_link("beside", "lib/up/lib/fiction")
     add_link("lib/lost", "up/nowhere")
@@ -1155,7 +1145,7 @@ test "a link that only a cut-off or a broken one is spelled through may be delet
 }
 
 test "every planned link is unsafe if a spelling can't be read" with scenarios {
-  with_alias(() => {
+  with_library(aliased_depot, () => {
     add_link("lib/c", "../depot")
     add_link("hop", "lib/a")
     repoint_link("lib/b", "../hop")
@@ -1179,8 +1169,16 @@ test "every planned link is unsafe if a spelling can't be read" with scenarios {
 }
 
 test "the kept links aren't blamed if other suggestions leave a way to fit" with scenarios {
-  links = [("lib/a", "x"), ("lib/b", "x"), ("lib/c", "y"), ("x/d", "z"), ("y/e", "z"), ("z/f", "y")]
-  with_layout([("z/book", 1000)], links, () => {
+  links = [
+    ("lib/a", "/here/x"),
+    ("lib/b", "/here/x"),
+    ("lib/c", "/here/y"),
+    ("x/d", "/here/z"),
+    ("y/e", "/here/z"),
+    ("z/f", "/here/y"),
+  ]
+
+  with_library(Layout { books: [("z/book", 1000)], links }, () => {
     keep = "--keep lib/a --keep lib/b"
     result = run_command("{keep} --fit 1000 lib")
     expect result.exit_code == 1
@@ -1190,16 +1188,16 @@ test "the kept links aren't blamed if other suggestions leave a way to fit" with
   })
 }
 
-test "nor are they if the first way in is from a shelf that they copy" with scenarios {
+test "the kept links aren't blamed if the first way in is from a shelf they copy" with scenarios {
   links = [
-    ("lib/k", "lib/hot"),
-    ("lib/hot/in", "depot"),
-    ("lib/side", "annex"),
-    ("depot/across", "annex"),
-    ("annex/back", "depot"),
+    ("lib/k", "/here/lib/hot"),
+    ("lib/hot/in", "/here/depot"),
+    ("lib/side", "/here/annex"),
+    ("depot/across", "/here/annex"),
+    ("annex/back", "/here/depot"),
   ]
 
-  with_layout([("depot/atlas", 100)], links, () => {
+  with_library(Layout { books: [("depot/atlas", 100)], links }, () => {
     expect run_command("--keep lib/k --print0 lib").stdout == "/here/depot/across\0"
     expect run_command("--keep lib/k --fit 100 --print0 lib")
       == CommandResult { exit_code: 1, stdout: "/here/depot/across\0/here/lib/hot/in\0" }
@@ -1207,7 +1205,7 @@ test "nor are they if the first way in is from a shelf that they copy" with scen
 }
 
 test "a link to a disk that isn't mounted is told at the top, and with --print0" with scenarios {
-  with_layout([("lib/book", 100)], [], () => {
+  with_library(Layout { books: [("lib/book", 100)] }, () => {
     io.make_folders("disk")
     add_link("lib/maps", "../disk/maps")
     stderr = "Broken: 1 link\n"
@@ -1240,7 +1238,7 @@ table LinkKind  | target: Str                | is_broken: Bool {
 type LinkKinds = List<LinkKind> where it.size <= 6
 
 test "every broken link that's met is counted, on both streams" (kinds: LinkKinds) with scenarios {
-  with_library(() => {
+  with_library(two_books, () => {
     write_file("locked/book", "x")
     file_details.chmod("locked", 0)
     file_details.make_pipe("pipe", 0o600)
@@ -1265,8 +1263,14 @@ test "every broken link that's met is counted, on both streams" (kinds: LinkKind
 }
 
 test "the kept links aren't flatly blamed for what a locked folder may hide" with scenarios {
-  links = [("lib/a", "x"), ("lib/b", "x"), ("x/c", "y"), ("lib/locked/d", "y")]
-  with_layout([("y/book", 1000)], links, () => {
+  links = [
+    ("lib/a", "/here/x"),
+    ("lib/b", "/here/x"),
+    ("x/c", "/here/y"),
+    ("lib/locked/d", "/here/y"),
+  ]
+
+  with_library(Layout { books: [("y/book", 1000)], links }, () => {
     keep = "--keep lib/a --keep lib/b"
     expect run_command("{keep} --fit 1000 lib").exit_code == 1
 
@@ -1284,7 +1288,7 @@ test "the kept links aren't flatly blamed for what a locked folder may hide" wit
 
 test "a verdict on SIZE shows its doubt just if a lock could change it" (sample: DiskSample)
     with scenarios {
-  scenarios.run(main, autostart: false, () => {
+  with_library(Layout {}, () => {
     sample.create()
     walk = sample.walk(0, printed_links(sample, "lib"))
     keep = Set.of(walk.followed).map(link => "--keep {sample.link_path(link)} ").join("")
@@ -1309,8 +1313,9 @@ test "a verdict on SIZE shows its doubt just if a lock could change it" (sample:
   })
 }
 
-test "a library with no links gets no warning, and nor does a shelf beside it" with scenarios {
-  with_layout([("lib/fiction/emma", 5), ("lib/history/rome", 3), ("depot/atlas", 10)], [], () => {
+test "a library with no links gets no warning, whatever lies beside it" with scenarios {
+  books = [("lib/fiction/emma", 5), ("lib/history/rome", 3), ("depot/atlas", 10)]
+  with_library(Layout { books }, () => {
     expect run_command("{each("", "--fit 8 ")}--print0 lib") == CommandResult {}
     expect run_command("--fit 7 --print0 lib")
       == CommandResult { exit_code: 4, stderr: "Can't fit 7 bytes\n" }
@@ -1318,7 +1323,7 @@ test "a library with no links gets no warning, and nor does a shelf beside it" w
 }
 
 test "SIZE covers hidden books, and only those in LIBRARY" with scenarios {
-  with_layout([("lib/fiction/emma", 5), ("lib/.index", 1)], [], () => {
+  with_library(Layout { books: [("lib/fiction/emma", 5), ("lib/.index", 1)] }, () => {
     expect run_command("--fit 5 --print0 lib")
       == CommandResult { exit_code: 4, stderr: "Can't fit 5 bytes\n" }
     expect run_command("--fit 1 --print0 lib")
@@ -1330,13 +1335,13 @@ test "SIZE covers hidden books, and only those in LIBRARY" with scenarios {
 }
 
 test "an empty book fits in no bytes" with scenarios {
-  with_layout([("lib/fiction/blank", 0)], [], () => {
+  with_library(Layout { books: [("lib/fiction/blank", 0)] }, () => {
     expect run_command("--fit 0 --print0 lib") == CommandResult {}
   })
 }
 
 test "a wrong command line is refused" with scenarios {
-  with_library(() => {
+  with_library(two_books, () => {
     expect run_command("x")
       == CommandResult { exit_code: 2, stderr: "shelves: \"x\": no such file or folder\n" }
     for (command, named) in [("lib/fiction/emma", "emma"), ("--top 0 lib", "--top")] {
@@ -1350,7 +1355,7 @@ test "a wrong command line is refused" with scenarios {
 }
 
 test "a reader that goes away ends the tool with 141" with scenarios {
-  with_library(() => {
+  with_library(two_books, () => {
     process = start_command("lib")
     process.close_output()
     expect process.wait_for_exit(1m) == 141

@@ -25,7 +25,7 @@ test "one byte decides, beyond 128 bits" {
   expect trim(graph, Nat.from_u64(20_100), kept: Set()).total == bulk(200, 20_100)
 }
 
-test "each number is what a walk finds, with that one link back" (sample: Sample, spare: u8) {
+test "a trimmed link's bulk is what a walk gains with it back" (sample: Sample, spare: u8) {
   graph = suggest(sample.graph(), kept: Set()).remaining
   reached = reached_in(graph)
   size = reached.sum(node => node + 1) + spare % 32

@@ -34,7 +34,7 @@ test "trimming the whole order leaves each node that was reached, once" (sample:
   expect walk(graph, top, order) == (reached.size, reached.sum(node => node + 1))
 }
 
-test "each link saves the most of those that lose nothing" (sample: Sample) {
+test "each link in the order saves the most of those that lose nothing" (sample: Sample) {
   graph = suggest(sample.graph(), kept: Set()).remaining
   order = trim_order(graph, Nat.zero())
   for done in 0..order.size {
