@@ -1,21 +1,21 @@
-// These tests run the real main on a simulated machine.
+// Runs the real main on a simulated machine. The tests here are of the command line as a whole, and
+// end_to_end/ has a file for each other subject.
 import file_details
 import sim
 import system
 import server/scenarios { CommandResult, run_command, start_command, write_file }
-import ./disk_samples { DiskSample, Walk, add_link, folders, repoint_link }
-
-const unreadable_warning =
-  "shelves: part of the library couldn't be read, and may hold more books or cycles\n"
+import ./disk_samples { DiskSample, add_link, folders, repoint_link }
+import ./end_to_end/model { cut_off_line, link_row, shelf_row, shown_name, total_words }
+import ./end_to_end/output { listed, printed_links, table_rows, unreadable_warning }
 
 // Each book has a size, and each link has a target that's spelled as for `ln -s`. Their paths start
 // from /here, and their folders are made as needed.
-data Layout { books: [(Str, Int)] = [], links: [(Str, Str)] = [] }
+pub data Layout { books: [(Str, Int)] = [], links: [(Str, Str)] = [] }
 
-const two_books = Layout { books: [("lib/fiction/emma", 1000), ("lib/history/rome", 200)] }
+pub const two_books = Layout { books: [("lib/fiction/emma", 1000), ("lib/history/rome", 200)] }
 
 // The library that README.md shows.
-const readme_library = Layout {
+pub const readme_library = Layout {
   ..two_books,
   links: [
     ("lib/fiction/background", "../history"),
@@ -26,19 +26,19 @@ const readme_library = Layout {
 }
 
 // The library is `two`, and holds only three links to a depot.
-const linked_depot = Layout {
+pub const linked_depot = Layout {
   books: [("depot/atlas", 100), ("depot/index", 10)],
   links: [("two/a", "../depot"), ("two/b", "../depot"), ("two/c", "../depot/atlas")],
 }
 
 // `b` is spelled through `a`.
-const aliased_depot = Layout {
+pub const aliased_depot = Layout {
   books: [("depot/atlas", 100)],
   links: [("lib/a", "/here/depot"), ("lib/b", "a")],
 }
 
 // Runs a test's commands on a simulated machine that has this layout.
-fn with_library(layout: Layout, scene: fn()) {
+pub fn with_library(layout: Layout, scene: fn()) {
   scenarios.run(main, autostart: false, () => {
     for (path, size) in layout.books { write_file(path, "x".repeat(size)) }
     for (path, target) in layout.links {
@@ -47,141 +47,6 @@ fn with_library(layout: Layout, scene: fn()) {
     }
 
     scene()
-  })
-}
-
-test "a library that ends has a total for each shelf" with scenarios {
-  with_library(two_books, () => {
-    write_file("depot/atlas", "x".repeat(30))
-    add_link("lib/history/novels", "../fiction")
-    add_link("lib/history/maps", "../../depot")
-    add_link("lib/lost", "nowhere")
-    stdout = """
-      Library: /here/lib
-      Broken: 1 link
-      Export: 4 files, 2,230 bytes (2.2 KiB)
-      Each book once: 3 files, 1,230 bytes (1.2 KiB)
-
-      Links by the bulk they add:
-        files  bytes  followed  link
-            1  1,000         1  history/novels -> fiction
-            1     30         1  history/maps -> /here/depot
-
-      Shelves:
-        files  bytes  shelf
-            4  2,230  .
-            1  1,000  fiction
-            3  1,230  history
-            1     30  /here/depot
-
-      Not counted:
-        lost: a link to nothing
-
-      """
-    expect run_command("lib") == CommandResult { stdout, stderr: "Broken: 1 link\n" }
-  })
-}
-
-test "a shelf that reaches a cycle is endless" with scenarios {
-  with_library(two_books, () => {
-    add_link("lib/history/again", ".")
-    stdout = """
-      Library: /here/lib
-      Export: endless
-      Without 1 suggested link: 2 files, 1,200 bytes (1.2 KiB)
-      Each book once: 2 files, 1,200 bytes (1.2 KiB)
-
-      Cycles:
-        1 shelf leads to itself by:
-          history/again -> history
-
-      Suggested links to leave out:
-        history/again -> history
-          closes the cycle history > history
-
-      Shelves:
-          files  bytes  shelf
-        endless      -  .
-              1  1,000  fiction
-        endless      -  history
-
-      """
-    expect run_command("lib") == CommandResult { exit_code: 1, stdout }
-  })
-}
-
-test "every cycle that's shown gets a suggestion, even one outside the library" with scenarios {
-  with_library(two_books, () => {
-    io.make_folders("other")
-    add_link("other/self", ".")
-    add_link("lib/up", "..")
-    expect run_command("lib").stdout.contains("""
-      Suggested links to leave out:
-        up -> /here
-          closes the cycle /here > . > /here
-        /here/other/self -> /here/other
-          closes the cycle /here/other > /here/other
-
-      """)
-  })
-}
-
-test "a cycle of over 20 shelves is shown by its two ends" with scenarios {
-  with_library(two_books, () => {
-    (size, rest) = each(
-      (20, "11 > 12 > 13 > 14 > 15 > 16 > 17 > 18 > 19 > 20"),
-      (21, "(1 more) > 12 > 13 > 14 > 15 > 16 > 17 > 18 > 19 > 20 > 21"),
-      (25, "(5 more) > 16 > 17 > 18 > 19 > 20 > 21 > 22 > 23 > 24 > 25"),
-    )
-
-    for shelf in 1..=size { io.make_folders(system.any_path("depot/{shelf}")) }
-    for shelf in 1..=size { add_link("depot/{shelf}/next", "../{shelf % size + 1}") }
-    add_link("lib/ring", "../depot/1")
-
-    expect run_command("lib").stdout
-      .replace("/here/depot/", "")
-      .contains("closes the cycle 1 > 2 > 3 > 4 > 5 > 6 > 7 > 8 > 9 > 10 > {rest} > 1\n")
-  })
-}
-
-test "the links that remain are ranked, as many as --top says" with scenarios {
-  with_library(two_books, () => {
-    add_link("lib/classics", "history")
-    add_link("lib/fiction/background", "../history")
-    add_link("lib/fiction/sources", "../history")
-    add_link("lib/history/novels", "../fiction")
-    add_link("lib/history/novel", "../fiction/emma")
-    stdout = """
-      Library: /here/lib
-      Export: endless
-      Without 1 suggested link: 9 files, 5,800 bytes (5.7 KiB)
-      Each book once: 2 files, 1,200 bytes (1.2 KiB)
-
-      Cycles:
-        2 shelves lead to each other by:
-          fiction/background -> history
-          fiction/sources -> history
-          history/novels -> fiction
-
-      Suggested links to leave out:
-        history/novels -> fiction
-          closes the cycle fiction > history > fiction
-
-      Remaining links by the bulk they add:
-        files  bytes  followed  link
-            4  4,000         4  history/novel -> fiction/emma
-            2  1,200         1  classics -> history
-        and 2 more (see --top)
-
-      Shelves:
-          files  bytes  shelf
-        endless      -  .
-        endless      -  fiction
-        endless      -  history
-
-      """
-    expect run_command("lib --top 2") == CommandResult { exit_code: 1, stdout }
-    expect run_command("lib --top {Int.max_value()}") == run_command("lib --top 4")
   })
 }
 
@@ -267,70 +132,6 @@ test "what only a suggested link leads to doesn't mark the export without it" wi
   })
 }
 
-test "a book counts once by its real path, even if only links lead to it" with scenarios {
-  with_library(two_books, () => {
-    write_file("depot/atlas", "x".repeat(30))
-    write_file("depot/index", "x".repeat(4))
-    add_link("lib/atlas", "../depot/atlas")
-    add_link("lib/maps", "atlas")
-    add_link("lib/novel", "fiction/emma")
-    expect run_command("lib").stdout.contains("Each book once: 3 files, 1,230 bytes")
-
-    add_link("lib/store", "../depot")
-    file_details.make_hard_link("lib/history/rome", "lib/roma")
-    expect run_command("lib").stdout.contains("Each book once: 5 files, 1,434 bytes")
-  })
-}
-
-// The words of each row of a table in the report, without the heading.
-fn table_rows(stdout: Str, title: Str) -> List<List<Text>> {
-  (_, some(rest)) = stdout.cut_text("{title}:\n") else return []
-  rest.cut_text("\n\n").0.lines()[1..].map(line => line.words().map(word => "{word}"))
-}
-
-fn shown_name(path: Str) -> Text {
-  if path == folders[0] { "." } else { path.trim_prefix("{folders[0]}/") }
-}
-
-fn marked(numbers: [Int], walk: Walk) -> List<Text> {
-  numbers.map(number => "{number.with_commas()}{if walk.is_partial { "+" } else { "" }}")
-}
-
-fn total_words(walk: Walk) -> Text {
-  if walk.is_endless { return "endless" }
-  mark = if walk.is_partial { "at least " } else { "" }
-  "{mark}{walk.files.with_noun("file", "files")}, {walk.bytes.with_noun("byte", "bytes")}"
-}
-
-fn shelf_row(sample: DiskSample, folder: Int) -> List<Text> {
-  walk = sample.walk(folder)
-  if walk.is_endless { return ["endless", "-", shown_name(folders[folder])] }
-  marked([walk.files, walk.bytes], walk) + [shown_name(folders[folder])]
-}
-
-fn link_row(sample: DiskSample, link: Int, left_out: [Int]) -> List<Text> {
-  walk = sample.walk(0, left_out)
-  less = sample.walk(0, left_out + [link])
-  times = walk.followed.count(other => other == link)
-  marked([walk.files - less.files, walk.bytes - less.bytes, times], walk)
-    + [shown_name(sample.link_path(link)), "->", shown_name(folders[sample.links[link].1])]
-}
-
-// The line for what only `before` enters, or nothing if `after` enters it all.
-fn cut_off_line(sample: DiskSample, before: Walk, after: Walk) -> Text {
-  entered = before.entered.difference(after.entered)
-  if entered.is_empty() { return "" }
-  mark = if entered.any(folder => sample.has_gap(folder)) { "at least " } else { "" }
-  books = total_words(sample.once(Walk { entered }))
-  "Cut off by the suggestions: {mark}{entered.size.with_noun("shelf", "shelves")}, {books}\n"
-}
-
-// The lines of a section of the report that has no heading.
-fn listed(stdout: Str, title: Str) -> List<Text> {
-  (_, some(rest)) = stdout.cut_text("\n{title}:\n") else return []
-  rest.cut_text("\n\n").0.lines().map(line => "{line.trim()}")
-}
-
 // Each row has to be what this user can see. And if it has no mark, it has to be just what a user
 // who can read everything would see.
 fn check_report(sample: DiskSample) {
@@ -372,14 +173,6 @@ test "a report is right, and marks all that a lock may hide" (sample: DiskSample
     sample.create()
     check_report(sample)
   })
-}
-
-// The drawn links that `--print0` names, with these options.
-fn printed_links(sample: DiskSample, options: Str) -> List<Int> {
-  paths = run_command("{options} --print0").stdout
-  List
-    .filled_by(sample.links.size, link => link)
-    .filter(link => paths.contains("{sample.link_path(link)}\0"))
 }
 
 fn trimmed_row(sample: DiskSample, link: Int, plan: [Int]) -> List<Text> {
@@ -484,18 +277,6 @@ test "a book or a shelf that's renamed is counted, or else is reported" with sce
     result = run_during(() => io.rename(system.any_path(name), system.any_path("{name} 2")))
     expect (result.exit_code, export_cells(result)) == (0, ["2", "1,200"])
       or (result.exit_code, export_cells(result)) == (2, ["1+", "200+"])
-  })
-}
-
-test "--print0 lists just the suggested links, with their names unchanged" with scenarios {
-  with_library(two_books, () => {
-    add_link("lib/history/novels", "../fiction")
-    expect run_command("lib --print0") == CommandResult {}
-
-    add_link("lib/history/two\nlines", "..")
-    add_link("lib/fiction/up", "..")
-    stdout = "/here/lib/fiction/up\0/here/lib/history/two\nlines\0"
-    expect run_command("lib --print0") == CommandResult { exit_code: 1, stdout }
   })
 }
 
