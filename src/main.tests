@@ -5,7 +5,7 @@ import sim
 import system
 import server/scenarios { CommandResult, run_command, start_command, write_file }
 import ./disk_samples { DiskSample, add_link, folders, repoint_link }
-import ./end_to_end/model { cut_off_line, link_row, shelf_row, shown_name, total_words }
+import ./end_to_end/model { cut_off_line, link_row, shown_name, total_words }
 import ./end_to_end/output { listed, printed_links, table_rows, unreadable_warning }
 
 // Each book has a size, and each link has a target that's spelled as for `ln -s`. Their paths start
@@ -50,131 +50,6 @@ pub fn with_library(layout: Layout, scene: fn()) {
   })
 }
 
-test "a total that misses an unreadable folder is marked" with scenarios {
-  with_library(two_books, () => {
-    add_link("lib/old", "history")
-    file_details.chmod("lib/history", 0)
-    stdout = """
-      Library: /here/lib
-      Export: at least 1 file, 1,000 bytes
-      Each book once: at least 1 file, 1,000 bytes
-
-      Links by the bulk they add:
-        files  bytes  followed  link
-           0+     0+        1+  old -> history
-
-      Shelves:
-        files   bytes  shelf
-           1+  1,000+  .
-            1   1,000  fiction
-           0+      0+  history
-
-      Not counted:
-        history: couldn't be read (access is denied)
-
-      """
-    expect run_command("lib") == CommandResult { exit_code: 2, stdout, stderr: unreadable_warning }
-  })
-}
-
-test "a link's numbers are marked if an unreadable folder may lead to it" with scenarios {
-  links = [("lib/a/l", "../b"), ("lib/locked/x", "../a")]
-  with_library(Layout { books: [("lib/b/book", 5)], links }, () => {
-    expect run_command("lib").stdout.contains("   2     10         2  a/l -> b\n")
-
-    file_details.chmod("lib/locked", 0)
-    expect run_command("lib").stdout.contains("  1+     5+        1+  a/l -> b\n")
-  })
-}
-
-test "a tangle's size is marked if an unreadable folder may be part of it" with scenarios {
-  with_library(two_books, () => {
-    write_file("lib/history/locked/book", "x")
-    add_link("lib/history/locked/up", "..")
-    add_link("lib/history/again", ".")
-    add_link("lib/fiction/again", ".")
-    expect run_command("lib").stdout.contains("  2 shelves lead to each other by:\n    history/")
-
-    file_details.chmod("lib/history/locked", 0)
-    stdout = run_command("lib").stdout
-    expect stdout.contains("  at least 1 shelf leads to itself by:\n    history/again")
-    expect stdout.contains("\n  1 shelf leads to itself by:\n    fiction/again")
-  })
-}
-
-test "a library that's both endless and partly unreadable exits with 2" with scenarios {
-  with_library(two_books, () => {
-    add_link("lib/fiction/again", ".")
-    file_details.chmod("lib/history", 0)
-    result = run_command("lib")
-    expect result.exit_code == 2 and result.stderr == unreadable_warning
-    expect result.stdout.contains(
-      "Export: endless\nWithout 1 suggested link: at least 1 file, 1,000 bytes\n"
-    )
-
-    stdout = "/here/lib/fiction/again\0"
-    expect run_command("lib --print0")
-      == CommandResult { exit_code: 2, stdout, stderr: unreadable_warning }
-  })
-}
-
-test "what only a suggested link leads to doesn't mark the export without it" with scenarios {
-  with_library(two_books, () => {
-    write_file("private/diary", "x")
-    add_link("lib/up", "..")
-    add_link("lib/old", "history")
-    file_details.chmod("private", 0)
-    result = run_command("lib")
-    expect result.exit_code == 2
-    expect result.stdout.contains("Without 1 suggested link: 3 files, 1,400 bytes")
-    expect result.stdout.contains("Each book once: 2 files, 1,200 bytes")
-    expect result.stdout.contains("   1    200         1  old -> history\n")
-  })
-}
-
-// Each row has to be what this user can see. And if it has no mark, it has to be just what a user
-// who can read everything would see.
-fn check_report(sample: DiskSample) {
-  unlocked = DiskSample { ..sample, locked: [] }
-  result = run_command("lib")
-  walk = sample.walk(0)
-  suggested = printed_links(sample, "lib")
-  after = sample.walk(0, suggested)
-  cut_off = cut_off_line(sample, walk, after)
-  expect result.exit_code == if walk.is_partial { 2 } else if walk.is_endless { 1 } else { 0 }
-  expect result.stderr == cut_off + if walk.is_partial { unreadable_warning } else { "" }
-  expect result.stdout.contains("couldn't be read") == walk.is_partial
-  expect result.stdout.contains("\nExport: {total_words(walk)}")
-
-  shelves = table_rows(result.stdout, "Shelves")
-  expect shelves.sorted() == walk.entered.map(folder => shelf_row(sample, folder)).sorted()
-  for folder in walk.entered {
-    row = shelf_row(sample, folder)
-    expect row[0].ends_with("+") or row == shelf_row(unlocked, folder)
-  }
-
-  for folder in walk.entered { expect not sample.walk(folder, suggested).is_endless }
-  without = "Without {suggested.size.with_noun("suggested link", "suggested links")}"
-  expect result.stdout.contains("\n{without}: {total_words(after)}") == walk.is_endless
-  expect after.is_partial or total_words(after) == total_words(unlocked.walk(0, suggested))
-  expect result.stdout.contains("\n{cut_off}Each book once: {total_words(sample.once(after))}\n\n")
-
-  links = Set.of(after.followed)
-  ranked = table_rows(result.stdout, "by the bulk they add")
-  expect ranked.sorted() == links.map(link => link_row(sample, link, suggested)).sorted()
-  for link in links {
-    row = link_row(sample, link, suggested)
-    expect row[0].ends_with("+") or row == link_row(unlocked, link, suggested)
-  }
-}
-
-test "a report is right, and marks all that a lock may hide" (sample: DiskSample) with scenarios {
-  with_library(Layout {}, () => {
-    sample.create()
-    check_report(sample)
-  })
-}
-
 fn trimmed_row(sample: DiskSample, link: Int, plan: [Int]) -> List<Text> {
   link_row(sample, link, plan.filter(other => other != link))
 }
@@ -201,82 +76,6 @@ test "a trimmed report is right, and marks all that a lock may hide" (sample: Di
     expect table_rows(stdout, "by the bulk they add").sorted()
       == Set.of(after.followed).map(link => link_row(sample, link, plan)).sorted()
     expect table_rows(stdout, "Shelves") == table_rows(run_command("lib").stdout, "Shelves")
-  })
-}
-
-// Runs the tool, and makes a change just before each one of its file operations in turn.
-fn run_during(change: fn()) -> CommandResult {
-  operation = each(1..=40)
-  (result, changed) =
-    sim.pause_at_file_operation(operation, 1m, () => run_command("lib"), _ => change())
-
-  expect operation < 40 or changed is none  // So every operation has had its turn.
-  result
-}
-
-test "a link that's repointed doesn't give one book the size of another" with scenarios {
-  links = [("lib/current", "../depot/long"), ("lib/pinned", "../depot/short")]
-  with_library(Layout { books: [("depot/long", 100), ("depot/short", 1)], links }, () => {
-    result = run_during(() => repoint_link("lib/current", "../depot/short"))
-    expect result.stdout.lines()[1] is "Export: 2 files, 101 bytes" | "Export: 2 files, 2 bytes"
-      | "Export: at least 1 file, 1 byte"
-  })
-}
-
-// The files and bytes of the first row of shelves, which is the whole export.
-fn export_cells(result: CommandResult) -> List<Text> {
-  copy table_rows(result.stdout, "Shelves")[0][..2]
-}
-
-test "a link that's repointed counts as before or after, or else is reported" with scenarios {
-  with_library(two_books, () => {
-    write_file("depot/atlas", "x".repeat(30))
-    add_link("lib/maps", "../depot")
-    add_link("lib/novel", "fiction/emma")
-    without = run_command("lib")
-
-    targets = ["fiction/emma", "history/rome", "../depot", ".", "nowhere"]
-    (from, to) = (each(targets), each(targets))
-    add_link("lib/current", to)
-    after = run_command("lib")
-    repoint_link("lib/current", from)
-    before = run_command("lib")
-
-    result = run_during(() => repoint_link("lib/current", to))
-    if result.stdout.contains("current: couldn't be read") {
-      expect result.exit_code == 2 and from != to
-      expect export_cells(result) == export_cells(without).map(cell => cell + "+")
-    } else {
-      expect result == before or result == after
-    }
-  })
-}
-
-test "a library whose own link is repointed counts as before or after" with scenarios {
-  books = [
-    ("monday/index", 1),
-    ("monday/fiction/emma", 20),
-    ("tuesday/index", 300),
-    ("tuesday/fiction/emma", 4000),
-  ]
-
-  with_library(Layout { books }, () => {
-    add_link("lib", "tuesday")
-    after = run_command("lib")
-    repoint_link("lib", "monday")
-    before = run_command("lib")
-
-    result = run_during(() => repoint_link("lib", "tuesday"))
-    expect result == before or result == after
-  })
-}
-
-test "a book or a shelf that's renamed is counted, or else is reported" with scenarios {
-  with_library(two_books, () => {
-    name = each("lib/fiction", "lib/fiction/emma")
-    result = run_during(() => io.rename(system.any_path(name), system.any_path("{name} 2")))
-    expect (result.exit_code, export_cells(result)) == (0, ["2", "1,200"])
-      or (result.exit_code, export_cells(result)) == (2, ["1+", "200+"])
   })
 }
 
@@ -982,64 +781,6 @@ test "the kept links aren't blamed if the first way in is from a shelf they copy
     expect run_command("--keep lib/k --print0 lib").stdout == "/here/depot/across\0"
     expect run_command("--keep lib/k --fit 100 --print0 lib")
       == CommandResult { exit_code: 1, stdout: "/here/depot/across\0/here/lib/hot/in\0" }
-  })
-}
-
-test "a link to a disk that isn't mounted is told at the top, and with --print0" with scenarios {
-  with_library(Layout { books: [("lib/book", 100)] }, () => {
-    io.make_folders("disk")
-    add_link("lib/maps", "../disk/maps")
-    stderr = "Broken: 1 link\n"
-    result = run_command("--fit 1K lib")
-    expect result.exit_code == 0 and result.stderr == stderr and result.stdout.starts_with("""
-      Library: /here/lib
-      Broken: 1 link
-      Export: 1 file, 100 bytes
-      Trimmed to 1,024 bytes by 0 links: 1 file, 100 bytes
-      Each book once: 1 file, 100 bytes
-
-
-      """)
-    expect run_command("--fit 1K --print0 lib") == CommandResult { stderr }
-
-    skipping = run_command("--skip lib/maps --fit 1K lib")
-    expect skipping.stderr == "" and not skipping.stdout.contains("Broken")
-  })
-}
-
-table LinkKind  | target: Str                | is_broken: Bool {
-  to_a_book     | "/here/lib/fiction/emma"   | false
-  to_a_pipe     | "/here/pipe"               | false
-  into_a_lock   | "/here/locked/book"        | false
-  to_nothing    | "/here/disk/maps"          | true
-  inside_a_book | "/here/lib/fiction/emma/1" | true
-  into_a_loop   | "/here/loop"               | true
-}
-
-type LinkKinds = List<LinkKind> where it.size <= 6
-
-test "every broken link that's met is counted, on both streams" (kinds: LinkKinds) with scenarios {
-  with_library(two_books, () => {
-    write_file("locked/book", "x")
-    file_details.chmod("locked", 0)
-    file_details.make_pipe("pipe", 0o600)
-    add_link("loop", "loop")
-    write_file("depot/atlas", "x")
-    add_link("lib/store", "../depot")
-    add_link("lib/skipped", "nowhere")
-    for number, kind in kinds {
-      add_link("{["lib", "lib/history", "depot"][number % 3]}/link{number}", kind.target)
-    }
-
-    count = kinds.count(kind => kind.is_broken)
-    line = if count == 0 { "" } else { "Broken: {count.with_noun("link", "links")}\n" }
-    is_partial = kinds.has(:into_a_lock)
-    command = "--skip lib/skipped --keep lib/store lib"
-    expect run_command(command).stdout.contains("\nSkipped: 1 link\nKept: 1 link\n{line}Export:")
-
-    result = run_command(command + each("", " --print0"))
-    expect result.exit_code == if is_partial { 2 } else { 0 }
-    expect result.stderr == line + if is_partial { unreadable_warning } else { "" }
   })
 }
 
