@@ -7,11 +7,7 @@ import random
 import re
 import subprocess
 
-PROGRAM = os.environ["PROGRAM"]
-
-
-def shelves(*arguments, stdin=b""):
-    return subprocess.run([PROGRAM, *arguments], input=stdin, capture_output=True)
+from helpers import add_book, each_after, links_in, paths_in, shelves
 
 
 def export(folder):
@@ -28,7 +24,7 @@ def export(folder):
 def entered(folder, kind="d"):
     """Returns the real paths of the folders, or other kinds of file, that find reaches."""
     found = subprocess.run(["find", "-L", folder, "-type", kind, "-print0"], capture_output=True)
-    return {os.path.realpath(path) for path in found.stdout.split(b"\0")[:-1]}
+    return {os.path.realpath(path) for path in paths_in(found.stdout)}
 
 
 def number(text):
@@ -69,8 +65,7 @@ def make_library(base, rng, more_targets):
         os.mkdir(folders[-1])
     for _ in range(rng.randint(1, 8)):
         books.append(new_path())
-        with open(books[-1], "wb") as book:
-            book.truncate(rng.randint(0, 5000))
+        add_book(books[-1], rng.randint(0, 5000))
     os.mkfifo(new_path())
 
     targets = folders * 3 + books + [base + b"/nothing"] + more_targets
@@ -105,8 +100,7 @@ def without(links):
 
 def straighten_links(base):
     """Points each link straight at its end, so that deleting one can't break another."""
-    found = subprocess.check_output(["find", base, "-type", "l", "-print0"])
-    for link in found.split(b"\0")[:-1]:
+    for link in links_in(base):
         target = os.path.realpath(link)
         os.unlink(link)
         os.symlink(target, link)
@@ -114,13 +108,12 @@ def straighten_links(base):
 
 def check_deleting(library, rng):
     """A planned link is unsafe just if one that stays breaks without it, and the rest may go."""
-    base = os.path.dirname(library)
-    links = subprocess.check_output(["find", base, "-type", "l", "-print0"]).split(b"\0")[:-1]
-    skips = [word for link in sorted(links) if rng.random() < 0.2 for word in ("--skip", link)]
+    links = links_in(os.path.dirname(library))
+    skips = each_after("--skip", [link for link in links if rng.random() < 0.2])
     once = total(shelves(*skips, library).stdout.decode(), "Each book once")
     options = [*skips, "--fit", str(once[1]), "--top", "100", library]
     report = shelves(*options).stdout.decode()
-    plan = shelves("--print0", *options).stdout.split(b"\0")[:-1]
+    plan = paths_in(shelves("--print0", *options).stdout)
     staying = [real_name(library, row[3].split(" -> ")[0]) for row in rows(report, "they add")]
 
     unsafe = []
@@ -131,13 +124,13 @@ def check_deleting(library, rng):
     listed = report.partition("delete them:\n")[2].partition("\n\n")[0].splitlines()
     assert [real_name(library, line[2:]) for line in listed] == unsafe, library
     with without(set(plan) - set(unsafe)):
-        left = shelves(*[word for link in unsafe for word in ("--skip", link)], library)
+        left = shelves(*each_after("--skip", unsafe), library)
         assert total(left.stdout.decode(), "Export") == once, library
 
 
 def check_plan(library):
     report = shelves("--top", "100", library).stdout.decode()
-    suggested = shelves("--print0", library).stdout.split(b"\0")[:-1]
+    suggested = paths_in(shelves("--print0", library).stdout)
     with without(suggested):
         for _, _, name in rows(report, "Shelves"):
             assert export(real_name(library, name)) is not None, (library, name)
@@ -160,13 +153,12 @@ def check_plan(library):
 
 def check_fit(library, rng):
     """The links have been straightened, so deleting one is the same as skipping it."""
-    base = os.path.dirname(library)
-    links = subprocess.check_output(["find", base, "-type", "l", "-print0"]).split(b"\0")[:-1]
-    skipped = {link for link in sorted(links) if rng.random() < 0.15}
-    skips = [argument for link in skipped for argument in ("--skip", link)]
+    links = links_in(os.path.dirname(library))
+    skipped = {link for link in links if rng.random() < 0.15}
+    skips = each_after("--skip", skipped)
     with without(skipped):
         is_endless = export(library) is None
-        suggested = set(shelves("--print0", library).stdout.split(b"\0")[:-1])
+        suggested = set(paths_in(shelves("--print0", library).stdout))
     with without(skipped | suggested):
         whole, books, folders = export(library), entered(library, "f"), entered(library)
     once = len(books), sum(map(os.path.getsize, books))
@@ -184,7 +176,7 @@ def check_fit(library, rng):
         for files, added, _, arrow in rows(report, "Links to trim")
     }
     printed = shelves(*skips, "--fit", str(size), "--print0", library).stdout
-    plan = printed.split(b"\0")[:-1]
+    plan = paths_in(printed)
     assert sorted(plan) == sorted([*skipped, *suggested, *trimmed]), library
     with without(plan):
         left = export(library)
@@ -195,7 +187,7 @@ def check_fit(library, rng):
             assert export(library) == (left[0] + files, left[1] + added), link
             assert left[1] + added > size, link
 
-    again = shelves("--skip-from", "-", library, stdin=printed)
+    again = shelves("--skip-from", "-", library, input=printed)
     assert again.returncode == 0 and total(again.stdout.decode(), "Export") == left, again
     assert b"Suggested" not in again.stdout, again
 
@@ -213,10 +205,9 @@ def sizes_that_lose_nothing(library, links):
 
 def check_keep(library, rng):
     """Tries every choice of links to trim, to find the least size that the kept ones allow."""
-    base = os.path.dirname(library)
-    links = set(subprocess.check_output(["find", base, "-type", "l", "-print0"]).split(b"\0")[:-1])
+    links = set(links_in(os.path.dirname(library)))
     kept = {link for link in sorted(links) if rng.random() < 0.4}
-    keeps = [argument for link in kept for argument in ("--keep", link)]
+    keeps = each_after("--keep", kept)
     folders = entered(library)
     with without(links - kept):
         is_kept_cycle = any(export(folder) is None for folder in folders)
@@ -227,7 +218,7 @@ def check_keep(library, rng):
 
     report = result.stdout.decode()
     assert rows(report, "Shelves") == rows(shelves(library).stdout.decode(), "Shelves"), library
-    suggested = set(shelves(*keeps, "--print0", library).stdout.split(b"\0")[:-1])
+    suggested = set(paths_in(shelves(*keeps, "--print0", library).stdout))
     assert not suggested & kept, library
     with without(suggested):
         assert all(export(folder) is not None for folder in folders), library
@@ -251,7 +242,7 @@ def check_keep(library, rng):
         assert (b"kept links" in result.stderr) == (least > total(report, "Each book once")[1])
     for size in (least, rng.choice(sorted(choices.values()))):
         printed = shelves(*keeps, "--fit", str(size), "--print0", library).stdout
-        trimmed = frozenset(printed.split(b"\0")[:-1]) - suggested
+        trimmed = frozenset(paths_in(printed)) - suggested
         assert choices[trimmed] <= size, library
         assert all(choices[trimmed - {link}] > size for link in trimmed), library
         if any(len(choice) == 1 and left <= size for choice, left in choices.items()):

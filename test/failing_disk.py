@@ -6,20 +6,15 @@ import shutil
 import subprocess
 import sys
 
+from helpers import add_book, shelves
+
 STRACE = ["strace", "--follow-forks", "--output=/dev/null"]
 
 
 def shelves_failing(name, error):
     """The name is still listed in its folder, but looking it up there fails."""
     fault = [f"--trace-path={name}", "--trace=%%stat", f"--inject=%%stat:error={error}"]
-    command = [*STRACE, *fault, os.environ["PROGRAM"], "lib"]
-    return subprocess.run(command, capture_output=True, text=True, timeout=60)
-
-
-def add_book(path, size):
-    os.makedirs(os.path.dirname(path), exist_ok=True)
-    with open(path, "wb") as book:
-        book.truncate(size)
+    return shelves("lib", under=[*STRACE, *fault], text=True)
 
 
 def check_listed_book_that_is_missing():
@@ -55,8 +50,7 @@ def check_only_that_entry_is_lost(path, error):
 def check_spelling_that_is_unreadable():
     """The system still follows the link, but won't say how it's spelled."""
     fault = ["--trace-path=favorite", "--trace=/readlink", "--inject=/readlink:error=EIO"]
-    command = [*STRACE, *fault, os.environ["PROGRAM"], "--skip", "lib/history/maps", "lib"]
-    result = subprocess.run(command, capture_output=True, text=True, timeout=60)
+    result = shelves("--skip", "lib/history/maps", "lib", under=[*STRACE, *fault], text=True)
     assert result.returncode == 2 and "Unsafe to delete: 1 link\n" in result.stdout, result
     assert "shelves: favorite: couldn't be read" in result.stderr, result
 

@@ -4,11 +4,7 @@ import os
 import random
 import subprocess
 
-
-def shelves(exit_code, *arguments):
-    result = subprocess.run([os.environ["PROGRAM"], *arguments], capture_output=True, timeout=120)
-    assert result.returncode == exit_code, result.stderr
-    return result.stdout
+from helpers import add_book, each_after, expect_exit, paths_in
 
 
 def make_shelves(library, count, links):
@@ -20,10 +16,10 @@ def make_shelves(library, count, links):
 
 def check_doubling_chain(depth):
     make_shelves("chain", depth, [(shelf, shelf + 1) for shelf in range(depth - 1)] * 2)
-    with open(f"chain/{depth - 1}/book", "w") as book:
-        book.write("1234567")
+    add_book(f"chain/{depth - 1}/book", 7)
     files = 2**depth - 1
-    assert f"Export: {files:,} files, {7 * files:,} bytes\n".encode() in shelves(0, "chain")
+    report = expect_exit(0, "chain").stdout
+    assert f"Export: {files:,} files, {7 * files:,} bytes\n".encode() in report
 
 
 def shelf_of(link):
@@ -34,21 +30,20 @@ def check_random_tangle(count):
     rng = random.Random(1)
     links = [(rng.randrange(count), rng.randrange(count)) for _ in range(3 * count)]
     make_shelves("tangle", count, links)
-    assert b"Export: endless\n" in shelves(1, "tangle")
-    suggested = shelves(1, "--print0", "tangle").split(b"\0")[:-1]
+    assert b"Export: endless\n" in expect_exit(1, "tangle").stdout
+    suggested = paths_in(expect_exit(1, "--print0", "tangle").stdout)
 
     # Links that lead to a higher number make no cycle by themselves.
     rising = [link for link in suggested if shelf_of(link) < int(os.readlink(link)[3:])]
-    keeps = [argument for link in rising for argument in ("--keep", link)]
-    plan = shelves(1, *keeps, "--print0", "tangle")
-    assert rising and not set(rising) & set(plan.split(b"\0"))
+    plan = expect_exit(1, *each_after("--keep", rising), "--print0", "tangle").stdout
+    assert rising and not set(rising) & set(paths_in(plan))
     with open("plan", "wb") as file:
         file.write(plan)
-    assert b"endless" not in shelves(0, "--skip-from", "plan", "tangle")
+    assert b"endless" not in expect_exit(0, "--skip-from", "plan", "tangle").stdout
 
     for link in suggested:
         os.unlink(link)
-    assert b"endless" not in shelves(0, "tangle")
+    assert b"endless" not in expect_exit(0, "tangle").stdout
 
 
 def make_archive(name, count, links):
@@ -63,7 +58,7 @@ def check_newspaper(count):
     """Each issue links to the one before it, and to the latest."""
     previous = [(issue, issue + 1) for issue in range(count - 1)]
     latest = [(issue, 0) for issue in range(1, count)]
-    report = shelves(1, make_archive("newspaper", count, previous + latest))
+    report = expect_exit(1, make_archive("newspaper", count, previous + latest)).stdout
     assert f"Without {count - 1:,} suggested links".encode() in report
     assert len(report) < 50 * count * len(os.path.abspath("newspaper/depot/0000")), len(report)
 
@@ -82,7 +77,8 @@ def check_report_keeps_in_step(seed):
         ])
         links = [(shelf, shelf + 1) for shelf in range(count - 1)]
         links += [(shelf, back(shelf)) for shelf in range(count)]
-        sizes.append(len(shelves(1, make_archive(f"growth{seed}-{count}", count, links))))
+        library = make_archive(f"growth{seed}-{count}", count, links)
+        sizes.append(len(expect_exit(1, library).stdout))
     assert sizes[1] < 2.5 * sizes[0], (seed, sizes)
 
 
@@ -92,7 +88,7 @@ def check_path_too_long():
         os.mkdir(name)
         os.chdir(name)
     os.chdir(start)
-    report = shelves(2, "deep")
+    report = expect_exit(2, "deep").stdout
     subprocess.check_call(["rm", "-r", "deep"])
     assert b"Export: at least 0 files" in report
     assert b"couldn't be read (the path is too long)" in report
@@ -106,11 +102,10 @@ def check_link_to_path_too_long():
     for hop in (1, 2):
         os.makedirs(f"hop{hop}/{ten_deep}")
         os.symlink(f"hop{hop}/{ten_deep}", f"hop{hop + 1}")
-    with open("hop3/book", "w") as book:
-        book.write("12345")
+    add_book("hop3/book", 5)
     os.mkdir("near")
     os.symlink("../hop3", "near/link")
-    report = shelves(2, "near")
+    report = expect_exit(2, "near").stdout
     subprocess.check_call(["rm", "-r", "far"])
     assert b"Export: at least 0 files" in report
     assert b"link: couldn't be read (the path is too long)" in report

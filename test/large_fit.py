@@ -3,15 +3,10 @@
 import os
 import random
 import re
-import subprocess
+
+from helpers import add_book, each_after, expect_exit, links_in, paths_in
 
 BOOKS, SHELVES, SHELF_LINKS, BOOK_LINKS = 200_000, 12_000, 50_000, 15_000
-
-
-def shelves(exit_code, *arguments):
-    result = subprocess.run([os.environ["PROGRAM"], *arguments], capture_output=True, timeout=60)
-    assert result.returncode == exit_code, result.stderr
-    return result.stdout
 
 
 def bytes_on_line(report, opening):
@@ -20,11 +15,8 @@ def bytes_on_line(report, opening):
 
 def make_library(rng):
     """Links lead a little way down a row of shelves, so the totals have hundreds of digits."""
-    for shelf in range(SHELVES):
-        os.makedirs(f"lib/{shelf}")
     for book in range(BOOKS):
-        with open(f"lib/{book % SHELVES}/book{book}", "wb") as file:
-            file.truncate(rng.randint(1, 800_000))
+        add_book(f"lib/{book % SHELVES}/book{book}", rng.randint(1, 800_000))
     for link in range(SHELF_LINKS):
         shelf = rng.randrange(SHELVES - 1)
         os.symlink(f"../{min(shelf + rng.randint(1, 100), SHELVES - 1)}", f"lib/{shelf}/link{link}")
@@ -34,28 +26,29 @@ def make_library(rng):
 
 def check_kept_links(rng, once):
     """With every other link trimmed, the kept ones would leave the smallest export."""
-    links = subprocess.check_output(["find", os.path.realpath("lib"), "-type", "l"]).splitlines()
-    kept = set(rng.sample(sorted(links), 5_000))
-    keeps = [argument for link in kept for argument in ("--keep", link)]
+    links = links_in("lib")
+    kept = set(rng.sample(links, 5_000))
+    keeps = each_after("--keep", kept)
     with open("others", "wb") as others:
         others.write(b"\0".join(set(links) - kept))
-    least = bytes_on_line(shelves(0, "--skip-from", "others", "lib"), b"Export")
+    least = bytes_on_line(expect_exit(0, "--skip-from", "others", "lib").stdout, b"Export")
     assert least > once
 
-    assert b" with the kept links\n" in shelves(4, *keeps, "--fit", str(least - 1), "lib")
-    plan = shelves(1, *keeps, "--fit", str(least), "--print0", "lib")
-    assert set(plan.split(b"\0")[:-1]) == set(links) - kept
+    report = expect_exit(4, *keeps, "--fit", str(least - 1), "lib").stdout
+    assert b" with the kept links\n" in report
+    plan = expect_exit(1, *keeps, "--fit", str(least), "--print0", "lib").stdout
+    assert set(paths_in(plan)) == set(links) - kept
 
 
 make_library(random.Random(1))
-report = shelves(0, "lib")
+report = expect_exit(0, "lib").stdout
 once, whole = bytes_on_line(report, b"Each book once"), bytes_on_line(report, b"Export")
-assert b" by 65,000 links: 200,000 files" in shelves(1, "--fit", str(once), "lib")
+assert b" by 65,000 links: 200,000 files" in expect_exit(1, "--fit", str(once), "lib").stdout
 
 for size in (2 * once, whole // 10**20):
     with open("plan", "wb") as plan:
-        plan.write(shelves(1, "--fit", str(size), "--print0", "lib"))
-    report = shelves(0, "--skip-from", "plan", "lib")
+        plan.write(expect_exit(1, "--fit", str(size), "--print0", "lib").stdout)
+    report = expect_exit(0, "--skip-from", "plan", "lib").stdout
     assert bytes_on_line(report, b"Export") <= size
     assert bytes_on_line(report, b"Each book once") == once
 

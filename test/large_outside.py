@@ -1,21 +1,10 @@
 #!/usr/bin/env python3
 """Plans for thousands of outside shelves that need a careful choice, which has to take seconds."""
 import os
-import subprocess
+
+from helpers import add_book, each_after, expect_exit
 
 COPIES = 2_000
-
-
-def shelves(exit_code, *arguments):
-    result = subprocess.run([os.environ["PROGRAM"], *arguments], capture_output=True, timeout=60)
-    assert result.returncode == exit_code, result.stderr
-    return result
-
-
-def add_book(path, size):
-    os.makedirs(os.path.dirname(path), exist_ok=True)
-    with open(path, "wb") as book:
-        book.truncate(size)
 
 
 def add_link(path, target):
@@ -48,14 +37,14 @@ names = [f"depot{copy}" for copy in range(COPIES)]
 for name in names:
     add_depot(name)
 once = f"Each book once: {COPIES:,} files, {1000 * COPIES:,} bytes".encode()
-result = shelves(1, "lib")
+result = expect_exit(1, "lib")
 assert once in result.stdout and result.stderr == b"", result.stderr
 
 for name in names:
     put_behind_a_lost_shelf(name)
     os.symlink(f"../{name}/z/home/../{name}/z/book", f"lib/{name}copy")
-keeps = [argument for name in names for argument in ("--keep", f"lib/{name}copy")]
-result = shelves(1, *keeps, "--fit", "1G", "lib")
+keeps = each_after("--keep", [f"lib/{name}copy" for name in names])
+result = expect_exit(1, *keeps, "--fit", "1G", "lib")
 assert once in result.stdout
 assert result.stderr.decode().splitlines() == [
     "Cut off by the suggestions: 2,000 shelves, 2,000 files, 14,000 bytes (13.7 KiB)",
