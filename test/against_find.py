@@ -98,12 +98,16 @@ def without(links):
         os.symlink(target, link)
 
 
-def straighten_links(base):
-    """Points each link straight at its end, so that deleting one can't break another."""
-    for link in links_in(base):
-        target = os.path.realpath(link)
-        os.unlink(link)
-        os.symlink(target, link)
+@contextlib.contextmanager
+def straightened(library):
+    """Points each link straight at its end for a while, so deleting one is like skipping it."""
+    ends = {link: os.path.realpath(link) for link in links_in(os.path.dirname(library))}
+    with without(ends):
+        for link, end in ends.items():
+            os.symlink(end, link)
+        yield
+        for link in ends:
+            os.unlink(link)
 
 
 def check_deleting(library, rng):
@@ -128,22 +132,27 @@ def check_deleting(library, rng):
         assert total(left.stdout.decode(), "Export") == once, library
 
 
-def check_plan(library):
-    report = shelves("--top", "100", library).stdout.decode()
+def check_suggestions(library):
+    """Deleting the suggested links leaves no cycle, and each of them is needed."""
+    report = shelves(library).stdout.decode()
     suggested = paths_in(shelves("--print0", library).stdout)
     with without(suggested):
         for _, _, name in rows(report, "Shelves"):
             assert export(real_name(library, name)) is not None, (library, name)
 
-    straighten_links(os.path.dirname(library))
     for link in suggested:
-        with without(set(suggested) - {link}):
+        with straightened(library), without(set(suggested) - {link}):
             assert export(os.path.dirname(link)) is None, link
             if os.path.dirname(link) in entered(library):
                 assert export(library) is None, link
 
+
+def check_ranking(library):
+    """The total without the suggested links is right, and so is what each other link adds."""
+    report = shelves("--top", "100", library).stdout.decode()
+    suggested = paths_in(shelves("--print0", library).stdout)
     files, size = total(report, "Export|Without")
-    with without(suggested):
+    with straightened(library), without(suggested):
         assert export(library) == (files, size), library
         for added_files, added_size, _, arrow in rows(report, "by the bulk they add"):
             with without([real_name(library, arrow.split(" -> ")[0])]):
@@ -152,7 +161,7 @@ def check_plan(library):
 
 
 def check_fit(library, rng):
-    """The links have been straightened, so deleting one is the same as skipping it."""
+    """Compares a plan that fits with what deleting it leaves. The links have to be straight."""
     links = links_in(os.path.dirname(library))
     skipped = {link for link in links if rng.random() < 0.15}
     skips = each_after("--skip", skipped)
@@ -193,18 +202,19 @@ def check_fit(library, rng):
 
 
 def sizes_that_lose_nothing(library, links):
-    """Tries every plan that's made of these links."""
-    everything = entered(library, "f,d")
+    """Tries every plan that's made of these links, and maps each that loses nothing to its size."""
+    everything, sizes = entered(library, "f,d"), {}
     for count in range(len(links) + 1):
         for choice in itertools.combinations(links, count):
             with without(choice):
                 left = export(library)
                 if left is not None and entered(library, "f,d") == everything:
-                    yield left[1]
+                    sizes[frozenset(choice)] = left[1]
+    return sizes
 
 
 def check_keep(library, rng):
-    """Tries every choice of links to trim, to find the least size that the kept ones allow."""
+    """Finds the least size with the kept links by brute force. The links have to be straight."""
     links = set(links_in(os.path.dirname(library)))
     kept = {link for link in sorted(links) if rng.random() < 0.4}
     keeps = each_after("--keep", kept)
@@ -224,18 +234,14 @@ def check_keep(library, rng):
         assert all(export(folder) is not None for folder in folders), library
         reached = entered(library, "f,d")
         others = [link for link in links - kept - suggested if os.path.dirname(link) in reached]
-        choices = {}
-        for count in range(len(others) + 1):
-            for choice in itertools.combinations(others, count):
-                with without(choice):
-                    if entered(library, "f,d") == reached:
-                        choices[frozenset(choice)] = export(library)[1]
+        choices = sizes_that_lose_nothing(library, others)
 
     least = min(choices.values())
+    plans = sizes_that_lose_nothing(library, links - kept)
     if b"Cut off" in result.stdout:
-        assert not list(sizes_that_lose_nothing(library, links - kept)), library
+        assert not plans, library
     else:
-        assert least == min(sizes_that_lose_nothing(library, links - kept)), library
+        assert least == min(plans.values()), library
     if least > 0:
         result = shelves(*keeps, "--fit", str(least - 1), "--print0", library)
         assert result.returncode == 4 and result.stdout == b"", result
@@ -255,6 +261,8 @@ for seed in range(200):
     library = make_library(base, random.Random(seed), [base] * 6 if seed >= 150 else [])
     check_shelves(library)
     check_deleting(library, random.Random(seed))
-    check_plan(library)
-    check_fit(library, random.Random(seed))
-    check_keep(library, random.Random(seed))
+    check_suggestions(library)
+    check_ranking(library)
+    with straightened(library):
+        check_fit(library, random.Random(seed))
+        check_keep(library, random.Random(seed))
