@@ -1,7 +1,7 @@
 // Finds the links that the user chose to skip or to keep, however their names are spelled.
 import io
 import system
-import ./scan { on_disk, path_inside }
+import ./disk { on_disk, path_inside }
 
 // A name that isn't a symbolic link, can't be shown to be one, or is both kept and skipped.
 pub data BadLink { name: Text, problem: Text }

@@ -4,16 +4,15 @@
 // A folder is known by its real path, and not by its inode. That makes the real subfolders a tree
 // even among bind mounts, so every cycle has a link in it that can be left out.
 import io
-import system
 import unix { FileInfo }
 import ./bulk { Bulk }
+import ./disk { cause_of, changed, on_disk, path_inside }
 import ./gaps { has_gap }
 import ./library { Library, Place, Reason, Uncounted }
 import ./link_graph { Edge, LinkGraph, Node, has_distinct_links, top }
 import ./meaning { Trip, has_subfolder, is_round_trip, stays_level, subfolders_nest }
 
 const eloop = 40  // Linux's error for too many levels of symbolic links
-pub const changed = "it changed during the scan"
 
 // A regular file, as its folder listed it.
 data Book { folder: Size, name: Text, size: u64 }
@@ -186,13 +185,6 @@ fn Listing.look_up(self, name: Str) -> io.Stat {
   found else fail Reason.unreadable("it was listed, but then wasn't found")
 }
 
-pub fn path_inside(folder: Str, name: Str) -> Text {
-  require not name.is_empty()
-  claim result.size > folder.size
-
-  if folder.ends_with("/") { "{folder}{name}" } else { "{folder}/{name}" }
-}
-
 fn Scan.add_link(edit self, folder: Size, take path: Text) {
   claim if follow failed Reason.unreadable(_) { has_gap(@uncounted, folder) }
 
@@ -236,10 +228,3 @@ fn reason_for(failure: io.Error) -> Reason {
   if FileInfo.take_cause(failure.reason)?.number == eloop { return :link_loop }
   :unreadable(cause_of(failure))
 }
-
-pub fn cause_of(failure: io.Error) -> Text {
-  if failure.reason is :invalid { "the path is too long" } else { "{failure.reason}" }
-}
-
-// An export follows a link wherever it leads, so the scan has to as well.
-pub fn on_disk(path: Str) -> Path { system.any_path(path) }

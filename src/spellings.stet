@@ -3,7 +3,7 @@
 import file_details
 import io
 import system
-import ./scan { cause_of, changed, on_disk, path_inside }
+import ./disk { cause_of, changed, on_disk, path_inside }
 
 const max_nested_links = 40  // Linux follows no more than this in one path.
 
