@@ -3,13 +3,13 @@ part proofs/ranking, proofs/restoring
 
 import big { Nat }
 import ./bulk { Bulk, Measure }
-import ./finite_order { finite_order, has_no_way_out, is_bottom_up }
 import ./link_graph { Edge, Link, LinkGraph, Node, has_distinct_links, has_link, top }
 import ./meaning {
   all_end, arrivals, can_descend, copied, copied_restoring, copied_skipping, follows, is_endless,
   is_exact, is_exact_for_link, is_exact_if_restored,
 }
-import ./totals { ordered_nodes_end, other_nodes_never_end, totals }
+import ./totals { totals }
+import ./visits { is_visit_count, visit_counts }
 
 // An export follows the link `times` times, and copies `added` by way of it.
 pub data Ranked { link: Link, times: Nat, added: Bulk }
@@ -168,48 +168,4 @@ fn measure_left_out(whole: LinkGraph, left: LinkGraph, numbers: Set<Size>) -> Li
   }
 
   ranked
-}
-
-// How many routes lead from the top to each node.
-pub fn visit_counts(graph: LinkGraph) -> List<Nat> {
-  proved require all_end(graph.nodes)
-  claim result.size == graph.nodes.size
-  claim every goal, count in result { is_visit_count(graph.nodes, goal, count.value()) }
-
-  order = finite_order(graph)
-  proof order_has_every_node(graph.nodes, order)
-  var visits = List.filled(graph.nodes.size, Nat.zero())
-  visits[top] = Nat.from_u64(1)
-  prove every goal in 0..visits.size { is_on_course(graph.nodes, order, order.size, visits, goal) }
-
-  for left in reverse 0..order.size {
-    invariant every goal in 0..visits.size { is_on_course(graph.nodes, order, left, visits, goal) }
-
-    spec before = visits
-    pass_on(graph.nodes[order[left]], order[left], edit visits)
-    prove every goal in 0..visits.size { is_on_course(graph.nodes, order, left, visits, goal) } by {
-      stays_on_course(graph.nodes, order, left, before, visits, goal)
-    }
-  }
-
-  prove every goal, count in visits { is_visit_count(graph.nodes, goal, count.value()) } by {
-    prove every levels: Int {
-      if not can_descend(graph.nodes, top, levels) {
-        count.value() == arrivals(graph.nodes, top, levels, goal)
-      }
-    } by {
-      arrivals_settle(graph.nodes, top, levels, order.size, goal)
-    }
-  }
-
-  visits
-}
-
-// Each visit to a node makes one visit by each of its edges.
-fn pass_on(node: Node, at: Size, edit visits: List<Nat>) {
-  proved require at < visits.size, every edge in node.edges { edge.to < visits.size }
-  claim is_passed_on(node, at, old visits, visits)
-
-  times = copy visits[at]
-  for edge in node.edges { visits[edge.to] = visits[edge.to].add(times) }
 }

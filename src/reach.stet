@@ -2,7 +2,7 @@
 import ./bulk { Bulk, Measure }
 import ./link_graph { LinkGraph, Node, top }
 import ./meaning { all_end, is_endless, is_reached }
-import ./ranking { visit_counts }
+import ./visits { visit_counts }
 
 pub spec fn is_each_book_once(nodes: [Node], once: Bulk) -> Bool {
   every measure: Measure {

@@ -15,10 +15,10 @@ import ./meaning {
   all_end, arrivals, can_descend, copied, ends_within_its_size, is_a_plan, is_exact, is_reached,
   reaches_all,
 }
-import ./ranking { arrivals_settle, is_visit_count, is_within, visit_counts }
 import ./reach { marks_reached, reached_nodes }
 import ./suggestions { Suggestions }
 import ./totals { total_of_top, totals }
+import ./visits { arrivals_settle, is_visit_count, visit_counts }
 import ./ways_in { ways_in_for_trimming }
 
 // Whether every plan that's covered copies at least this many bytes.
