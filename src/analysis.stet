@@ -2,9 +2,9 @@
 import big { Nat }
 import ./bulk { Bulk }
 import ./cut_off { CutOff, cut_off }
-import ./gaps { marks_gaps, partial_nodes }
+import ./gaps { marks_gaps, partial_nodes, reaches_gap }
 import ./library { Library }
-import ./link_graph { LinkGraph, has_distinct_links }
+import ./link_graph { LinkGraph, has_distinct_links, top }
 import ./meaning { all_end, keeps_a_cycle, subfolders_nest }
 import ./ranking { Ranked, are_exact, is_complete, is_in_order, rank }
 import ./reach { each_book_once, is_each_book_once, marks_reached }
@@ -59,8 +59,8 @@ pub data Analysis {
   is_partial: List<Bool>,  // by node: whether it reaches something that couldn't be read
   tangles: List<Tangle>,
   suggestions: Suggestions,
-  is_partial_after: List<Bool>,  // the same as `is_partial`, without the suggested links
-  once: Bulk,                    // each book that the suggestions leave in the export, once
+  is_remaining_partial: Bool,  // the same for the top, without the suggested links
+  once: Bulk,                  // each book that the suggestions leave in the export, once
   cut_off: CutOff,
   fit: Fit,
   ranking: List<Ranked>,  // the links that are neither suggested nor trimmed
@@ -81,7 +81,7 @@ spec fn Analysis.is_right_for(self, library: Library, kept: Set<Size>, size: Nat
   are_totals(library.graph.nodes, @totals)
     and marks_gaps(library.graph.nodes, library.uncounted, @is_partial)
     and @suggestions.is_right_for(library.graph, kept)
-    and marks_gaps(@suggestions.remaining.nodes, library.uncounted, @is_partial_after)
+    and @is_remaining_partial == reaches_gap(@suggestions.remaining.nodes, library.uncounted, top)
     and is_each_book_once(@suggestions.remaining.nodes, @once)
     and @cut_off.is_right_for(library, @suggestions.remaining.nodes)
     and @fit.is_right_for(library.graph, @suggestions, kept, @once, size)
@@ -106,7 +106,7 @@ pub fn analyze(library: Library, kept: Set<Size>, size: Nat?) -> Analysis {
     totals: totals(library.graph),
     is_partial: partial_nodes(library.graph, library.uncounted),
     tangles: tangles(library.graph),
-    is_partial_after: partial_nodes(suggestions.remaining, library.uncounted),
+    is_remaining_partial: partial_nodes(suggestions.remaining, library.uncounted)[top],
     ranking: rank(fit.remaining(suggestions.remaining)),
     cut_off: cut_off(library, suggestions.remaining.nodes, suggestions.reached),
     suggestions,

@@ -37,15 +37,14 @@ pub fn report(
   out.add("Export: {headline(analysis.totals[top], analysis.is_partial[top])}\n")
   suggested = analysis.suggestions.links
   if not suggested.is_empty() {
-    remaining = headline(analysis.suggestions.total, analysis.is_partial_after[top])
-    out.add(
-      "Without {suggested.size.with_noun("suggested link", "suggested links")}: {remaining}\n"
-    )
+    remaining = headline(analysis.suggestions.total, analysis.is_remaining_partial)
+    count = suggested.size.with_noun("suggested link", "suggested links")
+    out.add("Without {count}: {remaining}\n")
   }
 
   if cut_off_line(analysis.cut_off) is some(line) { out.add("{line}\n") }
   if fit_line(analysis) is some(line) { out.add("{line}\n") }
-  out.add("Each book once: {headline(analysis.once, analysis.is_partial_after[top])}\n")
+  out.add("Each book once: {headline(analysis.once, analysis.is_remaining_partial)}\n")
   if unsafe_line(unsafe_paths) is some(line) { out.add("{line}\n") }
   add_section(edit out, "Cycles", tangle_lines(library, analysis))
   add_section(edit out, "Suggested links to leave out", suggestion_lines(library, suggested))
@@ -121,7 +120,7 @@ fn cant_fit(analysis: Analysis) -> Text? {
     :too_small(size) => "Can't fit {with_noun(size, "byte")}"
     :too_small_for_kept(size) => {
       // What's unreadable can only add books, but it may hide a cheaper way to one.
-      doubt = if analysis.is_partial_after[top] { ", as far as could be read" } else { "" }
+      doubt = if analysis.is_remaining_partial { ", as far as could be read" } else { "" }
       "Can't fit {with_noun(size, "byte")} with the kept links{doubt}"
     }
     :not_asked | :trimmed(_, _) => none
@@ -134,7 +133,7 @@ fn fit_line(analysis: Analysis) -> Text? {
     :too_small(_) | :too_small_for_kept(_) => cant_fit(analysis)
     :trimmed(size, trimmed) => {
       // Trimming loses no shelf, so the export still reaches just the same unreadable parts.
-      is_partial = analysis.is_partial_after[top]
+      is_partial = analysis.is_remaining_partial
       links = trimmed.links.size.with_noun("link", "links")
       doubt = if is_partial { ", so it may not fit" } else { "" }
       total = headline(trimmed.total, is_partial)
@@ -198,7 +197,7 @@ fn link_lines(library: Library, analysis: Analysis, shown: [Ranked]) -> List<Tex
   var rows: List<Row> = [Row { numbers: ["files", "bytes", "followed"], name: "link" }]
   for Ranked { link, times, added } in shown {
     // Anything unreadable in the export may hide another way to this link, wherever the link is.
-    numbers = cells([added.files, added.bytes, times], analysis.is_partial_after[top])
+    numbers = cells([added.files, added.bytes, times], analysis.is_remaining_partial)
     rows.push(Row { numbers, name: link_name(library, link) })
   }
 
