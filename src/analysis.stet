@@ -92,13 +92,14 @@ spec fn Analysis.is_right_for(self, library: Library, kept: Set<Size>, size: Nat
     }
 }
 
-// `kept` has the numbers of the links that have to stay. Fails with a KeptCycle.
-pub fn analyze(library: Library, kept: Set<Size>, size: Nat?) -> Analysis {
+// Fails with a KeptCycle.
+pub fn analyze(library: Library, size: Nat?) -> Analysis {
   proved require subfolders_nest(library.graph.nodes), has_distinct_links(library.graph.nodes)
-  claim fails == keeps_a_cycle(library.graph.nodes, kept)
-  claim if kept.is_empty() { succeeds }
-  claim if succeeds { result.is_right_for(library, kept, size) }
+  claim fails == keeps_a_cycle(library.graph.nodes, library.kept_numbers())
+  claim if library.kept_numbers().is_empty() { succeeds }
+  claim if succeeds { result.is_right_for(library, library.kept_numbers(), size) }
 
+  kept = library.kept_numbers()
   suggestions = suggest(library.graph, kept)
   once = each_book_once(suggestions.remaining, suggestions.reached)
   fit = fit_to(library.graph, suggestions, kept, once, size)

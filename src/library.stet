@@ -10,24 +10,26 @@ pub type Reason = broken_link | link_loop | special_file | unreadable(cause: Tex
 // `folder` is the node whose count lacks the entry.
 pub data Uncounted { folder: Size, path: Text, reason: Reason }
 
-// `places` is indexed by node, and `link_paths` by a link's number.
+// `places` is indexed by node, and `link_paths` by a link's number. `skipped` and `kept` are the
+// links that the user named, whether or not the scan met them.
 pub data Library {
   graph: LinkGraph,
   places: List<Place>,
   link_paths: List<Text>,
   uncounted: List<Uncounted>,
-  skipped: Set<Text>,  // the links that the user chose to skip, whether or not the scan met them
+  skipped: Set<Text>,
+  kept: Set<Text>,
 } where places.size == graph.nodes.size
 
-// The numbers of the links that have these paths. A link that the scan didn't meet has none.
-pub fn Library.link_numbers(self, paths: Set<Text>) -> Set<Size> {
+// The numbers of the kept links. A link that the scan didn't meet has none.
+pub fn Library.kept_numbers(self) -> Set<Size> {
   claim every number: Size {
-    result.has(number) == (number < @link_paths.size and paths.has(@link_paths[number]))
+    result.has(number) == (number < @link_paths.size and @kept.has(@link_paths[number]))
   }
 
   var numbers = Set<Size>()
   for number, path in @link_paths {
-    if paths.has(path) { numbers.add(number) }
+    if @kept.has(path) { numbers.add(number) }
   }
 
   numbers

@@ -94,7 +94,7 @@ fn main() -> u8 {
     result == 2 and io.with_stdout never called
   }
 
-  claim before scan(_, skipping) {
+  claim before scan(_, skipping, _) {
     last links_to_skip returned links and identical(links, skipping)
   }
 
@@ -102,19 +102,17 @@ fn main() -> u8 {
     last links_to_skip returned links and identical(links, skipping)
   }
 
-  claim before analyze(analyzed, _, _) {
-    last scan returned library and identical(library, analyzed)
+  claim before analyze(analyzed, _) { last scan returned library and identical(library, analyzed) }
+
+  claim before analyze(analyzed, _) {
+    last links_to_keep returned links and identical(links, analyzed.kept)
   }
 
-  claim before analyze(analyzed, keeping, _) {
-    last links_to_keep returned links and keeping == analyzed.link_numbers(links)
-  }
-
-  claim before analyze(_, _, size) {
+  claim before analyze(_, size) {
     last cli.read<Options> returned options and size == options.fit?.bytes
   }
 
-  claim every analyze(library, _, size) returned analysis {
+  claim every analyze(library, size) returned analysis {
     result
       == if io.with_stdout failed _ {
         3
@@ -140,11 +138,11 @@ fn main() -> u8 {
     return Outcome.unreadable.exit_code
   }
 
-  library = scan(options.library.path(), skipped) catch e {
+  library = scan(options.library.path(), skipped, kept) catch e {
     return io.report(Outcome.unreadable.exit_code, "shelves: {e}")
   }
 
-  analysis = analyze(library, library.link_numbers(kept), options.fit?.bytes) catch cycle {
+  analysis = analyze(library, options.fit?.bytes) catch cycle {
     io.print_error(cant_keep(library, cycle))
     warn_if_unreadable(library)
     return Outcome.unreadable.exit_code
@@ -154,7 +152,7 @@ fn main() -> u8 {
   output = if options.print0 {
     plan_paths(library, analysis)
   } else {
-    report(library, kept.size, analysis, unsafe.paths, options.top).into_bytes()
+    report(library, analysis, unsafe.paths, options.top).into_bytes()
   }
 
   io.with_stdout(add => add(output)) catch e {

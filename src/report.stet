@@ -20,19 +20,16 @@ pub fn plan_paths(library: Library, analysis: Analysis) -> List<u8> {
 }
 
 // The whole report, for a person to read.
-pub fn report(
-  library: Library,
-  kept_count: Size,
-  analysis: Analysis,
-  unsafe_paths: [Text],
-  max_ranked: Int,
-) -> Text {
+pub fn report(library: Library, analysis: Analysis, unsafe_paths: [Text], max_ranked: Int) -> Text {
   var out = "Library: {escaped(library.places[top].path)}\n"
   if not library.skipped.is_empty() {
     out.add("Skipped: {library.skipped.size.with_noun("link", "links")}\n")
   }
 
-  if kept_count > 0 { out.add("Kept: {kept_count.with_noun("link", "links")}\n") }
+  if not library.kept.is_empty() {
+    out.add("Kept: {library.kept.size.with_noun("link", "links")}\n")
+  }
+
   if broken_line(library) is some(line) { out.add("{line}\n") }
   out.add("Export: {headline(analysis.totals[top], analysis.is_partial[top])}\n")
   suggested = analysis.suggestions.links

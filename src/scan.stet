@@ -79,8 +79,9 @@ spec fn has_had_trouble() -> Bool {
 }
 
 // Fails if the library's own folder can't be listed. Any other trouble is noted in the result.
-// `skipped` has the paths of links that are treated as if they weren't there.
-pub fn scan(folder: Path, skipped: Set<Text>) -> Library {
+// `skipped` has the paths of links that are treated as if they weren't there. The `kept` links are
+// scanned like any others.
+pub fn scan(folder: Path, skipped: Set<Text>, kept: Set<Text>) -> Library {
   claim if succeeds {
     subfolders_nest(result.graph.nodes) and has_distinct_links(result.graph.nodes)
   }
@@ -89,6 +90,7 @@ pub fn scan(folder: Path, skipped: Set<Text>) -> Library {
     every path in result.link_paths { not skipped.has(path) }
   }
 
+  claim if succeeds { identical(result.kept, kept) }
   claim if succeeds and has_had_trouble() {
     any entry in result.uncounted { entry.reason is :unreadable(_) }
   }
@@ -110,7 +112,7 @@ pub fn scan(folder: Path, skipped: Set<Text>) -> Library {
 
   proof growing_paths_nest(found.nodes, found.places)
   Scan { nodes, places, link_paths, uncounted, .. } = take found
-  Library { graph: LinkGraph { nodes }, places, link_paths, uncounted, skipped }
+  Library { graph: LinkGraph { nodes }, places, link_paths, uncounted, skipped, kept }
 }
 
 fn Scan.node_for(edit self, take place: Place, take own: Bulk) -> Size {

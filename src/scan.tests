@@ -8,7 +8,7 @@ with Fs, Disk, FileInfo, FileControl = FakeDisk.new()
 
 fn add_book(path: Str, size: Size) { Fs.write_file(path, List.filled(size, u8(0))) }
 
-fn scan_all(folder: Path) -> Library { scan(folder, skipped: Set()) }
+fn scan_all(folder: Path) -> Library { scan(folder, skipped: Set(), kept: Set()) }
 
 fn total(library: Library) -> Bulk? { totals(library.graph)[top] }
 
