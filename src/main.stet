@@ -40,6 +40,8 @@ table Outcome | exit_code: u8 {
   fine        | 0
   endless     | 1
   trimmed     | 1
+  bad_link    | 2
+  kept_cycle  | 2
   unreadable  | 2
   output_lost | 3
   too_large   | 4
@@ -73,6 +75,13 @@ fn links_to_skip(options: Options) -> Set<Text> {
 
 fn links_to_keep(options: Options, skipped: Set<Text>) -> Set<Text> {
   find_kept_links(options.keep.map(link => "{link.text()}"), skipped)
+}
+
+fn refuse_link(verb: Str, bad: BadLink) -> u8 {
+  claim result == Outcome.bad_link.exit_code
+
+  io.print_error("shelves: can't {verb} \"{escaped(bad.name)}\": {bad.problem}")
+  Outcome.bad_link.exit_code
 }
 
 fn warn_if_unreadable(library: Library) {
@@ -125,19 +134,16 @@ fn main() -> u8 {
 
   options = cli.read<Options>("shelves") catch e { return cli.report(e) }
   skipped = links_to_skip(options) catch e {
-    io.print_error(match e {
-      BadLink(bad) => "shelves: can't skip \"{escaped(bad.name)}\": {bad.problem}"
-      io.Error(failure) => "shelves: {failure}"
-    })
-
-    return Outcome.unreadable.exit_code
+    match e {
+      BadLink(bad) => return refuse_link("skip", bad)
+      io.Error(failure) => {
+        io.print_error("shelves: {failure}")
+        return Outcome.unreadable.exit_code
+      }
+    }
   }
 
-  kept = links_to_keep(options, skipped) catch bad {
-    io.print_error("shelves: can't keep \"{escaped(bad.name)}\": {bad.problem}")
-    return Outcome.unreadable.exit_code
-  }
-
+  kept = links_to_keep(options, skipped) catch bad { return refuse_link("keep", bad) }
   library = scan(options.library.path(), skipped, kept) catch e {
     return io.report(Outcome.unreadable.exit_code, "shelves: {e}")
   }
@@ -145,7 +151,7 @@ fn main() -> u8 {
   analysis = analyze(library, options.fit?.bytes) catch cycle {
     io.print_error(cant_keep(library, cycle))
     warn_if_unreadable(library)
-    return Outcome.unreadable.exit_code
+    return Outcome.kept_cycle.exit_code
   }
 
   unsafe = unsafe_links(options.library.text(), library, analysis)
