@@ -23,6 +23,8 @@ pub data Library {
 
 // The numbers of the kept links. A link that the scan didn't meet has none.
 pub fn Library.kept_numbers(self) -> Set<Size> {
+  claim never panics
+  claim terminates
   claim every number: Size {
     result.has(number) == (number < @link_paths.size and @kept.has(@link_paths[number]))
   }
