@@ -32,9 +32,8 @@
   adds one copy of that file.
 - Folders and books are known by their real paths. So a folder that's mounted in two places is two
   shelves, and each name of a hard-linked file is a book. Mounts are crossed.
-- Size is the files' lengths in bytes. A sparse file counts in full, and folders count for nothing.
-- The counts are for an export that has no limit of its own on depth, or on the number of linked
-  shelves that one path goes through.
+- Size is the files' lengths in bytes. A sparse file counts in full.
+- The counts are for an export that has no limit of its own on depth.
 - A link that only leads round other links (`a -> b -> a`), or through more than 40 links to links,
   is broken. It's neither a cycle nor unreadable, so no total gets a `+`.
 - `Broken` counts each broken link once, even if it's kept or is in a shelf that's cut off.
@@ -42,9 +41,8 @@
 ### What can't be read
 - An entry that can't be looked up is reported by name, and the rest of its folder still counts. A
   folder that may be listed but not entered is unreadable as a whole, even if it's empty.
-- The scan isn't a snapshot. If the library changes meanwhile, each folder counts as it was read.
-  An entry that's gone by the time it's looked up is unreadable, and so is a link whose target
-  changes just as it's being followed.
+- If the library changes during the scan, each folder counts as it was read. An entry that's gone by
+  the time it's looked up is unreadable, and so is a link whose target changes as it's followed.
 - Anything unreadable may hide a link to anywhere. So if the export still reaches something
   unreadable without the suggested links, every number in the ranking and in "Links to trim" has a
   `+`. `Each book once` and `Trimmed` then say "at least", and `Trimmed` ends `, so it may not fit`.
@@ -62,7 +60,7 @@
 
 ### Skipping and keeping
 - A skipped or kept link is known by the real path of its folder and its own name. It's counted
-  once, met or not, even if it's broken. There's no `Skipped` or `Kept` line if there are none.
+  once, even if it's broken. There's no `Skipped` or `Kept` line if there are none.
 - A skipped link isn't looked at, so a broken one isn't under "Not counted". What only skipped links
   lead to isn't read. Other links, and LIBRARY itself, may still be spelled through them.
 - `--skip-from` may be repeated, and FILE may be empty. Its last name needs no NUL, and an empty

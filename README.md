@@ -1,11 +1,16 @@
 # Shelves That Multiply
 
-`shelves` works out how large a library becomes when an export follows its symbolic links. It lists
-each real folder once, and gives exact file counts and sizes, however large. It shows the cycles,
-suggests links to leave out to break them, and ranks the other links by the bulk that they add. It
-can also plan an export that fits a size. It runs on Linux, and changes nothing on the disk.
+A digital library can arrange its books in shelves that are symbolic links to other shelves. An
+export that follows those links, as `cp -rL` does, may copy a book thousands of times or never
+finish. `shelves` tells you how large that export would be before you run it.
+
+It lists each real folder once, and gives exact file counts and sizes, however large. It shows the
+cycles, suggests links to leave out to break them, and ranks the other links by the bulk that they
+add. It can also plan an export that fits a size. It runs on Linux, and changes nothing on the disk.
 
 ## Try it
+
+From the top of this project, these commands build the program and run it on a small library.
 
     stet build -o tmp/shelves
     cd tmp
@@ -50,10 +55,10 @@ After a line with the library's full path, that prints:
 - A link's bulk is what the export would lose if that link were left out too, and `followed` is how
   many times the export passes through it. Links share bulk, so the rows don't add up to the total.
 - `--top N` ranks N links, in place of 20.
-- `--print0` prints only the plan: the full paths of the skipped, suggested and trimmed links, each
-  followed by a NUL, as in `./shelves --print0 lib | xargs -0r ls -ld`. An export may meet one link
-  under many paths, and has to skip it under all of them. Before you delete one, check that it's
-  yours, since it may be outside the library, and that it isn't called unsafe (see below).
+- The *plan* is all the links to leave out: the suggested ones, and any that are skipped or trimmed
+  (see below). `--print0` prints only their full paths, each followed by a NUL, as in
+  `./shelves --print0 lib | xargs -0r ls -ld`. An export may meet one link under many paths, and has
+  to skip it under all of them.
 - Broken links, pipes, sockets, devices and whatever couldn't be read are listed under "Not
   counted". A count of files, bytes, follows or shelves that may lack something unreadable has a `+`
   after it, or "at least" before it. That includes a folder or a link whose real path comes up
@@ -123,6 +128,8 @@ even with `--print0`, and none changes the exit code.
   listed under "Skip these, but don't delete them". `--print0` still prints them, since the export
   has to skip them. Links that couldn't be read, or that the export doesn't follow, may still break.
 
+Before you delete a planned link, also check that it's yours, since it may be outside the library.
+
 ## Exit codes
 
 The first that applies is given.
@@ -139,84 +146,72 @@ The first that applies is given.
 A reader that stops early, as `head` does, may end it with 141. A crash exits with 101, and running
 out of memory with 102.
 
+## Limits
+
+- `cp -rL` and `find -L` follow only 40 links in one path. The counts assume an export with no such
+  limit, and trimming can leave a book beyond it.
+- Folders count for nothing, so an export that would make billions of empty ones still "fits".
+- The scan isn't a snapshot. A shelf that's moved meanwhile can be missed, with no warning.
+- A pipeline into `--skip-from -` hides the exit code of `Can't fit`, unless you `set -o pipefail`.
+  The second run then takes the missing plan for an empty one. And a saved plan that's cut short can
+  name another link, as when `part10` becomes `part1`.
+- `Skipped` and `Kept` count a link even if the export never meets it, so they don't show that
+  naming it had any effect.
+
 ## How sure the answers are
 
-**Proved,** for any graph of folders and links that the scan can give. `analyze` in
-src/analysis.stet and the lemmas in src/gaps.stet have the claims, and src/meaning.stet defines the
+### Proved
+
+These hold for any graph of folders and links that the scan can give, so they're about what it could
+read. They cover runs that finish, and assume that the standard library and its big numbers are
+right. The main claims are in src/analysis.stet and src/gaps.stet, and src/meaning.stet defines the
 export that they speak of.
-- Each shelf's total is exactly the files and bytes that a walk of every branch would copy.
-- A shelf has no total if it can reach a cycle, and has one otherwise. Keeping a link changes no
-  shelf's total.
-- No kept link is suggested.
-- There's always a plan, unless some cycle has only kept links and real folders on it. Then there's
-  none.
-- Without the suggested links there's no cycle anywhere, even where the export no longer goes.
-- Only links are suggested, and none is needless before trimming: the cycle that's given for each is
-  real, and uses no other suggested link.
-- The total without the suggested links is exact too, and leaves out nothing but those links.
-- The ranking has each link that the export still follows, once. Its bulk is exactly what skipping
-  it would save, and `followed` is exact. The most bytes come first, and then the most files.
-- `Each book once` counts each file that the export reaches without the suggested links, once. A
-  plain "Can't fit" is the answer if that's larger than SIZE, and only then.
-- What's cut off is exactly the scanned shelves and books that the export doesn't reach without the
-  suggested links. It's flagged if those shelves hold something unreadable, and only then.
-- Only links are trimmed. The trimmed total is exact, and leaves out nothing more than the listed
-  links. Each one's numbers are exactly what putting it back would add, in the ranking's order.
-- A shelf's total is flagged as partial if the shelf reaches something unreadable, and only then.
-  The same goes for the total without the suggested links.
-- A total that isn't flagged is exact, whatever the unreadable parts hold. So are the ranked
-  numbers, if nothing is trimmed and the total without the suggested links isn't flagged.
 
-**Also proved:**
-- If a folder can't be listed, a listed name can't be looked up, or a link's real path can't be
-  found, the scan says that something was unreadable. That the report has every one of them is only
-  tested.
-- A link is called a link to nothing only if the system says that its target is missing.
-- No link in the graph has the path of a skipped link, so none is suggested, trimmed or ranked.
-- No path is both kept and skipped. A link counts as kept if it has a kept path, and only then.
-- Once the command line is accepted, a run that finishes has the exit code in the table, for what
-  the scan found, whether the links' spellings could be read, and what came of trimming.
+- A shelf has no total if it can reach a cycle. Every other total is exactly what a walk of every
+  branch would copy, and so are the totals without the suggested and the trimmed links.
+- Without the suggested links there's no cycle. None of them is kept, and none is needless before
+  trimming. They're always found, unless some cycle has only kept links and real folders on it.
+- The ranking has each link that the export still follows, in order and with exact numbers. The
+  numbers for each trimmed link are exact too, and no skipped link is suggested, trimmed or ranked.
+- `Each book once` and what's cut off are exact. A plain `Can't fit` is the answer just when each
+  book once is larger than SIZE.
+- If a folder can't be listed or a name in it can't be looked up, the scan says that something was
+  unreadable. That the report has every such entry is only tested.
+- A shelf's total, or the total without the suggested links, is flagged just when it reaches an
+  unreadable entry. If it isn't flagged, it's exact whatever those entries hold.
+- Once the command line is accepted, the exit code is the one in the table for what the run found.
 
-**Where the proofs stop.** They're about runs that finish, and they assume the standard library and
-its big numbers. The step that keeps or cuts each link is proved to finish without a crash, whatever
-order the links come in. The guesswork that picks that order isn't: a slip there can't leave a cycle
-or suggest a needless link, but could suggest more links, crash, be slow, or cut off more where
-something has to be cut off.
+The build also checks that the program can only read the disk.
 
-**Checked when it's built:** package.stet allows the program only to read.
+### Checked on every run
 
-**Checked as it runs:**
-- The choice of links to trim isn't proved, so it's checked on every run: the export fits, it still
-  reaches every book and shelf, it has all the kept links that it had, and it wouldn't fit with any
-  one link back. The check is proved. A choice that failed it would crash the program, and not be
-  printed.
-- Cutting off is checked in the same way, by a proved check. The suggestions only cut something off
-  if every choice that spares the kept links would cut something off, though maybe something else.
-- So is "Can't fit … with the kept links". It's only said if no plan fits SIZE without taking a kept
-  link or losing a book or a shelf. If something is cut off, only plans with the same suggestions
-  count. This check and the one before it cover only what could be read.
-- It stops if the system lists a file with an empty name, which the proof that no folder is inside
-  itself relies on.
+Three choices are made by code that isn't proved, and are then checked by code that is. A choice
+that failed its check would crash the program, and not be printed. The checks cover only what could
+be read.
 
-**Only tested,** against slow models, and most of it against `find -L` on a real disk too:
-- That the graph is what's on the disk, with each real file in one place and nothing that the export
-  doesn't reach, and that each folder is listed only once.
-- Which planned links are unsafe to delete, and that deleting the others doesn't change the export.
-- Reading SIZE, finding the link that each name to skip or keep means, the error for a link that's
-  both, and giving a plan back to `--skip-from`.
-- That trimming finds a choice whenever there is one, that it favors heavy links, and that it trims
-  none or one if that's enough. Likewise that the suggestions pass their two checks.
-- Telling a loop of links, which adds nothing, from a link that can't be read.
-- Printing the results, which includes turning the flags into `+` and "at least", and using the flag
-  of the total without the suggested links for `Each book once` and all that follows trimming.
-- The count of broken links, what's listed under "Cycles", and which kept links are named as making
-  a cycle.
-- That few links are suggested, though not always the fewest possible.
-- That little is cut off when something has to be, though not always the least possible.
+- A trimmed export fits, has all the kept links, books and shelves that it had, and wouldn't fit
+  with any one link back.
+- The suggestions cut something off only if every choice that spares the kept links would cut
+  something off, though maybe something else.
+- The kept links are blamed only if no plan fits without taking one or losing a book or a shelf. If
+  something is cut off, only plans with the same suggestions count.
 
-Folders that the user may not read, and a library that changes during the scan, are tested only on a
-simulated disk. Failed lookups are also tested on a real one, if strace is there to make them fail.
-Bind mounts aren't tested.
+### Only tested
+
+The rest is tested against slow models, and most of it against `find -L` on a real disk too.
+
+- The tests check that the graph is what's on the disk, and that each folder is listed only once.
+- They check reading SIZE and the names of links, and giving a plan back to `--skip-from`.
+- They check which planned links are unsafe to delete, and that the others may be deleted.
+- They check that the three choices above pass their checks, and that few links are suggested or
+  trimmed and little is cut off. The fewest links and the least loss aren't promised.
+- They check the printed report, including its cycles, its broken links, and where it puts `+` and
+  "at least".
+
+Locked folders and a library that changes during the scan are tested only on a simulated disk. Bind
+mounts aren't tested.
+
+To run the proofs, use `stet prove`. To run all the tests, use `stet test --scripts`.
 
 ## Speed
 
